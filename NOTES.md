@@ -1,0 +1,18 @@
+# Notes
+
+## Open questions
+- **Is the longest chain of waits measured before or after the spares break it up?** Here it's
+  before. That chain depends only on the heap, so it's the same on every run. Where a spare cuts it
+  depends on how the threads happen to be timed.
+- **What does an object look like?** SPEC.md doesn't say. Here it's a header word, then its links,
+  then its data, and a link always refers to a whole object.
+
+## Rules that must always hold
+1. Every object that I can reach from a root survives with its data unchanged, and no other does.
+2. Survivors keep their order, with no gaps between them.
+3. Every link and root still leads to the same object. Each is corrected exactly once, even in an
+   object that's split between regions.
+4. The final heap is byte for byte the same with any number of threads or spares.
+5. No region is overwritten while its old contents are still needed.
+6. A compaction never uses more spare region buffers than I allowed.
+7. A compaction always finishes, even with no spares.
