@@ -1,0 +1,12 @@
+// Bitmaps that have one bit for each word of a heap. A block is the 64 words that share one u64.
+
+pub const block_words = 64
+
+// The block after the last word is always there, so that a bitmap can be read at the heap's end.
+pub fn blocks_for(words: Size) -> Size { words / block_words + 1 }
+
+pub inline fn bit_for(at: Size) -> u64 { u64(1) << (at % block_words) }
+
+pub inline fn has(bits: [u64], at: Size) -> Bool { (bits[at / block_words] & bit_for(at)) != 0 }
+
+pub inline fn set(edit bits: [u64], at: Size) { bits[at / block_words] |= bit_for(at) }

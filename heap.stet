@@ -1,0 +1,119 @@
+// A heap of 64-bit words, which is kept in regions of equal size.
+//
+// Objects lie end to end, and pay no attention to the regions' edges. Each is a header, then its
+// links, then its data. A header has the number of links in its low half, and the number of data
+// words in its high half.
+
+import ./bitmap
+
+// An object's address is the position of the word after its header. So no object has the address
+// 0, which is what an empty link holds.
+pub type Address = Size
+
+// A power of two, so that finding a word takes a shift and not a division.
+pub type RegionWords = Size where it >= bitmap.block_words and it.is_power_of_two()
+
+pub const default_region_words = 1 << 16
+
+// It's unique so that a huge heap is never copied by accident.
+pub unique type ObjectHeap {
+  pub readonly region_words: RegionWords,
+  // The number of words in use.
+  pub readonly size: Size = 0,
+  pub readonly roots: List<Address> = [],
+  // The words past `size` are all 0.
+  internal regions: List<List<u64>> = [],
+  internal tags: Tags = Tags { headers: [0], links: [0] },
+}
+
+// Bitmaps of the words that are headers and the words that are links. With these, any piece of an
+// object can be understood without its header, which may be in another thread's region.
+internal data Tags { headers: List<u64>, links: List<u64> }
+
+pub fn ObjectHeap.new(region_words: RegionWords = default_region_words) -> ObjectHeap {
+  ObjectHeap { region_words }
+}
+
+// Adds an object at the end of the heap. Its links start out empty, and its data as 0.
+pub fn ObjectHeap.allocate(edit self, link_count: u32, data_count: u32) -> Address {
+  header = @size
+  object = header + 1
+  @size = object + link_count + data_count
+  while @regions.size * @region_words < @size { @regions.push(List.filled(@region_words, u64(0))) }
+  @tags.headers.grow_to(bitmap.blocks_for(@size), 0)
+  @tags.links.grow_to(bitmap.blocks_for(@size), 0)
+
+  @store(header, (u64(data_count) << 32) | u64(link_count))
+  bitmap.set(edit @tags.headers, header)
+  for at in object..object + link_count { bitmap.set(edit @tags.links, at) }
+  object
+}
+
+pub fn ObjectHeap.has_object(self, address: Int) -> Bool {
+  1 <= address <= @size and bitmap.has(@tags.headers, address - 1)
+}
+
+// Replaces the roots. They and whatever they lead to are what a compaction keeps.
+pub fn ObjectHeap.set_roots(edit self, take roots: List<Address>) {
+  require roots.all(root => @has_object(root))
+
+  @roots = roots
+}
+
+pub fn ObjectHeap.link_count(self, object: Address) -> u32 {
+  require @has_object(object)
+
+  links_in(@load(object - 1))
+}
+
+pub fn ObjectHeap.data_count(self, object: Address) -> u32 {
+  require @has_object(object)
+
+  data_in(@load(object - 1))
+}
+
+pub fn ObjectHeap.link(self, object: Address, index: Size) -> Address? {
+  require @has_object(object), index < @link_count(object)
+
+  target = @load(object + index)
+  if target == 0 { none } else { Address(target) }
+}
+
+pub fn ObjectHeap.set_link(edit self, object: Address, index: Size, target: Address?) {
+  require @has_object(object), index < @link_count(object)
+  require if target is some(address) { @has_object(address) }
+
+  @store(object + index, u64(target else 0))
+}
+
+pub fn ObjectHeap.data(self, object: Address, index: Size) -> u64 {
+  require @has_object(object), index < @data_count(object)
+
+  @load(object + @link_count(object) + index)
+}
+
+pub fn ObjectHeap.set_data(edit self, object: Address, index: Size, value: u64) {
+  require @has_object(object), index < @data_count(object)
+
+  @store(object + @link_count(object) + index, value)
+}
+
+// Returns a copy of all the words in use.
+pub fn ObjectHeap.words(self) -> List<u64> {
+  var words = List<u64>()
+  words.reserve_exact(@size)
+  for region in @regions { words.extend(region.first_items(@size - words.size)) }
+  words
+}
+
+internal inline fn ObjectHeap.load(self, at: Size) -> u64 {
+  @regions[at >> @region_words.trailing_zeros()][at & (@region_words - 1)]
+}
+
+inline fn ObjectHeap.store(edit self, at: Size, word: u64) {
+  @regions[at >> @region_words.trailing_zeros()][at & (@region_words - 1)] = word
+}
+
+fn links_in(header: u64) -> u32 { u32.wrap(header) }
+
+fn data_in(header: u64) -> u32 { u32(header >> 32) }

@@ -1,0 +1,32 @@
+test "objects lie end to end, as a header, links and data" {
+  var heap = ObjectHeap.new()
+  first = heap.allocate(2, 1)
+  second = heap.allocate(0, 0)
+  heap.set_link(first, 1, second)
+  heap.set_data(first, 0, 77)
+
+  expect (first, second) == (1, 5)
+  expect heap.words() == [0x1_0000_0002, 0, 5, 77, 0]
+  expect heap.link(first, 0) is none and heap.link(first, 1) == second
+  expect [-1, 0, 1, 2, 3, 4, 5, 6, 64].filter(address => heap.has_object(address)) == [1, 5]
+}
+
+test "an object can span several regions" {
+  var heap = ObjectHeap.new(64)
+  small = heap.allocate(0, 61)
+  large = heap.allocate(100, 100)
+  heap.set_link(large, 99, small)
+  heap.set_data(large, 99, 5)
+
+  expect heap.regions.size == 5
+  expect (heap.link_count(large), heap.data_count(large)) == (100, 100)
+  expect heap.link(large, 99) == small and heap.data(large, 99) == 5
+}
+
+test "a link can be emptied again" {
+  var heap = ObjectHeap.new()
+  object = heap.allocate(1, 0)
+  heap.set_link(object, 0, object)
+  heap.set_link(object, 0, none)
+  expect heap.link(object, 0) is none
+}
