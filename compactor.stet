@@ -7,3 +7,4 @@ import ./heap
 pub type ObjectHeap = heap.ObjectHeap
 pub type Address = heap.Address
 pub type RegionWords = heap.RegionWords
+pub type BadImage = heap.BadImage

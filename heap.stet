@@ -30,8 +30,54 @@ pub unique type ObjectHeap {
 // object can be understood without its header, which may be in another thread's region.
 internal data Tags { headers: List<u64>, links: List<u64> }
 
+// These hold the object's address, the link's position in the words, and the root's index.
+pub type BadImage = cut_off(Address) | bad_link(Size) | bad_root(Size)
+
+BadImage is Shown {
+  fn text(self) -> Text {
+    match self {
+      :cut_off(object) => "the object at {object} runs past the end of the heap"
+      :bad_link(at) => "the link in word {at} doesn't lead to an object"
+      :bad_root(index) => "root {index} doesn't lead to an object"
+    }
+  }
+}
+
 pub fn ObjectHeap.new(region_words: RegionWords = default_region_words) -> ObjectHeap {
   ObjectHeap { region_words }
+}
+
+// Loads a heap that `words` returned, or that other code laid out in the same way.
+pub fn ObjectHeap.from_words(
+  words: [u64],
+  roots: [Address],
+  region_words: RegionWords = default_region_words,
+) -> ObjectHeap fails BadImage {
+  var heap = ObjectHeap.new(region_words)
+  while heap.size < words.size {
+    header = words[heap.size]
+    if Int(links_in(header)) + data_in(header) >= words.size - heap.size {
+      fail BadImage.cut_off(heap.size + 1)
+    }
+
+    object = heap.allocate(links_in(header), data_in(header))
+    for at in object..heap.size { heap.store(at, words[at]) }
+  }
+
+  for at, word in words {
+    if bitmap.has(heap.tags.links, at) and word != 0 {
+      if not (Int.of(word) is some(target) and heap.has_object(target)) {
+        fail BadImage.bad_link(at)
+      }
+    }
+  }
+
+  if roots.find_where(root => not heap.has_object(root)) is some(index) {
+    fail BadImage.bad_root(index)
+  }
+
+  heap.roots = roots.list()
+  heap
 }
 
 // Adds an object at the end of the heap. Its links start out empty, and its data as 0.

@@ -30,3 +30,21 @@ test "a link can be emptied again" {
   heap.set_link(object, 0, none)
   expect heap.link(object, 0) is none
 }
+
+test "a heap is loaded from its words" {
+  heap = ObjectHeap.from_words([0x1_0000_0002, 0, 5, 77, 0], [5, 1])
+  expect heap.link(1, 1) == 5 and heap.data(1, 0) == 77
+  expect heap.roots == [5, 1]
+}
+
+test "a damaged image is refused" {
+  expect ObjectHeap.from_words([0, 2, 0], []) fails :cut_off(2)
+  expect ObjectHeap.from_words([u64.max_value()], []) fails :cut_off(1)
+  expect ObjectHeap.from_words([2, 0, each(2, 4, u64.max_value())], []) fails :bad_link(2)
+  expect ObjectHeap.from_words([1, 0], [1, each(0, 2, 3)]) fails :bad_root(1)
+}
+
+test "any words are either refused or loaded unchanged" (words: List<u64>, roots: List<Address>) {
+  heap = ObjectHeap.from_words(words, roots, 64) catch _ { return }
+  expect heap.words() == words
+}
