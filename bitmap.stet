@@ -10,3 +10,8 @@ pub inline fn bit_for(at: Size) -> u64 { u64(1) << (at % block_words) }
 pub inline fn has(bits: [u64], at: Size) -> Bool { (bits[at / block_words] & bit_for(at)) != 0 }
 
 pub inline fn set(edit bits: [u64], at: Size) { bits[at / block_words] |= bit_for(at) }
+
+// Counts the set bits in a row from `at`, as far as the end of its block.
+pub inline fn run_in_block(bits: [u64], at: Size) -> Int {
+  (~(bits[at / block_words] >> (at % block_words))).trailing_zeros()
+}

@@ -152,9 +152,12 @@ pub fn ObjectHeap.words(self) -> List<u64> {
   words
 }
 
-internal inline fn ObjectHeap.load(self, at: Size) -> u64 {
-  @regions[at >> @region_words.trailing_zeros()][at & (@region_words - 1)]
+// Returns the words from `at` to the end of its region.
+internal inline fn ObjectHeap.words_from(self, at: Size) -> [u64] {
+  @regions[at >> @region_words.trailing_zeros()][at & (@region_words - 1)..]
 }
+
+inline fn ObjectHeap.load(self, at: Size) -> u64 { @words_from(at)[0] }
 
 inline fn ObjectHeap.store(edit self, at: Size, word: u64) {
   @regions[at >> @region_words.trailing_zeros()][at & (@region_words - 1)] = word

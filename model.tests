@@ -1,0 +1,81 @@
+// A plain model of a heap, written from SPEC.md and the layout of an object. It calls none of the
+// package's code.
+
+import random
+
+// A link or a root is an index into a Scene's objects.
+pub data Object { links: List<Size?>, data: List<u64> }
+pub data Scene { objects: List<Object>, roots: List<Size> }
+
+pub fn Scene.addresses(self) -> List<Size> {
+  var addresses = List<Size>(), size = 0
+  for object in @objects {
+    addresses.push(size + 1)
+    size += 1 + object.links.size + object.data.size
+  }
+
+  addresses
+}
+
+pub fn Scene.words(self) -> List<u64> {
+  addresses = @addresses()
+  var words = List<u64>()
+  for object in @objects {
+    words.push(u64(object.data.size * (1 << 32) + object.links.size))
+    for link in object.links {
+      words.push(if link is some(to) { u64(addresses[to]) } else { 0 })
+    }
+
+    words.extend(object.data)
+  }
+
+  words
+}
+
+pub fn Scene.root_addresses(self) -> List<Size> {
+  addresses = @addresses()
+  @roots.map(root => addresses[root])
+}
+
+pub fn Scene.reachable(self) -> List<Bool> {
+  var seen = List.filled(@objects.size, false), stack = copy @roots
+  while stack.pop() is some(index) {
+    if seen[index] { continue }
+    seen[index] = true
+    for link in @objects[index].links {
+      if link is some(to) { stack.push(to) }
+    }
+  }
+
+  seen
+}
+
+// Makes a scene that's anywhere from all garbage to none. Some of its objects are longer than two
+// regions of 64 words, and much of its data looks like an address.
+pub fn random_scene(seed: u64) -> Scene {
+  var rng = random.new(seed)
+  count = rng.below(120)
+  link_chance = [0.0, 0.05, 0.3, 1.0][rng.below(4)]
+  root_chance = [0.02, 0.3, 0.9, 1.0][rng.below(4)]
+  var scene = Scene { objects: [], roots: [] }
+  for index in 0..count {
+    var object = Object { links: [], data: [] }
+    for _ in 0..random_length(edit rng) {
+      object.links.push(if rng.chance(link_chance) { Size(rng.below(count)) } else { none })
+    }
+
+    for _ in 0..random_length(edit rng) { object.data.push(rng.next() >> (56 * rng.below(2))) }
+    scene.objects.push(object)
+    while rng.chance(root_chance) {
+      scene.roots.push(index)
+      if rng.chance(0.9) { break }
+    }
+  }
+
+  rng.shuffle(edit scene.roots)
+  scene
+}
+
+fn random_length(edit rng: random.Rng) -> Int {
+  rng.below(if rng.chance(0.05) { 200 } else { 5 })
+}
