@@ -1,6 +1,6 @@
 import ./model
 
-test "just the reachable objects are marked" (seed: u64) {
+test "just the reachable objects are marked, with any number of threads" (seed: u64) {
   scene = model.random_scene(seed)
   heap = ObjectHeap.from_words(scene.words(), scene.root_addresses(), 64)
   reachable = scene.reachable()
@@ -11,10 +11,20 @@ test "just the reachable objects are marked" (seed: u64) {
     }
   }
 
-  expect mark(heap) == expected
+  for threads in [1, 2, 3, 16] { expect mark(heap, threads, min_share: 1) == expected }
 }
 
 test "a cycle is marked only if a root leads to it" {
   words: List<u64> = [1, 3, 1, 1, 1, 7, 1, 5]
-  expect mark(ObjectHeap.from_words(words, [7], 64)) == [0b0101_0000]
+  expect mark(ObjectHeap.from_words(words, [7], 64), 1) == [0b0101_0000]
+}
+
+test "an array with more runs than a batch is followed to its end" {
+  set_time_limit(120s)
+  count = 2 * batch_runs + 10
+  var heap = ObjectHeap.new()
+  array = heap.allocate(u32(count * 64), 0)
+  for index in 0..count { heap.set_link(array, index * 64, heap.allocate(0, 0)) }
+  heap.set_roots([array])
+  expect mark(heap, each(1, 2)) == heap.tags.headers
 }
