@@ -15,3 +15,10 @@ pub inline fn set(edit bits: [u64], at: Size) { bits[at / block_words] |= bit_fo
 pub inline fn run_in_block(bits: [u64], at: Size) -> Int {
   (~(bits[at / block_words] >> (at % block_words))).trailing_zeros()
 }
+
+// Returns a mask of the lowest `count` bits.
+pub inline fn low_bits(count: Int) -> u64 {
+  require 0 <= count <= 64
+
+  if count == 64 { u64.max_value() } else { (u64(1) << count) - 1 }
+}

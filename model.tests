@@ -79,3 +79,14 @@ pub fn random_scene(seed: u64) -> Scene {
 fn random_length(edit rng: random.Rng) -> Int {
   rng.below(if rng.chance(0.05) { 200 } else { 5 })
 }
+
+// Whether each word belongs to a reachable object.
+pub fn Scene.live_words(self) -> List<Bool> {
+  reachable = @reachable()
+  var live = List<Bool>()
+  for index, object in @objects {
+    live.grow_by(1 + object.links.size + object.data.size, reachable[index])
+  }
+
+  live
+}
