@@ -90,3 +90,26 @@ pub fn Scene.live_words(self) -> List<Bool> {
 
   live
 }
+
+// Returns a (source, destination) pair of regions for each live word, when it's slid down.
+pub fn moves(live_counts: [Size], region_words: Size) -> List<(Size, Size)> {
+  var moves = List<(Size, Size)>()
+  for source, count in live_counts {
+    for _ in 0..count { moves.push((source, moves.size / region_words)) }
+  }
+
+  moves
+}
+
+// Fills every destination whose old contents are safe, all at once, until none are left. Returns
+// how many times that happens.
+pub fn rounds_to_fill(take left: List<(Size, Size)>) -> Int {
+  var rounds = 0
+  while not left.is_empty() {
+    needed = Set.of(left.filter(((from, to)) => from != to).map(((from, _)) => from))
+    left.retain(((_, to)) => needed.has(to))
+    rounds += 1
+  }
+
+  rounds
+}
