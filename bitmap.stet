@@ -22,3 +22,12 @@ pub inline fn low_bits(count: Int) -> u64 {
 
   if count == 64 { u64.max_value() } else { (u64(1) << count) - 1 }
 }
+
+// Sets each bit that's set in `from[at..at + count]`, in the same order from `to`. The source bits
+// are all in one block.
+pub inline fn copy_run(from: [u64], at: Size, count: Int, edit into: [u64], to: Size) {
+  bits = (from[at / block_words] >> (at % block_words)) & low_bits(count)
+  room = block_words - to % block_words
+  into[to / block_words] |= bits <<% (to % block_words)
+  if count > room { into[to / block_words + 1] |= bits >> room }
+}

@@ -55,8 +55,15 @@ pub inline fn Forwarding.new_position(self, at: Size) -> Size {
   block.live_before + (block.live & (bitmap.bit_for(at) - 1)).count_ones()
 }
 
+// Cuts the packed heap into parts of `part_words`, and returns the start and the end of the range
+// that holds one part's words now.
+pub fn Forwarding.old_range(self, part: Size, part_words: Size) -> (Size, Size) {
+  end = min((part + 1) * part_words, @live_words)
+  (@old_position(part * part_words), @old_position(end - 1) + 1)
+}
+
 // Returns where the word that goes to `position` is now.
-pub fn Forwarding.old_position(self, position: Size) -> Size {
+fn Forwarding.old_position(self, position: Size) -> Size {
   require position < @live_words
 
   index = @blocks.partition_point(block => block.live_before <= position) - 1

@@ -113,3 +113,19 @@ pub fn rounds_to_fill(take left: List<(Size, Size)>) -> Int {
 
   rounds
 }
+
+// The scene without its garbage, which is what a compaction should leave.
+pub fn Scene.survivors(self) -> Scene {
+  reachable = @reachable()
+  var new_indexes = List<Size>(), objects = List<Object>()
+  for index, object in @objects {
+    new_indexes.push(objects.size)
+    if reachable[index] { objects.push(object) }
+  }
+
+  for edit object in objects {
+    object.links = object.links.map(link => link.map(to => new_indexes[to]))
+  }
+
+  Scene { objects, roots: @roots.map(root => new_indexes[root]) }
+}
