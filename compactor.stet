@@ -2,9 +2,41 @@
 
 pub module
 
+import parallel
+import ./forwarding { Forwarding }
 import ./heap
+import ./marking
+import ./plan { Plan }
+import ./sliding
+import ./tagging
 
 pub type ObjectHeap = heap.ObjectHeap
 pub type Address = heap.Address
 pub type RegionWords = heap.RegionWords
 pub type BadImage = heap.BadImage
+pub type Wait = plan.Wait
+
+// Stet runs a program on at most 256 cores.
+pub type Threads = Int where 1 <= it <= 256
+
+pub data Compacted {
+  heap: ObjectHeap,
+  // The most waits that follow one from another. It depends only on the heap.
+  longest_chain: List<Wait>,
+}
+
+// Removes the objects that the roots don't lead to, and slides the rest to the start of the heap,
+// on at most `threads` threads. The links and the roots are corrected. Any other address that the
+// caller has kept is out of date.
+pub fn compact(take old_heap: ObjectHeap, threads: Threads) -> Compacted uses parallel.AgendaSlots {
+  region_words = old_heap.region_words
+  forwarding = Forwarding(old_heap.tags.headers, marking.mark(old_heap, threads), old_heap.size)
+  tags = tagging.packed_tags(old_heap.tags, forwarding, threads)
+  roots = old_heap.roots.map(root => forwarding.new_position(root))
+
+  moves = Plan(forwarding.live_counts(old_heap.size, region_words), region_words)
+  longest_chain = moves.longest_chain()
+  regions = sliding.slide(take old_heap.regions, moves, forwarding, tags.links, threads)
+  packed = ObjectHeap.from_parts(region_words, forwarding.live_words, roots, regions, tags)
+  Compacted { heap: packed, longest_chain }
+}

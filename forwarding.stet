@@ -55,6 +55,14 @@ pub inline fn Forwarding.new_position(self, at: Size) -> Size {
   block.live_before + (block.live & (bitmap.bit_for(at) - 1)).count_ones()
 }
 
+// Counts the live words in each region of a heap of `size` words.
+pub fn Forwarding.live_counts(self, size: Size, region_words: Size) -> List<Size> {
+  List.filled_by(size.ceil_div(region_words), region => {
+    start = region * region_words
+    Size(@new_position(min(start + region_words, size)) - @new_position(start))
+  })
+}
+
 // Cuts the packed heap into parts of `part_words`, and returns the start and the end of the range
 // that holds one part's words now.
 pub fn Forwarding.old_range(self, part: Size, part_words: Size) -> (Size, Size) {

@@ -80,6 +80,16 @@ pub fn ObjectHeap.from_words(
   heap
 }
 
+internal fn ObjectHeap.from_parts(
+  region_words: RegionWords,
+  size: Size,
+  take roots: List<Address>,
+  take regions: List<List<u64>>,
+  take tags: Tags,
+) -> ObjectHeap {
+  ObjectHeap { region_words, size, roots, regions, tags }
+}
+
 // Adds an object at the end of the heap. Its links start out empty, and its data as 0.
 pub fn ObjectHeap.allocate(edit self, link_count: u32, data_count: u32) -> Address {
   header = @size

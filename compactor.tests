@@ -1,0 +1,64 @@
+import ./model
+
+fn load(scene: model.Scene, region_words: RegionWords = 64) -> ObjectHeap {
+  ObjectHeap.from_words(scene.words(), scene.root_addresses(), region_words)
+}
+
+test "the packed heap is the survivors, in order" (seed: u64, threads: Threads) {
+  scene = model.random_scene(seed)
+  expected = scene.survivors()
+  for region_words in [64, 256] {
+    packed = compact(load(scene, region_words), threads).heap
+    expect packed.words() == expected.words()
+    expect packed.roots == expected.root_addresses()
+  }
+}
+
+test "an empty heap, and one that's all garbage, pack to nothing" {
+  var objects = ObjectHeap.new(64)
+  for _ in 0..each(0, 100) { _ = objects.allocate(1, 1) }
+  result = compact(objects, 4)
+  expect result.heap.size == 0 and result.heap.regions.is_empty()
+  expect result.longest_chain.is_empty()
+}
+
+// Correcting one of these links twice, or not at all, would leave it pointing at some other word.
+test "an object's links are corrected once, wherever the regions' edges cut it" {
+  gap = each(0..66)
+  var objects = ObjectHeap.new(64)
+  _ = objects.allocate(0, u32(gap))
+  split = objects.allocate(130, 1)
+  _ = objects.allocate(0, 0)
+  target = objects.allocate(0, 0)
+  for index in 0..130 { objects.set_link(split, index, target) }
+  objects.set_data(split, 0, u64(target))
+  objects.set_roots([split])
+
+  packed = compact(objects, 4).heap
+  expect packed.words() == [u64(0x1_0000_0082)] + List.filled(130, u64(133)) + [u64(target), 0]
+}
+
+test "one dead word at the front makes each region wait for the one before it" {
+  var objects = ObjectHeap.new(64)
+  _ = objects.allocate(0, 0)
+  objects.set_roots([objects.allocate(0, 4 * 64 - 2)])
+  expect compact(objects, 4).longest_chain == [
+    Wait { region: 1, waits_for: 0 },
+    Wait { region: 2, waits_for: 1 },
+    Wait { region: 3, waits_for: 2 },
+  ]
+}
+
+test "a packed heap can be added to and packed again" (seed: u64) {
+  scene = model.random_scene(seed)
+  var packed = compact(load(scene), 2).heap
+  added = packed.allocate(3, 70)
+  packed.set_roots(packed.roots + [added])
+
+  var expected = scene.survivors()
+  expected.roots.push(expected.objects.size)
+  expected.objects.push(model.Object { links: [none, none, none], data: List.filled(70, u64(0)) })
+  again = compact(packed, 2)
+  expect again.heap.words() == expected.words() and again.heap.roots == expected.root_addresses()
+  expect again.longest_chain.is_empty()
+}
