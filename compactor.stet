@@ -7,6 +7,7 @@ import ./forwarding { Forwarding }
 import ./heap
 import ./marking
 import ./plan { Plan }
+import ./schedule { Schedule }
 import ./sliding
 import ./tagging
 
@@ -21,14 +22,20 @@ pub type Threads = Int where 1 <= it <= 256
 
 pub data Compacted {
   heap: ObjectHeap,
-  // The most waits that follow one from another. It depends only on the heap.
+  // The most waits that follow one from another, before spares cut it. It depends only on the heap.
   longest_chain: List<Wait>,
+  // The number of spare buffers that were needed, which depends on the threads' timing.
+  spares_used: Size,
 }
 
 // Removes the objects that the roots don't lead to, and slides the rest to the start of the heap,
 // on at most `threads` threads. The links and the roots are corrected. Any other address that the
 // caller has kept is out of date.
-pub fn compact(take old_heap: ObjectHeap, threads: Threads) -> Compacted uses parallel.AgendaSlots {
+//
+// A thread that would have to wait may use one of `spares` extra buffers, each the size of a
+// region. By default there is one for each thread.
+pub fn compact(take old_heap: ObjectHeap, threads: Threads, spares: Size? = none) -> Compacted
+    uses parallel.AgendaSlots {
   region_words = old_heap.region_words
   forwarding = Forwarding(old_heap.tags.headers, marking.mark(old_heap, threads), old_heap.size)
   tags = tagging.packed_tags(old_heap.tags, forwarding, threads)
@@ -36,7 +43,13 @@ pub fn compact(take old_heap: ObjectHeap, threads: Threads) -> Compacted uses pa
 
   moves = Plan(forwarding.live_counts(old_heap.size, region_words), region_words)
   longest_chain = moves.longest_chain()
-  regions = sliding.slide(take old_heap.regions, moves, forwarding, tags.links, threads)
+  (regions, spares_used) = sliding.slide(
+    take old_heap.regions,
+    Schedule(moves, spares else threads),
+    forwarding,
+    tags.links,
+    threads,
+  )
   packed = ObjectHeap.from_parts(region_words, forwarding.live_words, roots, regions, tags)
-  Compacted { heap: packed, longest_chain }
+  Compacted { heap: packed, longest_chain, spares_used }
 }

@@ -1,6 +1,7 @@
 // Which source regions feed each destination, and so who has to wait for whom.
 
 pub type Plan {
+  pub readonly region_words: Size,
   // For each destination, the regions whose live words it gets, in order.
   pub readonly sources: List<List<Size>>,
   // For each region, the other destinations that get some of its live words. It can't be
@@ -29,7 +30,7 @@ pub fn Plan.new(live_counts: [Size], region_words: Size) -> Plan {
     filled += count
   }
 
-  Plan { sources, readers }
+  Plan { region_words, sources, readers }
 }
 
 // Returns the most waits that follow one from another, starting with the first to end. A tie goes

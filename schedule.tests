@@ -3,35 +3,71 @@ import ./model
 
 type Count = Size where it <= 4
 
-test "in any order, each destination is taken once, as soon as it's safe" (
+test "in any order, each destination is taken once, as soon as it's safe or a spare is free" (
   counts: List<Count>,
+  spares: Count,
   seed: u64,
 ) {
   live_counts = counts.map(count => Size(count))
-  var schedule = Schedule(Plan(live_counts, 4))
+  var schedule = Schedule(Plan(live_counts, 4), spares)
   var rng = random.new(seed)
 
   // The words that haven't reached their destinations.
   var left = model.moves(live_counts, 4)
-  var running = List<Size>()
+  var running = List<Size>(), holding_spares = List<Size>()
   while not left.is_empty() {
     while running.is_empty() or rng.chance(0.7) {
       needed = left.filter(((from, to)) => from != to).map(((from, _)) => from)
-      region = schedule.next() else {
-        expect left.all(((_, to)) => running.has(to) or needed.has(to))
+      turn = schedule.next() else {
+        untaken = left.map(((_, to)) => to).filter(to => not running.has(to))
+        expect untaken.all(to => needed.has(to) and holding_spares.size == spares)
         break
       }
 
-      expect not needed.has(region)
+      region = turn.destination
+      expect turn.uses_spare == needed.has(region)
+      if turn.uses_spare { holding_spares.push(region) }
+      expect holding_spares.size <= spares
       expect not running.has(region) and left.any(((_, to)) => to == region)
       running.push(region)
     }
 
     expect not running.is_empty()
     done = running.swap_remove(rng.below(running.size))
-    schedule.finish(done)
     left.retain(((_, to)) => to != done)
+
+    // A spare comes back once no word is left to move into or out of its region.
+    released =
+      holding_spares.filter(region => left.all(((from, to)) => from != region and to != region))
+    expect schedule.finish(done).sorted() == released.sorted()
+    holding_spares.retain(region => not released.has(region))
   }
 
   expect schedule.next() is none
+}
+
+// Counts the rounds that threads in step take to fill 100 regions, when each waits for the last.
+fn rounds_for_one_chain(threads: Int, spares: Size) -> Int {
+  var live_counts = List.filled(100, Size(4))
+  live_counts[0] = 3
+  var schedule = Schedule(Plan(live_counts, 4), spares)
+  var rounds = 0
+  loop {
+    var running = List<Size>()
+    while running.size < threads and schedule.next() is some(turn) {
+      running.push(turn.destination)
+    }
+
+    if running.is_empty() { return rounds }
+    for destination in running { _ = schedule.finish(destination) }
+    rounds += 1
+  }
+}
+
+test rounds_for_one_chain {
+  4, 0 => 100
+  4, 1 => 50
+  4, 3 => 25
+  4, 9 => 25
+  1, 9 => 100
 }

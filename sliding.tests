@@ -1,0 +1,48 @@
+import random
+import ./heap { ObjectHeap }
+import ./marking
+import ./model
+import ./plan { Plan }
+import ./tagging
+
+type Few = Size where it <= 5
+
+// A test has no real threads, so this stands in for them. It starts, fills and finishes jobs in a
+// random order, with up to `others + 1` of them under way at once.
+test "the heap is the same however the threads' steps interleave" (
+  seed: u64,
+  order: u64,
+  others: Few,
+  spares: Few,
+) {
+  scene = model.random_scene(seed)
+  objects = ObjectHeap.from_words(scene.words(), scene.root_addresses(), 64)
+  forwarding = Forwarding(objects.tags.headers, marking.mark(objects, 1), objects.size)
+  links = tagging.packed_tags(objects.tags, forwarding, 1).links
+  moves = Plan(forwarding.live_counts(objects.size, 64), 64)
+  var state = Slide(objects.regions, Schedule(moves, spares))
+
+  var rng = random.new(order)
+  var started = List<Job>(), filled = List<Filled>()
+  loop {
+    is_idle = started.is_empty() and filled.is_empty()
+    if is_idle or (started.size + filled.size <= others and rng.chance(0.6)) {
+      if state.next() is some(job) { started.push(job) } else if is_idle { break }
+    } else if not started.is_empty() and (filled.is_empty() or rng.chance(0.5)) {
+      filled.push(filling.fill(started.swap_remove(rng.below(started.size)), forwarding, links))
+    } else {
+      state.finish(filled.swap_remove(rng.below(filled.size)))
+    }
+
+    // No job is reading a region whose buffer has been given to another.
+    expect started.all(
+      job => job.sources.all(source => state.old_regions[source.region] is not none)
+    )
+  }
+
+  // Even the unused end of the last region is the same, whichever buffer it was filled in.
+  var expected = scene.survivors().words()
+  expected.grow_to(expected.size.round_up(64), 0)
+  expect state.packed.flatten() == expected
+  expect state.spares_made <= spares
+}
