@@ -111,8 +111,7 @@ pub fn ObjectHeap.has_object(self, address: Int) -> Bool {
 
 // Replaces the roots. They and whatever they lead to are what a compaction keeps.
 pub fn ObjectHeap.set_roots(edit self, take roots: List<Address>) {
-  require roots.all(root => @has_object(root))
-
+  if not roots.all(root => @has_object(root)) { panic("a root isn't an object's address") }
   @roots = roots
 }
 
