@@ -1,5 +1,9 @@
 // Finds the objects that the roots lead to.
 //
+// The regions are dealt out to the workers like cards, and only a region's owner marks in it, so
+// the marks need no locks. In each round, a worker follows links for a while, and sets aside those
+// that lead to other workers' regions. Their owners get them in the next round.
+//
 // Links are followed a batch at a time, and not one by one, so that many cache misses overlap.
 
 import parallel
@@ -7,7 +11,17 @@ import ./bitmap { block_words }
 import ./heap { Address, ObjectHeap }
 
 const batch_runs = 4096
-const prefetch_distance = 16
+const prefetch_distance = 32
+const recent_slots = 2048
+
+// Tests make these small, so that a small heap takes many rounds.
+pub data Pacing {
+  // With fewer runs and links than this in hand, one thread follows them. A graph that's long and
+  // thin would otherwise take a round for each link.
+  min_for_threads: Size = 1024,
+  // A worker's round ends once it has followed this many links, which limits what's set aside.
+  round_links: Size = 1 << 18,
+}
 
 // Links in a row that are yet to be followed, as their position and count in one word. A run stays
 // inside one block. So it's never split between regions, and a huge array is many small runs.
@@ -19,98 +33,182 @@ inline fn Run.at(self) -> Size { @packed >> 6 }
 
 inline fn Run.count(self) -> Int { (@packed & 63) + 1 }
 
-// Returns a bitmap of the reachable objects' headers. A thread is only worth waking for `min_share`
-// runs or more, so a graph that's long and thin is followed by one thread.
-pub fn mark(heap: ObjectHeap, threads: Int, min_share: Int = 512) -> List<u64> {
-  require threads >= 1, min_share >= 1
+// While marking, each worker's marks are together, in a zone of `zone_blocks`. `offsets` has what
+// to add to a position in each region to get its bit among all the marks.
+type Deal {
+  workers: Int,
+  zone_blocks: Size,
+  region_shift: Int,
+  owners: List<u8>,
+  offsets: List<Int>,
+}
 
-  var marks = List.filled(heap.tags.headers.size, u64(0))
-  var pending = List<Run>(), found = List<Address>()
-  mark_new(heap.roots, heap.tags.links, edit marks, 0, edit pending)
+fn Deal.new(heap: ObjectHeap, threads: Int) -> Deal {
+  regions = heap.size / heap.region_words + 1
+  workers = min(threads, regions)
+  zone_regions = regions.ceil_div(workers)
+  Deal {
+    workers,
+    zone_blocks: zone_regions * heap.region_words / block_words,
+    region_shift: heap.region_words.trailing_zeros(),
+    owners: List.filled_by(regions, region => u8(region % workers)),
+    offsets: List.filled_by(regions, region => {
+      (region % workers * zone_regions + region / workers - region) * heap.region_words
+    }),
+  }
+}
+
+inline fn Deal.owner(self, at: Size) -> u8 { @owners[at >> @region_shift] }
+
+inline fn Deal.bit(self, at: Size) -> Size { at + @offsets[at >> @region_shift] }
+
+// Returns a bitmap of the reachable objects' headers.
+pub fn mark(heap: ObjectHeap, threads: Int, pacing: Pacing = Pacing {}) -> List<u64> {
+  require 1 <= threads <= 256, pacing.min_for_threads >= 1, pacing.round_links >= 1
+
+  deal = Deal(heap, threads)
+  var marks = List.filled(deal.workers * deal.zone_blocks, u64(0))
+  var pending = List<Run>(), readers = List.filled(deal.workers, Reader {})
+  mark_new(heap, deal, heap.roots, edit marks, 0, edit pending)
   while not pending.is_empty() {
-    workers = if pending.size < 2 * min_share { 1 } else { min(threads, pending.size / min_share) }
-    left = max(pending.size - workers * batch_runs, 0)
-    if workers == 1 {
-      found.clear()
-      each_target(heap, pending[left..], target => found.push(target))
-      pending.truncate(left)
-      mark_new(found, heap.tags.links, edit marks, 0, edit pending)
-    } else {
-      new_runs = follow_in_parallel(heap, pending[left..], workers, edit marks)
-      pending.truncate(left)
-      for runs in new_runs { pending.extend(runs) }
+    if pending.size >= pacing.min_for_threads and deal.workers > 1 {
+      pending = mark_in_rounds(heap, deal, pacing, pending, edit marks, edit readers)
     }
+
+    count = readers[0].read_batch(heap, edit pending)
+    mark_new(heap, deal, readers[0].targets[..count], edit marks, 0, edit pending)
   }
 
-  marks
+  var in_order = List<u64>()
+  in_order.reserve_exact(heap.tags.headers.size)
+  for start in 0..=heap.size by heap.region_words {
+    blocks = min(heap.region_words / block_words, heap.tags.headers.size - in_order.size)
+    in_order.extend(marks[deal.bit(start) / block_words..][..blocks])
+  }
+
+  in_order
 }
 
-// The marks are divided into a zone for each worker, so that they need no locks. First each worker
-// reads its share of the links, and sorts them by zone. Then each marks what its own zone was sent.
-fn follow_in_parallel(
+// Marks on all the workers' threads until there's too little in hand. Returns the runs that are
+// left.
+fn mark_in_rounds(
   heap: ObjectHeap,
+  deal: Deal,
+  pacing: Pacing,
   runs: [Run],
-  workers: Int,
   edit marks: [u64],
-) -> List<List<Run>> {
-  zone_blocks = marks.size.ceil_div(workers)
-  zones = marks.size.ceil_div(zone_blocks)
-  outboxes = parallel.filled_by(workers, worker => {
-    var by_zone = List.filled(zones, List<Address>())
-    share = runs[runs.size * worker / workers..runs.size * (worker + 1) / workers]
-    each_target(heap, share, target => {
-      by_zone[(target - 1) / (zone_blocks * block_words)].push(target)
+  edit readers: [Reader],
+) -> List<Run> {
+  var stacks = List.filled(deal.workers, List<Run>())
+  for run in runs { stacks[deal.owner(run.at())].push(run) }
+
+  // The objects that were set aside in the last round, by sender and then by owner.
+  var mail = List<List<List<Address>>>()
+  loop {
+    var sent = List.filled(deal.workers, List<List<Address>>())
+    parallel.each_index(deal.workers, worker => {
+      edit zone = marks.chunk(worker, deal.zone_blocks)
+
+      // Working in `stacks` itself would have the threads fight over one cache line.
+      var pending = stacks[worker].take()
+      sent[worker] =
+        work_round(heap, deal, pacing, worker, mail, edit zone, edit readers[worker], edit pending)
+      stacks[worker] = pending
     })
 
-    by_zone
-  })
+    mail = sent
+    letters = mail.sum(by_owner => by_owner.sum(objects => objects.size))
+    if letters + stacks.sum(stack => stack.size) < pacing.min_for_threads { break }
+  }
 
-  var new_runs = List.filled(zones, List<Run>())
-  parallel.each_index(zones, zone => {
-    edit zone_marks = marks.chunk_up_to(zone, zone_blocks)
-    zone_start = zone * zone_blocks * block_words
-
-    // Pushing straight to `new_runs` would have the threads fight over one cache line.
-    var pending = List<Run>()
-    for by_zone in outboxes {
-      mark_new(by_zone[zone], heap.tags.links, edit zone_marks, zone_start, edit pending)
-    }
-
-    new_runs[zone] = pending
-  })
-
-  new_runs
+  var left = stacks.flatten()
+  mark_new(heap, deal, mail.flatten().flatten(), edit marks, 0, edit left)
+  left
 }
 
-inline fn each_target(heap: ObjectHeap, runs: [Run], visit: fn(Address)) {
-  for index, run in runs {
-    if runs.get(index + prefetch_distance) is some(later) {
+// Returns the objects that it set aside, by owner.
+fn work_round(
+  heap: ObjectHeap,
+  deal: Deal,
+  pacing: Pacing,
+  worker: Int,
+  mail: [List<List<Address>>],
+  edit zone: [u64],
+  edit reader: Reader,
+  edit pending: List<Run>,
+) -> List<List<Address>> {
+  zone_start = worker * deal.zone_blocks * block_words
+  for by_owner in mail {
+    mark_new(heap, deal, by_owner[worker], edit zone, zone_start, edit pending)
+  }
+
+  var found = List.filled(deal.workers, List<Address>())
+  reader.links_read = 0
+  while reader.links_read < pacing.round_links and not pending.is_empty() {
+    count = reader.read_batch(heap, edit pending)
+    for target in reader.targets[..count] { found[deal.owner(target - 1)].push(target) }
+    mark_new(heap, deal, found[worker], edit zone, zone_start, edit pending)
+    found[worker].clear()
+  }
+
+  found
+}
+
+// Reads links, and drops the empty ones and most repeats. Otherwise all the links to a popular
+// object, such as a shared material, would be sent to its one owner.
+type Reader {
+  recent: [u64; recent_slots] = [0; recent_slots],
+  targets: List<Address> = [],
+  links_read: Int = 0,
+}
+
+// Takes the latest runs. Returns how many objects they lead to, which are the first of `targets`.
+inline fn Reader.read_batch(edit self, heap: ObjectHeap, edit pending: List<Run>) -> Size {
+  left = max(pending.size - batch_runs, 0)
+  @targets.grow_to((pending.size - left) * block_words, 0)
+  edit recent = @recent[..]
+  edit targets = @targets[..]
+  var count: Size = 0, links_read = 0
+  for index in left..pending.size {
+    if pending.get(index + prefetch_distance) is some(later) {
       heap.words_from(later.at()).prefetch(0)
     }
 
+    run = pending[index]
+    links_read += run.count()
     for link in heap.words_from(run.at())[..run.count()] {
-      if link != 0 { visit(Address(link)) }
+      // Whether a link is kept is too hard to predict for a branch.
+      targets[count] = Address(link)
+      count += Int((link != 0) & (recent[Int(link % recent_slots)] != link))
+      recent[Int(link % recent_slots)] = link
     }
   }
+
+  pending.truncate(left)
+  @links_read += links_read
+  count
 }
 
-// Marks each object that isn't marked yet, and adds its links to `pending`. The first bit of
-// `marks` is for the word at `start`.
+// Marks each object that isn't marked yet, and adds its links to `pending`. `marks` may be just one
+// zone, which begins at the bit `start`.
 inline fn mark_new(
+  heap: ObjectHeap,
+  deal: Deal,
   objects: [Address],
-  links: [u64],
   edit marks: [u64],
   start: Size,
   edit pending: List<Run>,
 ) {
+  links = heap.tags.links[..]
   for index, object in objects {
     if objects.get(index + prefetch_distance) is some(later) {
-      marks.prefetch((later - start) / block_words)
+      marks.prefetch((deal.bit(later - 1) - start) >> 6)
       links.prefetch(later / block_words)
     }
 
-    if bitmap.has(marks, object - 1 - start) { continue }
-    bitmap.set(edit marks, object - 1 - start)
+    bit = deal.bit(object - 1) - start
+    if bitmap.has(marks, bit) { continue }
+    bitmap.set(edit marks, bit)
 
     // The links end at the first word that isn't one, which at the latest is the next header.
     var at = object

@@ -11,7 +11,11 @@ test "just the reachable objects are marked, with any number of threads" (seed: 
     }
   }
 
-  for threads in [1, 2, 3, 16] { expect mark(heap, threads, min_share: 1) == expected }
+  for threads in [1, 2, 3, 16] {
+    for min_for_threads in [1, 4] {
+      expect mark(heap, threads, Pacing { min_for_threads, round_links: 1 }) == expected
+    }
+  }
 }
 
 test "a cycle is marked only if a root leads to it" {
