@@ -33,7 +33,8 @@ pub data Compacted {
 // caller has kept is out of date.
 //
 // A thread that would have to wait may use one of `spares` extra buffers, each the size of a
-// region. By default there is one for each thread.
+// region. By default there are two for each thread, since a filled one is held until the chain
+// catches up with it. They're only allocated as they're needed.
 pub fn compact(take old_heap: ObjectHeap, threads: Threads, spares: Size? = none) -> Compacted
     uses parallel.AgendaSlots {
   region_words = old_heap.region_words
@@ -45,7 +46,7 @@ pub fn compact(take old_heap: ObjectHeap, threads: Threads, spares: Size? = none
   longest_chain = moves.longest_chain()
   (regions, spares_used) = sliding.slide(
     take old_heap.regions,
-    Schedule(moves, spares else threads),
+    Schedule(moves, spares else (2 * threads)),
     forwarding,
     tags.links,
     threads,

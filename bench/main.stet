@@ -24,7 +24,7 @@ fn main() -> u8 {
     Console.print("{shape.name}: {shape.about} ({expected.size * 100 / original.size}% live)")
     Console.print("  plain                   {plain_time.ms()} ms")
 
-    for (threads, spares) in [(1, 0), (2, 2), (4, 0), (4, 4)] {
+    for (threads, spares) in [(1, 0), (2, 4), (4, 0), (4, 8)] {
       heap = shapes.build(shape, words, region_words)
       start = Clock.monotonic()
       packed = compactor.compact(heap, threads, spares)
