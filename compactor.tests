@@ -4,11 +4,11 @@ fn load(scene: model.Scene, region_words: RegionWords = 64) -> ObjectHeap {
   ObjectHeap.from_words(scene.words(), scene.root_addresses(), region_words)
 }
 
-test "the packed heap is the survivors, in order" (seed: u64, threads: Threads) {
+test "the packed heap is the survivors, in order" (seed: u64, threads: Threads, spares: Size?) {
   scene = model.random_scene(seed)
   expected = scene.survivors()
   for region_words in [64, 256] {
-    packed = compact(load(scene, region_words), threads).heap
+    packed = compact(load(scene, region_words), threads, spares).heap
     expect packed.words() == expected.words()
     expect packed.roots == expected.root_addresses()
   }

@@ -48,3 +48,9 @@ test "any words are either refused or loaded unchanged" (words: List<u64>, roots
   heap = ObjectHeap.from_words(words, roots, 64) catch _ { return }
   expect heap.words() == words
 }
+
+test "a refusal says where the damage is" {
+  expect "{BadImage.cut_off(2)}" == "the object at 2 runs past the end of the heap"
+  expect "{BadImage.bad_link(7)}" == "the link in word 7 doesn't lead to an object"
+  expect "{BadImage.bad_root(1)}" == "root 1 doesn't lead to an object"
+}
