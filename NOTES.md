@@ -16,3 +16,14 @@
 5. No region is overwritten while its old contents are still needed.
 6. A compaction never uses more spare region buffers than I allowed.
 7. A compaction always finishes, even with no spares.
+
+## Other rules
+- A heap in which no region has to wait has an empty chain. Of several longest chains, the one that
+  ends at the lowest region is returned.
+- `spares_used` is the only part of a result that can differ from run to run. It's 0 on one thread.
+- `threads` is from 1 to 256, and is an upper limit. No more run at once than there are cores.
+- The regions that a compaction empties are freed.
+- An address from before a compaction is refused only if no object has it now. Keep any that you
+  need as roots.
+- In a server's request or an isolated task, Stet runs the work on one thread, and copies each
+  region as it's shared. The result is the same.
