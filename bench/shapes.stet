@@ -93,7 +93,7 @@ fn add_slab(edit heap: ObjectHeap, edit rng: random.Rng, words: Size) -> List<Ad
   [slab]
 }
 
-fn add_object(edit heap: ObjectHeap, edit rng: random.Rng, links: Int, data: Int) -> Address {
+pub fn add_object(edit heap: ObjectHeap, edit rng: random.Rng, links: Int, data: Int) -> Address {
   object = heap.allocate(u32(links), u32(data))
   for index in 0..data { heap.set_data(object, index, rng.next()) }
   object

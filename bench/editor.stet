@@ -1,0 +1,70 @@
+// A scene editor's heap. Its roots are a table of materials, a scene of groups, and the latest undo
+// record.
+
+import compactor { Address, ObjectHeap, RegionWords }
+import random
+import ./shapes { add_object }
+
+const material_count = 1000
+
+// The share of the groups that each step of a working day replaces.
+pub const steps: List<F64> = [0.3, 0.05, 0.05, 0.001, 0.0]
+
+pub fn open_scene(groups: Size, region_words: RegionWords, edit rng: random.Rng) -> ObjectHeap {
+  var heap = ObjectHeap.new(region_words)
+  materials = heap.allocate(material_count, 0)
+  for index in 0..material_count {
+    heap.set_link(materials, index, add_object(edit heap, edit rng, 0, 8))
+  }
+
+  scene = heap.allocate(u32(groups), 0)
+  heap.set_roots([materials, scene, add_object(edit heap, edit rng, 1, 6)])
+  replace_groups(edit heap, 1.0, edit rng)
+  heap
+}
+
+// Replaces each group by a new one, with the chance `share`.
+pub fn replace_groups(edit heap: ObjectHeap, share: F64, edit rng: random.Rng) {
+  [materials, scene, last_undo] = copy heap.roots else panic("a scene has three roots")
+  var undo = last_undo
+  for index in 0..heap.link_count(scene) {
+    if rng.chance(share) {
+      heap.set_link(scene, index, add_group(edit heap, materials, edit undo, edit rng))
+    }
+  }
+
+  heap.set_roots([materials, scene, undo])
+}
+
+fn add_group(
+  edit heap: ObjectHeap,
+  materials: Address,
+  edit undo: Address,
+  edit rng: random.Rng,
+) -> Address {
+  node_count = 1 + rng.below(400)
+  group = heap.allocate(u32(node_count), 0)
+  for index in 0..node_count {
+    node = add_object(edit heap, edit rng, 3, rng.below(16))
+    heap.set_link(group, index, node)
+    heap.set_link(node, 0, group)
+    heap.set_link(node, 1, heap.link(materials, rng.below(material_count)))
+    if mesh_words(edit rng) is some(words) {
+      heap.set_link(node, 2, add_object(edit heap, edit rng, 0, words))
+    }
+
+    if rng.below(25) == 0 {
+      record = add_object(edit heap, edit rng, 1, 6)
+      heap.set_link(record, 0, undo)
+      undo = record
+    }
+  }
+
+  group
+}
+
+fn mesh_words(edit rng: random.Rng) -> Int? {
+  if rng.below(100_000) == 0 { return 1 + rng.below(1_000_000) }
+  if rng.below(250) == 0 { return 1 + rng.below(3000) }
+  none
+}
