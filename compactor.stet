@@ -48,7 +48,6 @@ pub fn compact(take old_heap: ObjectHeap, threads: Threads, spares: Size? = none
     take old_heap.regions,
     Schedule(moves, spares else (2 * threads)),
     forwarding,
-    tags.links,
     threads,
   )
   packed = ObjectHeap.from_parts(region_words, forwarding.live_words, roots, regions, tags)

@@ -5,6 +5,7 @@
 // words in its high half.
 
 import ./bitmap
+import ./region { Extent, Region, data_in, links_in, note_header }
 
 // An object's address is the position of the word after its header. So no object has the address
 // 0, which is what an empty link holds.
@@ -22,7 +23,7 @@ pub unique type ObjectHeap {
   pub readonly size: Size = 0,
   pub readonly roots: List<Address> = [],
   // The words past `size` are all 0.
-  internal regions: List<List<u64>> = [],
+  internal regions: List<Region> = [],
   internal tags: Tags = Tags { headers: [0], links: [0] },
 }
 
@@ -84,7 +85,7 @@ internal fn ObjectHeap.from_parts(
   region_words: RegionWords,
   size: Size,
   take roots: List<Address>,
-  take regions: List<List<u64>>,
+  take regions: List<Region>,
   take tags: Tags,
 ) -> ObjectHeap {
   ObjectHeap { region_words, size, roots, regions, tags }
@@ -95,18 +96,28 @@ pub fn ObjectHeap.allocate(edit self, link_count: u32, data_count: u32) -> Addre
   header = @size
   object = header + 1
   @size = object + link_count + data_count
-  while @regions.size * @region_words < @size { @regions.push(List.filled(@region_words, u64(0))) }
+  while @regions.size * @region_words < @size {
+    start = @regions.size * @region_words
+    var added = Region(@region_words)
+    if start > header {
+      added.overhang = Extent { links_end: object + link_count, end: @size }.rest_from(start)
+    }
+
+    @regions.push(added)
+  }
+
   @tags.headers.grow_to(bitmap.blocks_for(@size), 0)
   @tags.links.grow_to(bitmap.blocks_for(@size), 0)
 
   @store(header, (u64(data_count) << 32) | u64(link_count))
+  note_header(edit @regions[@region_of(header)].first_headers, @offset_of(header))
   bitmap.set(edit @tags.headers, header)
   for at in object..object + link_count { bitmap.set(edit @tags.links, at) }
   object
 }
 
 pub fn ObjectHeap.has_object(self, address: Int) -> Bool {
-  1 <= address <= @size and bitmap.has(@tags.headers, address - 1)
+  1 <= address <= @size and @regions[@region_of(address - 1)].has_header(@offset_of(address - 1))
 }
 
 // Replaces the roots. They and whatever they lead to are what a compaction keeps.
@@ -157,21 +168,23 @@ pub fn ObjectHeap.set_data(edit self, object: Address, index: Size, value: u64) 
 pub fn ObjectHeap.words(self) -> List<u64> {
   var words = List<u64>()
   words.reserve_exact(@size)
-  for region in @regions { words.extend(region.first_items(@size - words.size)) }
+  for region in @regions { words.extend(region.words.first_items(@size - words.size)) }
   words
 }
 
 // Returns the words from `at` to the end of its region.
 internal inline fn ObjectHeap.words_from(self, at: Size) -> [u64] {
-  @regions[at >> @region_words.trailing_zeros()][at & (@region_words - 1)..]
+  @regions[@region_of(at)].words[@offset_of(at)..]
 }
 
 inline fn ObjectHeap.load(self, at: Size) -> u64 { @words_from(at)[0] }
 
 inline fn ObjectHeap.store(edit self, at: Size, word: u64) {
-  @regions[at >> @region_words.trailing_zeros()][at & (@region_words - 1)] = word
+  @regions[@region_of(at)].words[@offset_of(at)] = word
 }
 
-fn links_in(header: u64) -> u32 { u32.wrap(header) }
+internal inline fn ObjectHeap.region_of(self, at: Size) -> Size {
+  at >> @region_words.trailing_zeros()
+}
 
-fn data_in(header: u64) -> u32 { u32(header >> 32) }
+internal inline fn ObjectHeap.offset_of(self, at: Size) -> Size { at & (@region_words - 1) }

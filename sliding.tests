@@ -3,7 +3,6 @@ import ./heap { ObjectHeap }
 import ./marking
 import ./model
 import ./plan { Plan }
-import ./tagging
 
 type Few = Size where it <= 5
 
@@ -18,7 +17,6 @@ test "the heap is the same however the threads' steps interleave" (
   scene = model.random_scene(seed)
   objects = ObjectHeap.from_words(scene.words(), scene.root_addresses(), 64)
   forwarding = Forwarding(objects.tags.headers, marking.mark(objects, 1), objects.size)
-  links = tagging.packed_tags(objects.tags, forwarding, 1).links
   moves = Plan(forwarding.live_counts(objects.size, 64), 64)
   var state = Slide(objects.regions, Schedule(moves, spares))
 
@@ -29,7 +27,7 @@ test "the heap is the same however the threads' steps interleave" (
     if is_idle or (started.size + filled.size <= others and rng.chance(0.6)) {
       if state.next() is some(job) { started.push(job) } else if is_idle { break }
     } else if not started.is_empty() and (filled.is_empty() or rng.chance(0.5)) {
-      filled.push(filling.fill(started.swap_remove(rng.below(started.size)), forwarding, links))
+      filled.push(filling.fill(started.swap_remove(rng.below(started.size)), forwarding))
     } else {
       state.finish(filled.swap_remove(rng.below(filled.size)))
     }
@@ -41,8 +39,7 @@ test "the heap is the same however the threads' steps interleave" (
   }
 
   // Even the unused end of the last region is the same, whichever buffer it was filled in.
-  var expected = scene.survivors().words()
-  expected.grow_to(expected.size.round_up(64), 0)
-  expect state.packed.flatten() == expected
+  expected = ObjectHeap.from_words(scene.survivors().words(), [], 64)
+  expect state.packed == expected.regions.map(contents => some(contents))
   expect state.spares_made <= spares
 }

@@ -1,0 +1,75 @@
+// One region of a heap, with what it takes to find its objects without reading any other region.
+// An offset counts words from the region's start.
+
+// A card is the words that share one item of `first_headers`.
+const card_words = 64
+const no_header = u8(card_words)
+
+// The offsets at which an object's links and the whole object end. They may be past the region's
+// end.
+pub data Extent { links_end: Size = 0, end: Size = 0 }
+
+pub inline fn Extent.new(header_at: Size, header: u64) -> Extent {
+  links_end = header_at + 1 + links_in(header)
+  Extent { links_end, end: links_end + data_in(header) }
+}
+
+// Returns what's left of an object from `offset`, as if a region began there.
+pub fn Extent.rest_from(self, offset: Size) -> Extent {
+  require offset <= @end
+
+  Extent { links_end: max(@links_end - offset, 0), end: @end - offset }
+}
+
+pub inline fn links_in(header: u64) -> u32 { u32.wrap(header) }
+
+pub inline fn data_in(header: u64) -> u32 { u32(header >> 32) }
+
+pub data Region {
+  words: List<u64>,
+  // Where in each card its first header is. The others are found by stepping from that one.
+  first_headers: List<u8>,
+  // The rest of an object whose header is in an earlier region. It's empty if there's none.
+  overhang: Extent = Extent {},
+}
+
+pub fn Region.new(region_words: Size) -> Region {
+  Region {
+    words: List.filled(region_words, u64(0)),
+    first_headers: List.filled(region_words / card_words, no_header),
+  }
+}
+
+pub fn Region.forget_headers(edit self) { @first_headers.fill(no_header) }
+
+pub inline fn note_header(edit first_headers: [u8], offset: Size) {
+  edit first = first_headers[offset / card_words]
+  first = min(first, u8(offset % card_words))
+}
+
+// `offset` has to be in use, since the zeros past a heap's end look like headers.
+pub inline fn Region.has_header(self, offset: Size) -> Bool {
+  var at = @first_header(offset / card_words)
+  while at < offset { at = @extent(at).end }
+  at == offset
+}
+
+// Returns the overhang that a region would have if it began at `offset`.
+pub fn Region.overhang_at(self, offset: Size) -> Extent {
+  var extent = @overhang
+  if extent.end < offset {
+    var card = offset / card_words
+    while @first_headers[card] == no_header or @first_header(card) >= offset { card -= 1 }
+    extent = @extent(@first_header(card))
+    while extent.end < offset { extent = @extent(extent.end) }
+  }
+
+  extent.rest_from(offset)
+}
+
+pub inline fn Region.extent(self, header_at: Size) -> Extent {
+  Extent(header_at, @words[header_at])
+}
+
+// It's the end of the card if that has no header.
+inline fn Region.first_header(self, card: Size) -> Size { card * card_words + @first_headers[card] }
