@@ -7,6 +7,20 @@ pub fn blocks_for(words: Size) -> Size { words / block_words + 1 }
 
 pub inline fn bit_for(at: Size) -> u64 { u64(1) << (at % block_words) }
 
+// Returns a mask of the words before `at` in its block.
+pub inline fn bits_below(at: Size) -> u64 { bit_for(at) - 1 }
+
+pub inline fn all_if(condition: Bool) -> u64 { 0 -% u64(condition) }
+
+// Calls `visit` with the position of each set bit, from the lowest.
+pub inline fn each_bit(mask: u64, visit: fn(Size)) {
+  var left = mask
+  while left != 0 {
+    visit(left.trailing_zeros())
+    left &= left - 1
+  }
+}
+
 pub inline fn has(bits: [u64], at: Size) -> Bool { (bits[at / block_words] & bit_for(at)) != 0 }
 
 pub inline fn set(edit bits: [u64], at: Size) { bits[at / block_words] |= bit_for(at) }
