@@ -38,11 +38,15 @@ pub data Compacted {
 pub fn compact(take old_heap: ObjectHeap, threads: Threads, spares: Size? = none) -> Compacted
     uses parallel.AgendaSlots {
   region_words = old_heap.region_words
-  forwarding = Forwarding(old_heap.tags.headers, marking.mark(old_heap, threads), old_heap.size)
-  tags = tagging.packed_tags(old_heap.tags, forwarding, threads)
+  forwarding = Forwarding.of_marks(
+    old_heap.tags.headers,
+    marking.mark(old_heap, threads),
+    old_heap.size,
+    region_words,
+  )
   roots = old_heap.roots.map(root => forwarding.new_position(root))
 
-  moves = Plan(forwarding.live_counts(old_heap.size, region_words), region_words)
+  moves = Plan(forwarding.live_counts(old_heap.regions.size), region_words)
   longest_chain = moves.longest_chain()
   (regions, spares_used) = sliding.slide(
     take old_heap.regions,
@@ -50,6 +54,7 @@ pub fn compact(take old_heap: ObjectHeap, threads: Threads, spares: Size? = none
     forwarding,
     threads,
   )
+  tags = tagging.tags_of(regions, forwarding.live_words, region_words)
   packed = ObjectHeap.from_parts(region_words, forwarding.live_words, roots, regions, tags)
   Compacted { heap: packed, longest_chain, spares_used }
 }

@@ -3,7 +3,7 @@
 // Each word lands in just one destination, and only that one's job corrects it. A region's overhang
 // says which of its first words are links, so the pieces of a split object don't need each other.
 
-import ./forwarding { Forwarding }
+import ./forwarding { Forwarding, Stretch }
 import ./region { Extent, Region, note_header }
 
 // Words are moved and corrected this many at a time, so that they're still in the nearest cache,
@@ -22,35 +22,43 @@ pub data Filled { destination: Size, contents: Region }
 
 // The first `filled` words have been moved in, and the first `corrected` of those are finished.
 // `latest` is the last object that begins among the finished ones.
-type Filler { region: Region, latest: Extent, filled: Size = 0, corrected: Size = 0 }
+type Filler {
+  destination: Size,
+  region: Region,
+  latest: Extent,
+  stretch: Stretch = Stretch {},
+  filled: Size = 0,
+  corrected: Size = 0,
+}
 
 // The job's sources are let go when this returns.
-pub fn fill(take job: Job, forwarding: Forwarding) -> Filled {
-  region_words = job.buffer.words.size
-  (start, end) = forwarding.old_range(job.destination, region_words)
-  own_start = job.destination * region_words
-  has_own_words = job.is_in_place and start < own_start + region_words
+pub simd fn fill(take job: Job, forwarding: Forwarding) -> Filled {
+  own = forwarding.range_for(job.destination, job.destination)
+  has_own_words = job.is_in_place and own.0 < own.1
   overhang = if has_own_words {
-    job.buffer.overhang_at(start % region_words)
+    job.buffer.overhang_at(own.0)
   } else {
-    job.sources[0].contents.overhang_at(start % region_words)
+    first = job.sources[0]
+    first.contents.overhang_at(forwarding.range_for(first.region, job.destination).0)
   }
 
-  var filler = Filler { region: take job.buffer, latest: overhang }
+  var filler = Filler { destination: job.destination, region: take job.buffer, latest: overhang }
   filler.region.overhang = overhang
   filler.region.forget_headers()
 
   // The region's own words come first, and get out of the way of the rest.
   if has_own_words {
-    forwarding.each_run(start, min(end, own_start + region_words), (at, count) => {
-      filler.slide_down(at - own_start, count, forwarding)
+    filler.add_runs(job.destination, forwarding, (edit words, from, to, size) => {
+      prefetch_after(words, from, size)
+      if from != to { words.copy_items(from, to, size) }
     })
   }
 
   for source in job.sources {
-    base = source.region * region_words
-    forwarding.each_run(max(start, base), min(end, base + region_words), (at, count) => {
-      filler.gather(source.contents.words, at - base, count, forwarding)
+    old_words = source.contents.words[..]
+    filler.add_runs(source.region, forwarding, (edit words, from, to, size) => {
+      prefetch_after(old_words, from, size)
+      words[to..to + size].copy_from(old_words[from..from + size])
     })
   }
 
@@ -59,40 +67,32 @@ pub fn fill(take job: Job, forwarding: Forwarding) -> Filled {
   Filled { destination: job.destination, contents: take filler.region }
 }
 
-inline fn Filler.slide_down(edit self, start: Size, count: Size, forwarding: Forwarding) {
-  @add_run(start, count, forwarding, (edit words, from, to, size) => {
-    for ahead in 0..size by line_words { words.prefetch(from + ahead + prefetch_words) }
-    if from != to { words.copy_items(from, to, size) }
-  })
+inline fn prefetch_after(words: [u64], from: Size, size: Size) {
+  for at in from..from + size by line_words { words.prefetch(at + prefetch_words) }
 }
 
-inline fn Filler.gather(
+// Adds the words that `source` has for this destination, by calling `move(words, from, to, size)`
+// for each batch of them.
+inline fn Filler.add_runs(
   edit self,
-  source: [u64],
-  start: Size,
-  count: Size,
-  forwarding: Forwarding,
-) {
-  @add_run(start, count, forwarding, (edit words, from, to, size) => {
-    for ahead in 0..size by line_words { source.prefetch(from + ahead + prefetch_words) }
-    words[to..to + size].copy_from(source[from..from + size])
-  })
-}
-
-// Adds a run of live words, by calling `move(words, from, to, size)` for each batch of them.
-inline fn Filler.add_run(
-  edit self,
-  start: Size,
-  count: Size,
+  source: Size,
   forwarding: Forwarding,
   move: fn(edit [u64], Size, Size, Size),
 ) {
-  for from in start..start + count by batch_words {
-    size = min(batch_words, start + count - from)
-    move(edit @region.words, from, @filled, size)
-    @filled += size
-    if @filled - @corrected >= batch_words { @correct(forwarding) }
-  }
+  base = source * forwarding.region_words
+  (first, last) = forwarding.range_for(source, @destination)
+  forwarding.live_in(source).each_run(first, last, (start, end) => {
+    if end - start >= batch_words {
+      @stretch = forwarding.stretch_around(base + start, base + end)
+    }
+
+    for from in start..end by batch_words {
+      size = min(batch_words, end - from)
+      move(edit @region.words, from, @filled, size)
+      @filled += size
+      if @filled - @corrected >= batch_words or end - start >= batch_words { @correct(forwarding) }
+    }
+  })
 }
 
 // Steps through the objects that have been moved in since the last call, to correct their links
@@ -101,9 +101,19 @@ simd fn Filler.correct(edit self, forwarding: Forwarding) {
   edit words = @region.words[..@filled]
   edit first_headers = @region.first_headers[..]
   var at = @corrected, extent = @latest
+  first_dead = u64(forwarding.first_dead)
+  (start, size, distance) = (u64(@stretch.start), u64(@stretch.size), u64(@stretch.distance))
   loop {
     for index in at..min(extent.links_end, words.size) {
-      words[index] = u64(forwarding.new_position(Size(words[index])))
+      link = words[index]
+      if link <= first_dead { continue }
+
+      // A link below `start` wraps around, and so fails the test too.
+      words[index] = if link -% start <= size {
+        link - distance
+      } else {
+        u64(forwarding.new_position(Size(link)))
+      }
     }
 
     if extent.end >= words.size { break }

@@ -2,29 +2,58 @@
 // survivors keep their order, and a link can be corrected without reading the object that it leads
 // to, which another thread may be moving.
 
-import masks
 import ./bitmap { block_words, low_bits }
+import ./live_words { LiveWords }
 
-// The two halves are side by side so that correcting a link takes one cache miss.
-type Block { live: u64, live_before: Size }
+type Source { live: LiveWords, live_before: Size }
 
-pub type Forwarding { blocks: List<Block>, pub readonly live_words: Size }
+pub type Forwarding {
+  pub readonly region_words: Size,
+  sources: List<Source>,
+  pub readonly live_words: Size,
+  // The position of the first dead word. No address up to here changes.
+  pub readonly first_dead: Size,
+}
 
-// `marks` has the headers of the objects that survive, in a heap of `size` words.
-pub fn Forwarding.new(headers: [u64], marks: [u64], size: Size) -> Forwarding {
-  require headers.size == bitmap.blocks_for(size), marks.size == headers.size
+// The addresses from `start` to `start + size` inclusive, which all go down by `distance`. Most
+// links are short, and one that stays inside its stretch is corrected by a subtraction.
+pub data Stretch { start: Size = 0, size: Size = 0, distance: Size = 0 }
 
-  var blocks = List<Block>(), live_words = 0, carry = false
-  blocks.reserve_exact(marks.size)
-  for index, marked in marks {
-    in_heap = low_bits(min(size - index * block_words, block_words))
-    live = spread_marks(headers[index], marked, carry) & in_heap
-    blocks.push(Block { live, live_before: live_words })
-    live_words += live.count_ones()
-    carry = live >> 63 == 1
+// `regions` has each region's live words. It covers the position just past the heap's last word,
+// since that can be an object's address.
+pub fn Forwarding.new(take regions: List<LiveWords>, region_words: Size) -> Forwarding {
+  var sources = List<Source>(), live_words = 0, first_dead = 0
+  sources.reserve_exact(regions.size)
+  for live in take regions {
+    if first_dead == sources.size * region_words { first_dead += live.find(false, 0, region_words) }
+    live_before = live_words
+    live_words += live.count
+    sources.push(Source { live, live_before })
   }
 
-  Forwarding { blocks, live_words }
+  Forwarding { region_words, sources, live_words, first_dead }
+}
+
+// `marks` has the headers of the objects that survive, in a heap of `size` words.
+pub fn Forwarding.of_marks(
+  headers: [u64],
+  marks: [u64],
+  size: Size,
+  region_words: Size,
+) -> Forwarding {
+  var regions = List<LiveWords>(), carry = false
+  for first in 0..marks.size by region_words / block_words {
+    var bits = List.filled(region_words / block_words, u64(0))
+    for index in first..min(first + bits.size, marks.size) {
+      in_heap = low_bits(min(size - index * block_words, block_words))
+      bits[index - first] = spread_marks(headers[index], marks[index], carry) & in_heap
+      carry = bits[index - first] >> 63 == 1
+    }
+
+    regions.push(LiveWords(bits))
+  }
+
+  Forwarding(regions, region_words)
 }
 
 // Returns a block's live words. `carry` says whether the word before the block is live.
@@ -51,51 +80,51 @@ inline fn spread_marks(headers: u64, marks: u64, carry: Bool) -> u64 {
 // Returns the number of live words before `at`. That's also the new address of the object at `at`,
 // and it leaves an empty link's 0 as it is.
 pub inline fn Forwarding.new_position(self, at: Size) -> Size {
-  block = @blocks[at / block_words]
-  block.live_before + (block.live & (bitmap.bit_for(at) - 1)).count_ones()
+  source = @sources[at >> @region_words.trailing_zeros()]
+  source.live_before + source.live.count_before(at & (@region_words - 1))
 }
 
-// Counts the live words in each region of a heap of `size` words.
-pub fn Forwarding.live_counts(self, size: Size, region_words: Size) -> List<Size> {
-  List.filled_by(size.ceil_div(region_words), region => {
-    start = region * region_words
-    Size(@new_position(min(start + region_words, size)) - @new_position(start))
-  })
-}
-
-// Cuts the packed heap into parts of `part_words`, and returns the start and the end of the range
-// that holds one part's words now.
-pub fn Forwarding.old_range(self, part: Size, part_words: Size) -> (Size, Size) {
-  end = min((part + 1) * part_words, @live_words)
-  (@old_position(part * part_words), @old_position(end - 1) + 1)
-}
-
-// Returns where the word that goes to `position` is now.
-fn Forwarding.old_position(self, position: Size) -> Size {
-  require position < @live_words
-
-  index = @blocks.partition_point(block => block.live_before <= position) - 1
-  var live = @blocks[index].live
-  for _ in @blocks[index].live_before..position { live = masks.clear_first_set_bit(live) }
-  index * block_words + masks.first_set_bit(live)
-}
-
-// Calls `visit(at, count)` for each run of live words in `start..end`, in order. A run that crosses
-// the edge of a block is cut there.
-pub inline fn Forwarding.each_run(self, start: Size, end: Size, visit: fn(Size, Int)) {
-  require start <= end
-
-  for index in start / block_words..end.ceil_div(block_words) {
-    base = index * block_words
-    in_range = low_bits(min(end - base, block_words)) & ~low_bits(max(start - base, 0))
-    var live = @blocks[index].live & in_range
-    while live != 0 {
-      first = live.trailing_zeros()
-
-      // This clears the run, and sets the bit after it.
-      past_run = live +% (u64(1) << first)
-      visit(base + first, past_run.trailing_zeros() - first)
-      live &= past_run
-    }
+// Returns a stretch that covers the live words `start..end`. A region's edge may have cut them from
+// a longer run, so it takes in some thousands of words more on each side if it can.
+pub simd fn Forwarding.stretch_around(self, start: Size, end: Size) -> Stretch {
+  distance = @dead_before(start)
+  var low = start, high = end
+  for bit in reverse 7..13 {
+    (lower, higher) = (low - (1 << bit), high + (1 << bit))
+    if lower >= 0 and @dead_before(lower) == distance { low = lower }
+    if higher < @sources.size * @region_words and @dead_before(higher) == distance { high = higher }
   }
+
+  Stretch { start: low, size: high - low, distance }
+}
+
+inline fn Forwarding.dead_before(self, at: Size) -> Size { at - @new_position(at) }
+
+pub fn Forwarding.live_in(self, region: Size) -> read LiveWords { @sources[region].live }
+
+// Counts the live words in each of the first `regions` regions.
+pub fn Forwarding.live_counts(self, regions: Size) -> List<Size> {
+  @sources[..regions].map(source => source.live.count)
+}
+
+// Returns the range of offsets in `region` whose live words go to `destination`.
+pub fn Forwarding.range_for(self, region: Size, destination: Size) -> (Size, Size) {
+  start = destination * @region_words
+  (@first_offset(region, start), @first_offset(region, start + @region_words))
+}
+
+// Returns the offset of a region's first live word that goes to `position` or later, or the
+// region's size if there's none.
+simd fn Forwarding.first_offset(self, region: Size, position: Size) -> Size {
+  source = @sources[region]
+  skipped = max(position - source.live_before, 0)
+  if skipped >= source.live.count { return @region_words }
+
+  var offset: Size = 0
+  for bit in reverse 0..@region_words.trailing_zeros() {
+    further = offset + (1 << bit)
+    if source.live.count_before(further) <= skipped { offset = further }
+  }
+
+  offset
 }
