@@ -9,7 +9,6 @@ import ./marking
 import ./plan { Plan }
 import ./schedule { Schedule }
 import ./sliding
-import ./tagging
 
 pub type ObjectHeap = heap.ObjectHeap
 pub type Address = heap.Address
@@ -38,12 +37,7 @@ pub data Compacted {
 pub fn compact(take old_heap: ObjectHeap, threads: Threads, spares: Size? = none) -> Compacted
     uses parallel.AgendaSlots {
   region_words = old_heap.region_words
-  forwarding = Forwarding.of_marks(
-    old_heap.tags.headers,
-    marking.mark(old_heap, threads),
-    old_heap.size,
-    region_words,
-  )
+  forwarding = Forwarding(marking.mark(old_heap, threads), region_words)
   roots = old_heap.roots.map(root => forwarding.new_position(root))
 
   moves = Plan(forwarding.live_counts(old_heap.regions.size), region_words)
@@ -54,7 +48,6 @@ pub fn compact(take old_heap: ObjectHeap, threads: Threads, spares: Size? = none
     forwarding,
     threads,
   )
-  tags = tagging.tags_of(regions, forwarding.live_words, region_words)
-  packed = ObjectHeap.from_parts(region_words, forwarding.live_words, roots, regions, tags)
+  packed = ObjectHeap.from_parts(region_words, forwarding.live_words, roots, regions)
   Compacted { heap: packed, longest_chain, spares_used }
 }

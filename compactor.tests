@@ -11,6 +11,9 @@ test "the packed heap is the survivors, in order" (seed: u64, threads: Threads, 
     packed = compact(load(scene, region_words), threads, spares).heap
     expect packed.words() == expected.words()
     expect packed.roots == expected.root_addresses()
+
+    // Its cards and overhangs are those of a heap that only ever had the survivors.
+    expect packed.regions == load(expected, region_words).regions
   }
 }
 

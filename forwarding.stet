@@ -2,7 +2,6 @@
 // survivors keep their order, and a link can be corrected without reading the object that it leads
 // to, which another thread may be moving.
 
-import ./bitmap { block_words, low_bits }
 import ./live_words { LiveWords }
 
 type Source { live: LiveWords, live_before: Size }
@@ -32,49 +31,6 @@ pub fn Forwarding.new(take regions: List<LiveWords>, region_words: Size) -> Forw
   }
 
   Forwarding { region_words, sources, live_words, first_dead }
-}
-
-// `marks` has the headers of the objects that survive, in a heap of `size` words.
-pub fn Forwarding.of_marks(
-  headers: [u64],
-  marks: [u64],
-  size: Size,
-  region_words: Size,
-) -> Forwarding {
-  var regions = List<LiveWords>(), carry = false
-  for first in 0..marks.size by region_words / block_words {
-    var bits = List.filled(region_words / block_words, u64(0))
-    for index in first..min(first + bits.size, marks.size) {
-      in_heap = low_bits(min(size - index * block_words, block_words))
-      bits[index - first] = spread_marks(headers[index], marks[index], carry) & in_heap
-      carry = bits[index - first] >> 63 == 1
-    }
-
-    regions.push(LiveWords(bits))
-  }
-
-  Forwarding(regions, region_words)
-}
-
-// Returns a block's live words. `carry` says whether the word before the block is live.
-inline fn spread_marks(headers: u64, marks: u64, carry: Bool) -> u64 {
-  // A header is live if it's marked, and any other word is live if the word before it is.
-  claim every k in 0..64 {
-    has_bit(result, k)
-      == if has_bit(headers, k) {
-        has_bit(marks, k)
-      } else if k == 0 {
-        carry
-      } else {
-        has_bit(result, k - 1)
-      }
-  }
-
-  // Adding 1 at the start of a live object's body clears all of it, and stops at the next header.
-  bodies = ~headers
-  live_headers = marks & headers
-  live_bodies = bodies & ((live_headers <<% 1) | u64(carry))
-  live_headers | (bodies & ~(bodies +% live_bodies))
 }
 
 // Returns the number of live words before `at`. That's also the new address of the object at `at`,

@@ -4,7 +4,7 @@ import ./model
 
 fn forwarding_for(scene: model.Scene) -> Forwarding {
   heap = ObjectHeap.from_words(scene.words(), scene.root_addresses(), 64)
-  Forwarding.of_marks(heap.tags.headers, marking.mark(heap, 1), heap.size, 64)
+  Forwarding(marking.mark(heap, 1), 64)
 }
 
 test "a word goes just after the live words before it" (seed: u64) {

@@ -24,12 +24,7 @@ pub unique type ObjectHeap {
   pub readonly roots: List<Address> = [],
   // The words past `size` are all 0.
   internal regions: List<Region> = [],
-  internal tags: Tags = Tags { headers: [0], links: [0] },
 }
-
-// Bitmaps of the words that are headers and the words that are links. With these, any piece of an
-// object can be understood without its header, which may be in another thread's region.
-internal data Tags { headers: List<u64>, links: List<u64> }
 
 // These hold the object's address, the link's position in the words, and the root's index.
 pub type BadImage = cut_off(Address) | bad_link(Size) | bad_root(Size)
@@ -65,12 +60,16 @@ pub fn ObjectHeap.from_words(
     for at in object..heap.size { heap.store(at, words[at]) }
   }
 
-  for at, word in words {
-    if bitmap.has(heap.tags.links, at) and word != 0 {
-      if not (Int.of(word) is some(target) and heap.has_object(target)) {
+  var header_at: Size = 0
+  while header_at < words.size {
+    extent = Extent(header_at, words[header_at])
+    for at in header_at + 1..extent.links_end {
+      if words[at] != 0 and not (Int.of(words[at]) is some(target) and heap.has_object(target)) {
         fail BadImage.bad_link(at)
       }
     }
+
+    header_at = extent.end
   }
 
   if roots.find_where(root => not heap.has_object(root)) is some(index) {
@@ -86,9 +85,8 @@ internal fn ObjectHeap.from_parts(
   size: Size,
   take roots: List<Address>,
   take regions: List<Region>,
-  take tags: Tags,
 ) -> ObjectHeap {
-  ObjectHeap { region_words, size, roots, regions, tags }
+  ObjectHeap { region_words, size, roots, regions }
 }
 
 // Adds an object at the end of the heap. Its links start out empty, and its data as 0.
@@ -106,13 +104,8 @@ pub fn ObjectHeap.allocate(edit self, link_count: u32, data_count: u32) -> Addre
     @regions.push(added)
   }
 
-  @tags.headers.grow_to(bitmap.blocks_for(@size), 0)
-  @tags.links.grow_to(bitmap.blocks_for(@size), 0)
-
   @store(header, (u64(data_count) << 32) | u64(link_count))
   note_header(edit @regions[@region_of(header)].first_headers, @offset_of(header))
-  bitmap.set(edit @tags.headers, header)
-  for at in object..object + link_count { bitmap.set(edit @tags.links, at) }
   object
 }
 
@@ -172,12 +165,13 @@ pub fn ObjectHeap.words(self) -> List<u64> {
   words
 }
 
-// Returns the words from `at` to the end of its region.
-internal inline fn ObjectHeap.words_from(self, at: Size) -> [u64] {
-  @regions[@region_of(at)].words[@offset_of(at)..]
+internal inline fn ObjectHeap.prefetch(self, at: Size) {
+  @regions[@region_of(at)].words.prefetch(@offset_of(at))
 }
 
-inline fn ObjectHeap.load(self, at: Size) -> u64 { @words_from(at)[0] }
+internal inline fn ObjectHeap.load(self, at: Size) -> u64 {
+  @regions[@region_of(at)].words[@offset_of(at)]
+}
 
 inline fn ObjectHeap.store(edit self, at: Size, word: u64) {
   @regions[@region_of(at)].words[@offset_of(at)] = word

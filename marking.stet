@@ -1,221 +1,217 @@
-// Finds the objects that the roots lead to.
+// Finds the words of the objects that the roots lead to.
 //
-// The regions are dealt out to the workers like cards, and only a region's owner marks in it, so
-// the marks need no locks. In each round, a worker follows links for a while, and sets aside those
-// that lead to other workers' regions. Their owners get them in the next round.
-//
-// Links are followed a batch at a time, and not one by one, so that many cache misses overlap.
+// Neighboring regions make up a zone. A thread takes a zone that has letters waiting, along with
+// its marks, so those need no locks. It gives them back with the letters that it has for other
+// zones.
 
 import parallel
-import ./bitmap { block_words }
 import ./heap { Address, ObjectHeap }
+import ./live_words { LiveWords }
+import ./tracing { Marks, Tracer }
 
-const batch_runs = 4096
-const prefetch_distance = 32
-const recent_slots = 2048
+// There are many more zones than threads, so that no thread is left with much to do at the end.
+const zones_per_thread = 24
 
-// Tests make these small, so that a small heap takes many rounds.
+// Tests make these small, so that a small heap takes many jobs.
 pub data Pacing {
-  // With fewer runs and links than this in hand, one thread follows them. A graph that's long and
-  // thin would otherwise take a round for each link.
-  min_for_threads: Size = 1024,
-  // A worker's round ends once it has followed this many links, which limits what's set aside.
-  round_links: Size = 1 << 18,
+  // With fewer letters than this in hand, one thread delivers them. A graph that's long and thin
+  // would otherwise take a job for each link.
+  min_for_threads: Size = 512,
+  // A job stops once it has sent this many letters beyond twice those that it got, which limits how
+  // fast they can pile up.
+  job_letters: Size = 1 << 16,
 }
 
-// Links in a row that are yet to be followed, as their position and count in one word. A run stays
-// inside one block. So it's never split between regions, and a huge array is many small runs.
-type Run { packed: Int }
+// The letters for one zone, in the bundles that they were sent in.
+type Mail = List<List<Address>>
 
-inline fn Run.new(at: Size, count: Int) -> Run { Run { packed: at * block_words + count - 1 } }
-
-inline fn Run.at(self) -> Size { @packed >> 6 }
-
-inline fn Run.count(self) -> Int { (@packed & 63) + 1 }
-
-// While marking, each worker's marks are together, in a zone of `zone_blocks`. `offsets` has what
-// to add to a position in each region to get its bit among all the marks.
-type Deal {
-  workers: Int,
-  zone_blocks: Size,
-  region_shift: Int,
-  owners: List<u8>,
-  offsets: List<Int>,
+// A zone has `1 << zone_shift` regions. Its marks are none while a job has them.
+type Marking {
+  zone_shift: Int,
+  marks: List<List<Marks>?>,
+  mail: List<Mail>,
+  letter_count: Int = 0,
+  next_zone: Size = 0,
 }
 
-fn Deal.new(heap: ObjectHeap, threads: Int) -> Deal {
-  regions = heap.size / heap.region_words + 1
-  workers = min(threads, regions)
-  zone_regions = regions.ceil_div(workers)
-  Deal {
-    workers,
-    zone_blocks: zone_regions * heap.region_words / block_words,
-    region_shift: heap.region_words.trailing_zeros(),
-    owners: List.filled_by(regions, region => u8(region % workers)),
-    offsets: List.filled_by(regions, region => {
-      (region % workers * zone_regions + region / workers - region) * heap.region_words
-    }),
-  }
-}
+type Job { zone: Size, marks: List<Marks>, mail: Mail }
 
-inline fn Deal.owner(self, at: Size) -> u8 { @owners[at >> @region_shift] }
+// `bundles` has the letters that are yet to be delivered, by zone.
+type Done { zone: Size, marks: List<Marks>, bundles: List<List<Address>> }
 
-inline fn Deal.bit(self, at: Size) -> Size { at + @offsets[at >> @region_shift] }
+// Returns each region's live words, up to the one that the position `heap.size` is in.
+pub fn mark(heap: ObjectHeap, threads: Int, pacing: Pacing = Pacing {}) -> List<LiveWords> {
+  require 1 <= threads <= 256, pacing.min_for_threads >= 1
 
-// Returns a bitmap of the reachable objects' headers.
-pub fn mark(heap: ObjectHeap, threads: Int, pacing: Pacing = Pacing {}) -> List<u64> {
-  require 1 <= threads <= 256, pacing.min_for_threads >= 1, pacing.round_links >= 1
-
-  deal = Deal(heap, threads)
-  var marks = List.filled(deal.workers * deal.zone_blocks, u64(0))
-  var pending = List<Run>(), readers = List.filled(deal.workers, Reader {})
-  mark_new(heap, deal, heap.roots, edit marks, 0, edit pending)
-  while not pending.is_empty() {
-    if pending.size >= pacing.min_for_threads and deal.workers > 1 {
-      pending = mark_in_rounds(heap, deal, pacing, pending, edit marks, edit readers)
+  var marking = Marking(heap.size / heap.region_words + 1, threads * zones_per_thread)
+  var tracer = Tracer(0), letters = copy heap.roots
+  while not letters.is_empty() {
+    if letters.size >= pacing.min_for_threads {
+      marking.post(by_zone(heap, letters.take(), marking.zone_shift))
+      marking = deliver_on_threads(marking, heap, threads, pacing)
+      letters = marking.take_letters()
     }
 
-    count = readers[0].read_batch(heap, edit pending)
-    mark_new(heap, deal, readers[0].targets[..count], edit marks, 0, edit pending)
+    marking.deliver(heap, letters, edit tracer)
+    letters.clear()
+    swap(edit letters, edit tracer.sent)
   }
 
-  var in_order = List<u64>()
-  in_order.reserve_exact(heap.tags.headers.size)
-  for start in 0..=heap.size by heap.region_words {
-    blocks = min(heap.region_words / block_words, heap.tags.headers.size - in_order.size)
-    in_order.extend(marks[deal.bit(start) / block_words..][..blocks])
-  }
-
-  in_order
+  marking.into_live_words(heap.region_words)
 }
 
-// Marks on all the workers' threads until there's too little in hand. Returns the runs that are
-// left.
-fn mark_in_rounds(
+fn Marking.new(regions: Size, max_zones: Size) -> Marking {
+  zone_shift = (regions.ceil_div(max_zones) - 1).bit_width()
+  var marks = List<List<Marks>?>()
+  for first in 0..regions by 1 << zone_shift {
+    marks.push(List.filled(min(1 << zone_shift, regions - first), Marks.blank))
+  }
+
+  Marking { zone_shift, mail: List.filled(marks.size, Mail()), marks }
+}
+
+// Delivers letters one by one, on this thread.
+fn Marking.deliver(edit self, heap: ObjectHeap, letters: [Address], edit tracer: Tracer) {
+  for letter in letters { heap.prefetch(letter - 1) }
+  for index, letter in letters {
+    region = heap.region_of(letter - 1)
+    edit zone = @marks[region >> @zone_shift] else panic("a job still has a zone")
+    tracer.visit(heap, region, letters[index..=index], edit zone[region & ((1 << @zone_shift) - 1)])
+  }
+}
+
+// Goes on until there are too few letters in hand.
+fn deliver_on_threads(
+  take marking: Marking,
   heap: ObjectHeap,
-  deal: Deal,
+  threads: Int,
   pacing: Pacing,
-  runs: [Run],
-  edit marks: [u64],
-  edit readers: [Reader],
-) -> List<Run> {
-  var stacks = List.filled(deal.workers, List<Run>())
-  for run in runs { stacks[deal.owner(run.at())].push(run) }
-
-  // The objects that were set aside in the last round, by sender and then by owner.
-  var mail = List<List<List<Address>>>()
-  loop {
-    var sent = List.filled(deal.workers, List<List<Address>>())
-    parallel.each_index(deal.workers, worker => {
-      edit zone = marks.chunk(worker, deal.zone_blocks)
-
-      // Working in `stacks` itself would have the threads fight over one cache line.
-      var pending = stacks[worker].take()
-      sent[worker] =
-        work_round(heap, deal, pacing, worker, mail, edit zone, edit readers[worker], edit pending)
-      stacks[worker] = pending
-    })
-
-    mail = sent
-    letters = mail.sum(by_owner => by_owner.sum(objects => objects.size))
-    if letters + stacks.sum(stack => stack.size) < pacing.min_for_threads { break }
-  }
-
-  var left = stacks.flatten()
-  mark_new(heap, deal, mail.flatten().flatten(), edit marks, 0, edit left)
-  left
+) -> Marking {
+  (zone_shift, settled) = (marking.zone_shift, marking.settled(heap.region_words))
+  parallel.work_through(
+    marking,
+    at_once: threads,
+    next: (edit state) => state.next(pacing),
+    run: (take job) => work(job, heap, zone_shift, settled, pacing),
+    finish: (edit state, take done) => state.finish(done),
+  )
 }
 
-// Returns the objects that it set aside, by owner.
-fn work_round(
+// Returns how many words at the start of the first region are all marked.
+fn Marking.settled(self, region_words: Size) -> Size {
+  zone = @marks[0] else panic("a job still has a zone")
+  zone[0].into_live_words(region_words).find(false, 0, region_words)
+}
+
+// The zones take turns, so that each one's letters build up into batches.
+fn Marking.next(edit self, pacing: Pacing) -> Job? {
+  if @letter_count < pacing.min_for_threads { return none }
+  for _ in 0..@mail.size {
+    zone = @next_zone
+    @next_zone = (zone + 1) % @mail.size
+    if @mail[zone].is_empty() { continue }
+    marks = @marks[zone].take() else continue
+    @letter_count -= count_letters(@mail[zone])
+    return Job { zone, marks, mail: @mail[zone].take() }
+  }
+
+  none
+}
+
+fn Marking.finish(edit self, take done: Done) {
+  @marks[done.zone] = take done.marks
+  @post(take done.bundles)
+}
+
+fn Marking.post(edit self, take bundles: List<List<Address>>) {
+  @letter_count += count_letters(bundles)
+  for zone, bundle in take bundles {
+    if not bundle.is_empty() { @mail[zone].push(bundle) }
+  }
+}
+
+fn Marking.take_letters(edit self) -> List<Address> {
+  var letters = List<Address>()
+  for edit mail in @mail { letters.append(mail.take().flatten()) }
+  @letter_count = 0
+  letters
+}
+
+fn Marking.into_live_words(take self, region_words: Size) -> List<LiveWords> {
+  var regions = List<Marks>()
+  for zone in take @marks { regions.append(zone else panic("a job still has a zone")) }
+  var live = List<LiveWords>()
+  for marks in take regions { live.push(marks.into_live_words(region_words)) }
+  live
+}
+
+// Delivers a zone's letters, and those that its regions then send to each other.
+fn work(
+  take job: Job,
   heap: ObjectHeap,
-  deal: Deal,
+  zone_shift: Int,
+  settled: Address,
   pacing: Pacing,
-  worker: Int,
-  mail: [List<List<Address>>],
-  edit zone: [u64],
-  edit reader: Reader,
-  edit pending: List<Run>,
-) -> List<List<Address>> {
-  zone_start = worker * deal.zone_blocks * block_words
-  for by_owner in mail {
-    mark_new(heap, deal, by_owner[worker], edit zone, zone_start, edit pending)
+) -> Done {
+  var marks = take job.marks, tracer = Tracer(settled)
+  var sorter = Sorter(heap, job.zone, marks.size, zone_shift)
+  most_sent = pacing.job_letters + 2 * count_letters(job.mail)
+  for bundle in take job.mail { sorter.add(heap, bundle) }
+  sorter.busy.sort()
+
+  var visits: Size = 0, sent = 0
+  while sent <= most_sent and sorter.busy.get(visits) is some(index) {
+    tracer.visit(heap, sorter.first_region + index, sorter.inboxes[index].take(), edit marks[index])
+    visits += 1
+    sent += tracer.sent.size
+    sorter.add(heap, tracer.sent)
+    tracer.sent.clear()
   }
 
-  var found = List.filled(deal.workers, List<Address>())
-  reader.links_read = 0
-  while reader.links_read < pacing.round_links and not pending.is_empty() {
-    count = reader.read_batch(heap, edit pending)
-    for target in reader.targets[..count] { found[deal.owner(target - 1)].push(target) }
-    mark_new(heap, deal, found[worker], edit zone, zone_start, edit pending)
-    found[worker].clear()
+  sorter.bundles[job.zone] = sorter.inboxes.flatten()
+  Done { zone: job.zone, marks, bundles: take sorter.bundles }
+}
+
+// Sorts the letters for one zone by region, and all others by zone. `busy` lists an inbox each time
+// that it stops being empty.
+type Sorter {
+  zone_shift: Int,
+  first_region: Size,
+  inboxes: List<List<Address>>,
+  busy: List<Size> = [],
+  bundles: List<List<Address>>,
+}
+
+fn Sorter.new(heap: ObjectHeap, zone: Size, regions: Size, zone_shift: Int) -> Sorter {
+  Sorter {
+    zone_shift,
+    first_region: zone << zone_shift,
+    inboxes: List.filled(regions, List<Address>()),
+    bundles: List.filled((heap.region_of(heap.size) >> zone_shift) + 1, List<Address>()),
   }
-
-  found
 }
 
-// Reads links, and drops the empty ones and most repeats. Otherwise all the links to a popular
-// object, such as a shared material, would be sent to its one owner.
-type Reader {
-  recent: [u64; recent_slots] = [0; recent_slots],
-  targets: List<Address> = [],
-  links_read: Int = 0,
-}
+fn Sorter.add(edit self, heap: ObjectHeap, letters: [Address]) {
+  for letter in letters {
+    region = heap.region_of(letter - 1)
+    index = region - @first_region
+    if 0 <= index < @inboxes.size {
+      if @inboxes[index].is_empty() {
+        @busy.push(index)
+        heap.prefetch(letter - 1)
+      }
 
-// Takes the latest runs. Returns how many objects they lead to, which are the first of `targets`.
-inline fn Reader.read_batch(edit self, heap: ObjectHeap, edit pending: List<Run>) -> Size {
-  left = max(pending.size - batch_runs, 0)
-  @targets.grow_to((pending.size - left) * block_words, 0)
-  edit recent = @recent[..]
-  edit targets = @targets[..]
-  var count: Size = 0, links_read = 0
-  for index in left..pending.size {
-    if pending.get(index + prefetch_distance) is some(later) {
-      heap.words_from(later.at()).prefetch(0)
-    }
-
-    run = pending[index]
-    links_read += run.count()
-    for link in heap.words_from(run.at())[..run.count()] {
-      // Whether a link is kept is too hard to predict for a branch.
-      targets[count] = Address(link)
-      count += Int((link != 0) & (recent[Int(link % recent_slots)] != link))
-      recent[Int(link % recent_slots)] = link
-    }
-  }
-
-  pending.truncate(left)
-  @links_read += links_read
-  count
-}
-
-// Marks each object that isn't marked yet, and adds its links to `pending`. `marks` may be just one
-// zone, which begins at the bit `start`.
-inline fn mark_new(
-  heap: ObjectHeap,
-  deal: Deal,
-  objects: [Address],
-  edit marks: [u64],
-  start: Size,
-  edit pending: List<Run>,
-) {
-  links = heap.tags.links[..]
-  for index, object in objects {
-    if objects.get(index + prefetch_distance) is some(later) {
-      marks.prefetch((deal.bit(later - 1) - start) >> 6)
-      links.prefetch(later / block_words)
-    }
-
-    bit = deal.bit(object - 1) - start
-    if bitmap.has(marks, bit) { continue }
-    bitmap.set(edit marks, bit)
-
-    // The links end at the first word that isn't one, which at the latest is the next header.
-    var at = object
-    while bitmap.has(links, at) {
-      count = bitmap.run_in_block(links, at)
-      pending.push(Run(at, count))
-      at += count
+      @inboxes[index].push(letter)
+    } else {
+      @bundles[region >> @zone_shift].push(letter)
     }
   }
 }
+
+fn by_zone(heap: ObjectHeap, letters: [Address], zone_shift: Int) -> List<List<Address>> {
+  var sorter = Sorter(heap, zone: 0, regions: 0, zone_shift)
+  sorter.add(heap, letters)
+  take sorter.bundles
+}
+
+fn count_letters(bundles: [List<Address>]) -> Int { bundles.sum(bundle => bundle.size) }
