@@ -7,10 +7,14 @@
 import parallel
 import ./heap { Address, ObjectHeap }
 import ./live_words { LiveWords }
+import ./scouting
 import ./tracing { Marks, Tracer }
 
 // There are many more zones than threads, so that no thread is left with much to do at the end.
 const zones_per_thread = 24
+
+// With more letters than this in hand, their cache misses overlap without any scouting.
+const max_lists = 16
 
 // Tests make these small, so that a small heap takes many jobs.
 pub data Pacing {
@@ -20,6 +24,7 @@ pub data Pacing {
   // A job stops once it has sent this many letters beyond twice those that it got, which limits how
   // fast they can pile up.
   job_letters: Size = 1 << 16,
+  lists: scouting.Pacing = scouting.Pacing {},
 }
 
 // The letters for one zone, in the bundles that they were sent in.
@@ -44,9 +49,15 @@ pub fn mark(heap: ObjectHeap, threads: Int, pacing: Pacing = Pacing {}) -> List<
   require 1 <= threads <= 256, pacing.min_for_threads >= 1
 
   var marking = Marking(heap.size / heap.region_words + 1, threads * zones_per_thread)
-  var tracer = Tracer(0), letters = copy heap.roots
+  var tracer = Tracer(0), letters = copy heap.roots, steps = 0
   while not letters.is_empty() {
-    if letters.size >= pacing.min_for_threads {
+    // Looking for lists less and less often limits what's wasted on a heap that has none.
+    steps += 1
+    if steps.is_power_of_two() and letters.size <= max_lists {
+      marking.post_lists(heap, letters, threads, pacing.lists)
+    }
+
+    if marking.letter_count > 0 or letters.size >= pacing.min_for_threads {
       marking.post(by_zone(heap, letters.take(), marking.zone_shift))
       marking = deliver_on_threads(marking, heap, threads, pacing)
       letters = marking.take_letters()
@@ -68,6 +79,22 @@ fn Marking.new(regions: Size, max_zones: Size) -> Marking {
   }
 
   Marking { zone_shift, mail: List.filled(marks.size, Mail()), marks }
+}
+
+// Posts letters to the nodes of any long lists that start at `heads`.
+fn Marking.post_lists(
+  edit self,
+  heap: ObjectHeap,
+  heads: [Address],
+  threads: Int,
+  pacing: scouting.Pacing,
+) {
+  if heap.size <= pacing.stripe_words { return }
+  for head in heads {
+    // A letter to an overhang isn't an object's address.
+    if not heap.has_object(head) { continue }
+    scouting.scout(heap, head, threads, pacing, nodes => @post(by_zone(heap, nodes, @zone_shift)))
+  }
 }
 
 // Delivers letters one by one, on this thread.

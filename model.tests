@@ -76,6 +76,37 @@ pub fn random_scene(seed: u64) -> Scene {
   scene
 }
 
+// Makes a scene of a few linked lists that are woven together, and run up or down the heap. Their
+// nodes look alike. Some lists are dead, and now and then one breaks off or jumps into another.
+pub fn random_lists(seed: u64) -> Scene {
+  var rng = random.new(seed)
+  count = rng.below(300)
+  var heads = List<Size?>.filled(1 + rng.below(4), none), objects = List<Object>()
+  for index in 0..count {
+    list = rng.below(heads.size)
+    var links = List<Size?>.filled(if rng.chance(0.01) { 0 } else { 2 }, none)
+    if not links.is_empty() {
+      links[list / 2] = heads[list]
+      if rng.chance(0.03) { links[rng.below(2)] = Size(rng.below(count)) }
+    }
+
+    objects.push(Object { links, data: List.filled(random_length(edit rng), u64(2)) })
+    heads[list] = index
+  }
+
+  var roots = heads.filter_map(head => head).filter(_ => rng.chance(0.6))
+  if rng.chance(0.5) {
+    objects.reverse()
+    for edit object in objects {
+      object.links = object.links.map(link => link.map(to => Size(count - 1 - to)))
+    }
+
+    roots = roots.map(root => Size(count - 1 - root))
+  }
+
+  Scene { objects, roots }
+}
+
 fn random_length(edit rng: random.Rng) -> Int {
   rng.below(if rng.chance(0.05) { 200 } else { 5 })
 }
