@@ -33,10 +33,8 @@ type Filler {
 
 // The job's sources are let go when this returns.
 pub simd fn fill(take job: Job, forwarding: Forwarding) -> Filled {
-  own = forwarding.range_for(job.destination, job.destination)
-  has_own_words = job.is_in_place and own.0 < own.1
-  overhang = if has_own_words {
-    job.buffer.overhang_at(own.0)
+  overhang = if job.is_in_place {
+    job.buffer.overhang_at(forwarding.range_for(job.destination, job.destination).0)
   } else {
     first = job.sources[0]
     first.contents.overhang_at(forwarding.range_for(first.region, job.destination).0)
@@ -47,7 +45,7 @@ pub simd fn fill(take job: Job, forwarding: Forwarding) -> Filled {
   filler.region.forget_headers()
 
   // The region's own words come first, and get out of the way of the rest.
-  if has_own_words {
+  if job.is_in_place {
     filler.add_runs(job.destination, forwarding, (edit words, from, to, size) => {
       prefetch_after(words, from, size)
       if from != to { words.copy_items(from, to, size) }

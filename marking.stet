@@ -37,9 +37,11 @@ type Marking {
   mail: List<Mail>,
   letter_count: Int = 0,
   next_zone: Size = 0,
+  // This many words at the start of the heap are all marked.
+  settled: Size = 0,
 }
 
-type Job { zone: Size, marks: List<Marks>, mail: Mail }
+type Job { zone: Size, marks: List<Marks>, mail: Mail, settled: Size }
 
 // `bundles` has the letters that are yet to be delivered, by zone.
 type Done { zone: Size, marks: List<Marks>, bundles: List<List<Address>> }
@@ -57,15 +59,17 @@ pub fn mark(heap: ObjectHeap, threads: Int, pacing: Pacing = Pacing {}) -> List<
       marking.post_lists(heap, letters, threads, pacing.lists)
     }
 
+    if letters.size < pacing.min_for_threads {
+      marking.deliver(heap, letters, edit tracer)
+      letters.clear()
+      swap(edit letters, edit tracer.sent)
+    }
+
     if marking.letter_count > 0 or letters.size >= pacing.min_for_threads {
       marking.post(by_zone(heap, letters.take(), marking.zone_shift))
       marking = deliver_on_threads(marking, heap, threads, pacing)
       letters = marking.take_letters()
     }
-
-    marking.deliver(heap, letters, edit tracer)
-    letters.clear()
-    swap(edit letters, edit tracer.sent)
   }
 
   marking.into_live_words(heap.region_words)
@@ -114,20 +118,20 @@ fn deliver_on_threads(
   threads: Int,
   pacing: Pacing,
 ) -> Marking {
-  (zone_shift, settled) = (marking.zone_shift, marking.settled(heap.region_words))
+  zone_shift = marking.zone_shift
+  marking.settle(heap.region_words)
   parallel.work_through(
     marking,
     at_once: threads,
     next: (edit state) => state.next(pacing),
-    run: (take job) => work(job, heap, zone_shift, settled, pacing),
-    finish: (edit state, take done) => state.finish(done),
+    run: (take job) => work(job, heap, zone_shift, pacing),
+    finish: (edit state, take done) => state.finish(done, heap.region_words),
   )
 }
 
-// Returns how many words at the start of the first region are all marked.
-fn Marking.settled(self, region_words: Size) -> Size {
+fn Marking.settle(edit self, region_words: Size) {
   zone = @marks[0] else panic("a job still has a zone")
-  zone[0].into_live_words(region_words).find(false, 0, region_words)
+  @settled = zone[0].into_live_words(region_words).find(false, 0, region_words)
 }
 
 // The zones take turns, so that each one's letters build up into batches.
@@ -139,14 +143,15 @@ fn Marking.next(edit self, pacing: Pacing) -> Job? {
     if @mail[zone].is_empty() { continue }
     marks = @marks[zone].take() else continue
     @letter_count -= count_letters(@mail[zone])
-    return Job { zone, marks, mail: @mail[zone].take() }
+    return Job { zone, marks, mail: @mail[zone].take(), settled: @settled }
   }
 
   none
 }
 
-fn Marking.finish(edit self, take done: Done) {
+fn Marking.finish(edit self, take done: Done, region_words: Size) {
   @marks[done.zone] = take done.marks
+  if done.zone == 0 { @settle(region_words) }
   @post(take done.bundles)
 }
 
@@ -173,14 +178,8 @@ fn Marking.into_live_words(take self, region_words: Size) -> List<LiveWords> {
 }
 
 // Delivers a zone's letters, and those that its regions then send to each other.
-fn work(
-  take job: Job,
-  heap: ObjectHeap,
-  zone_shift: Int,
-  settled: Address,
-  pacing: Pacing,
-) -> Done {
-  var marks = take job.marks, tracer = Tracer(settled)
+fn work(take job: Job, heap: ObjectHeap, zone_shift: Int, pacing: Pacing) -> Done {
+  var marks = take job.marks, tracer = Tracer(job.settled)
   var sorter = Sorter(heap, job.zone, marks.size, zone_shift)
   most_sent = pacing.job_letters + 2 * count_letters(job.mail)
   for bundle in take job.mail { sorter.add(heap, bundle) }

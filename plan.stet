@@ -33,6 +33,11 @@ pub fn Plan.new(live_counts: [Size], region_words: Size) -> Plan {
   Plan { region_words, sources, readers }
 }
 
+// Whether some of a region's live words stay in it.
+pub fn Plan.feeds_itself(self, region: Size) -> Bool {
+  region < @sources.size and @sources[region].first() == region
+}
+
 // Returns the most waits that follow one from another, starting with the first to end. A tie goes
 // to the lower regions.
 pub fn Plan.longest_chain(self) -> List<Wait> {

@@ -17,7 +17,7 @@ pub type Schedule {
   // For each region, whether it has been filled as a destination.
   is_full: List<Bool>,
   stages: List<Stage>,
-  // The destinations that are safe, and that nobody has taken.
+  // The destinations that are safe, and that nobody has taken. The lowest is last.
   ready: List<Size>,
   // No destination below this one is waiting.
   first_waiting: Size = 0,
@@ -47,6 +47,14 @@ pub fn Schedule.new(take plan: Plan, spares: Size) -> Schedule {
 
   is_full = List.filled(plan.readers.size, false)
   Schedule { plan, is_full, stages, ready, max_spares: spares, free_spares: spares }
+}
+
+// Whether a region's buffer can be given to any destination, since nothing will be read from it
+// again.
+pub fn Schedule.is_emptied(self, region: Size) -> Bool {
+  claim if result { is_safe(@plan, @is_full, region) }
+
+  not @plan.feeds_itself(region) and @plan.readers[region].all(reader => @is_full[reader])
 }
 
 // Returns a destination to fill, or none if all that are left have to wait.
@@ -86,7 +94,7 @@ pub fn Schedule.finish(edit self, destination: Size) -> List<Size> {
     if not @plan.readers[region].all(reader => @is_full[reader]) { continue }
     if @stages[region] is :waiting {
       @stages[region] = :in_place
-      @ready.push(region)
+      @ready.insert(@ready.partition_point(other => other > region), region)
     } else if @stages[region] is :in_spare and @is_full[region] {
       @stages[region] = :swapped
       @free_spares += 1

@@ -2,6 +2,9 @@
 //
 // A region's old contents are shared and read-only. To overwrite them, a job has to take the buffer
 // out of `old_regions`. A job that came for them after that would panic, and not read wrong words.
+//
+// A destination that keeps none of its own words doesn't need its own buffer. It gets the one that
+// was emptied last, which is still in the cache, so that writing to it reads nothing from memory.
 
 import parallel
 import ./filling { Filled, Job, Source }
@@ -13,7 +16,7 @@ type Slide {
   schedule: Schedule,
   old_regions: List<Frozen<Region>?>,
   packed: List<Region?>,
-  spares: List<Region> = [],
+  emptied: List<Region> = [],
   spares_made: Size = 0,
 }
 
@@ -46,29 +49,43 @@ fn Slide.new(take regions: List<Region>, take schedule: Schedule) -> Slide {
   var old_regions = List<Frozen<Region>?>()
   for contents in take regions { old_regions.push(Frozen.of(contents)) }
   packed = List<Region?>.filled(schedule.plan.sources.size, none)
-  Slide { schedule, old_regions, packed }
+  var state = Slide { schedule, old_regions, packed }
+  for region in 0..state.old_regions.size { state.reclaim_if_emptied(region) }
+  state
 }
 
 fn Slide.next(edit self) -> Job? {
   Turn { destination, uses_spare } = try @schedule.next()
-  buffer = if uses_spare { @take_spare() } else { @take_buffer(destination) }
+  is_in_place = not uses_spare and @schedule.plan.feeds_itself(destination)
+  buffer = if is_in_place { @take_buffer(destination) } else { @take_emptied() }
   var sources = List<Source>()
   for region in @schedule.plan.sources[destination] {
-    if region == destination and not uses_spare { continue }
+    if region == destination and is_in_place { continue }
     contents = @old_regions[region] else panic("a region was overwritten while it was needed")
     sources.push(Source { region, contents })
   }
 
-  Job { destination, buffer, is_in_place: not uses_spare, sources }
+  Job { destination, buffer, is_in_place, sources }
 }
 
 fn Slide.finish(edit self, take filled: Filled) {
-  for region in @schedule.finish(filled.destination) { @spares.push(@take_buffer(region)) }
+  for region in @schedule.finish(filled.destination) { @reclaim(region) }
+  for region in copy @schedule.plan.sources[filled.destination] { @reclaim_if_emptied(region) }
   @packed[filled.destination] = take filled.contents
 }
 
-fn Slide.take_spare(edit self) -> Region {
-  if @spares.pop() is some(buffer) { return buffer }
+fn Slide.reclaim_if_emptied(edit self, region: Size) {
+  if @schedule.is_emptied(region) { @reclaim(region) }
+}
+
+fn Slide.reclaim(edit self, region: Size) {
+  if @old_regions[region] is not none { @emptied.push(@take_buffer(region)) }
+}
+
+// Each destination that the schedule doesn't count as in a spare has given up a buffer, so no more
+// are made than it allows.
+fn Slide.take_emptied(edit self) -> Region {
+  if @emptied.pop() is some(buffer) { return buffer }
   @spares_made += 1
   Region(@schedule.plan.region_words)
 }
