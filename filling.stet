@@ -8,7 +8,7 @@ import ./region { Extent, Region, note_header }
 
 // Words are moved and corrected this many at a time, so that they're still in the nearest cache,
 // and the next ones can be fetched meanwhile.
-const batch_words = 256
+const batch_words = 128
 const prefetch_words = 512
 const line_words = 8
 

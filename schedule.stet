@@ -7,6 +7,9 @@
 
 import ./plan { Plan }
 
+// Threads start this many destinations apart, where they can.
+const lane_regions = 32
+
 // A destination is `in_spare` for as long as it has two buffers, and is `swapped` afterward.
 type Stage = waiting | in_place | in_spare | swapped
 
@@ -21,6 +24,8 @@ pub type Schedule {
   ready: List<Size>,
   // No destination below this one is waiting.
   first_waiting: Size = 0,
+  // The destination after the one that was finished last.
+  following: Size = 0,
   max_spares: Size,
   free_spares: Size,
 }
@@ -69,12 +74,27 @@ pub fn Schedule.next(edit self) -> Turn? {
 
   claim @is_full == old @is_full and @max_spares == old @max_spares
 
-  if @ready.pop() is some(destination) { return Turn { destination, uses_spare: false } }
+  if not @ready.is_empty() {
+    return Turn { destination: @ready.remove(@choose()), uses_spare: false }
+  }
+
   if @free_spares == 0 { return none }
   while (try @stages.get(@first_waiting)) is not :waiting { @first_waiting += 1 }
   @stages[@first_waiting] = :in_spare
   @free_spares -= 1
   Turn { destination: @first_waiting, uses_spare: true }
+}
+
+// Returns the index of the ready destination to take. The thread that asks has usually just
+// finished one, and the next one's first source is in its cache. Failing that, it goes where no
+// other thread is about to arrive.
+fn Schedule.choose(self) -> Size {
+  require not @ready.is_empty()
+
+  index = @ready.partition_point(region => region > @following)
+  if @ready.get(index) == @following { return index }
+  @ready.find_last_where(region => region % lane_regions == 0 or @is_full[region - 1])
+    else (@ready.size / 2)
 }
 
 // Records that a destination is full, which may make its sources safe. Returns the regions whose
@@ -88,6 +108,7 @@ pub fn Schedule.finish(edit self, destination: Size) -> List<Size> {
   }
 
   @is_full[destination] = true
+  @following = destination + 1
   var released = List<Size>()
   for region in @plan.sources[destination] + [destination] {
     if region >= @stages.size { continue }

@@ -71,3 +71,10 @@ test rounds_for_one_chain {
   4, 9 => 25
   1, 9 => 100
 }
+
+test "threads start apart, and each goes on from the destination that it finished" {
+  var schedule = Schedule(Plan(List.filled(100, Size(0)) + List.filled(100, Size(4)), 4), 0)
+  expect List.filled_by(3, _ => schedule.next()?.destination) == [0, lane_regions, 2 * lane_regions]
+  _ = schedule.finish(lane_regions)
+  expect schedule.next()?.destination == lane_regions + 1
+}

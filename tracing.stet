@@ -12,7 +12,8 @@ import ./region { Extent, data_in, links_in }
 // A region that's come back to more often than this keeps its whole bitmap, which saves unpacking
 // it.
 const max_packings = 3
-const prefetch_words = 768
+const prefetch_links = 64
+const most_prefetched_words = 512
 const recent_slots = 512
 const line_words = 8
 
@@ -29,14 +30,33 @@ pub fn Marks.into_live_words(take self, region_words: Size) -> LiveWords {
 
 fn blank_bits(region_words: Size) -> List<u64> { List.filled(region_words / block_words, u64(0)) }
 
+// A marked object, or a piece of one, whose links are at the offsets `start..end`.
+type Parent { address: u64, start: Size, end: Size }
+
+// A region's words, and the address of an object whose header is the first of them.
+type View { words: [u64], first_address: Address }
+
+// A link to an earlier region wraps around, so it's past the end just as one to a later region is.
+inline fn View.offset_of(self, link: u64) -> u64 { link -% u64(@first_address) }
+
+// Fetches the header and the first few links of an object, if it's in this region.
+inline fn View.prefetch(self, link: u64) {
+  offset = Int(min(@offset_of(link), u64(@words.size)))
+  @words.prefetch(offset)
+  @words.prefetch(offset + line_words / 2)
+}
+
 pub type Tracer {
   // Every object up to this address is marked, so a link that's no higher can be passed over. That
   // covers the empty links, and often the oldest objects, which tend to be the most shared.
   settled: Address,
   // Without this, each link to a popular object would be another letter.
   recent: Recent = Recent {},
-  // The offsets of the marked objects whose links are yet to be followed.
-  pending: List<Size> = [],
+  // The links that are being followed, and the objects that they were copied from.
+  links: List<u64> = [],
+  parents: List<Parent> = [],
+  // The objects that have been marked since then.
+  found: List<Parent> = [],
   // The letters to other regions.
   pub sent: List<Address> = [],
 }
@@ -66,6 +86,7 @@ pub fn Tracer.visit(
   marks = if packings < max_packings { :packed(LiveWords(bits), packings + 1) } else { :open(bits) }
 }
 
+// It goes breadth first, so that it knows in good time which objects to fetch.
 simd fn Tracer.trace(
   edit self,
   heap: ObjectHeap,
@@ -74,93 +95,96 @@ simd fn Tracer.trace(
   edit bits: [u64],
 ) {
   overhang = heap.regions[region].overhang
-  words = heap.regions[region].words[..]
-  first_address = region * heap.region_words + 1
-  for letter in letters { words.prefetch(letter - first_address) }
-  for letter in letters {
-    offset = letter - first_address
-    if bitmap.has(bits, offset) { continue }
-    if offset < overhang.end {
-      bitmap.set_range(edit bits, 0, min(overhang.end, words.size))
-      @pending.push(0)
-    } else {
-      @mark_object(words, first_address, offset, edit bits)
+  view = View { words: heap.regions[region].words, first_address: region * heap.region_words + 1 }
+  for index, letter in letters {
+    if index % prefetch_links == 0 {
+      for later in letters[index..].first_items(prefetch_links) {
+        if not bitmap.has(bits, later - view.first_address) { view.prefetch(u64(later)) }
+      }
     }
 
-    while @pending.pop() is some(at) {
-      (start, end) = if at < overhang.end {
-        (0, overhang.links_end)
-      } else {
-        (at + 1, Extent(at, words[at]).links_end)
-      }
+    offset = letter - view.first_address
+    if bitmap.has(bits, offset) { continue }
+    if offset < overhang.end {
+      @mark_piece(view, 0, 0, overhang, edit bits)
+    } else {
+      @mark_object(view, offset, edit bits)
+    }
+  }
 
-      @follow(
-        words,
-        first_address,
-        first_address + at,
-        words[start..min(end, words.size)],
-        edit bits,
-      )
+  while not @found.is_empty() {
+    swap(edit @parents, edit @found)
+    @found.clear()
+    @links.clear()
+    for parent in @parents { @links.extend(view.words[parent.start..parent.end]) }
+
+    var start: Size = 0
+    for index in 0..@parents.size {
+      parent = @parents[index]
+      end = start + parent.end - parent.start
+      @follow(view, parent.address, start, end, edit bits)
+      start = end
     }
   }
 }
 
-// Follows some links of the marked object `parent`. `first_address` goes with a header at offset 0.
+// Follows `links[start..end]`, which are those of `parent`.
 inline fn Tracer.follow(
   edit self,
-  words: [u64],
-  first_address: Address,
-  parent: Address,
-  links: [u64],
+  view: View,
+  parent: u64,
+  start: Size,
+  end: Size,
   edit bits: [u64],
 ) {
-  var next: Size = 0
-  while next < links.size {
-    link = Address(links[next])
+  var next = start
+  while next < end {
+    link = @links[next]
     next += 1
-    if link <= @settled { continue }
-    offset = link - first_address
-    if not (0 <= offset < words.size) {
-      @send(link)
-    } else if not bitmap.has(bits, offset) {
-      (count, end) = @pass_leaves(words, first_address, parent, links[next - 1..], offset)
-      if count == 0 {
-        @mark_object(words, first_address, offset, edit bits)
-      } else {
-        bitmap.set_range(edit bits, offset, end)
-        next += count - 1
-      }
+    if link <= u64(@settled) { continue }
+    if view.offset_of(link) >= u64(view.words.size) {
+      @send(Address(link))
+      continue
+    }
+
+    offset = Size(view.offset_of(link))
+    if bitmap.has(bits, offset) { continue }
+    (count, leaves_end) = @pass_leaves(view, parent, @links[next - 1..], end - next + 1)
+    if count == 0 {
+      @mark_object(view, offset, edit bits)
+    } else {
+      bitmap.set_range(edit bits, offset, leaves_end)
+      next += count - 1
     }
   }
 }
 
 // An object's children often lie end to end, and lead only to their parent and to shared objects
 // that have been found already. Such leaves can be marked as one. Returns how many of the first
-// `links` are like that, from the offset `start`, and where the last of them ends.
+// `most` links lead to a row of them, and the offset at which it ends.
 simd fn Tracer.pass_leaves(
   self,
-  words: [u64],
-  first_address: Address,
-  parent: Address,
+  view: View,
+  parent: u64,
   links: [u64],
-  start: Size,
+  most: Size,
 ) -> (Size, Size) {
   // By itself, the loop has its values in registers.
   hint.no_inline()
-  var passed = start
-  for count, child in links {
-    // A link to an earlier region wraps around, and so fails the test too.
-    at = child -% u64(first_address)
-    if at != u64(passed) { return (count, passed) }
-    words.prefetch(passed + prefetch_words)
-    words.prefetch(passed + prefetch_words + line_words)
-    header = words[Int(at)]
-    links_end = Int(at) + 1 + links_in(header)
-    end = links_end + data_in(header)
+  words = view.words
+  var passed = Size(view.offset_of(links[0]))
+  for count, child in links[..most] {
+    if view.offset_of(child) != u64(passed) { return (count, passed) }
+    if links.get(count + prefetch_links) is some(later) { view.prefetch(later) }
+
+    // This equals `passed`, but doesn't have to wait for the last header to be read.
+    at = Int(view.offset_of(child))
+    links_end = at + 1 + links_in(words[at])
+    end = links_end + data_in(words[at])
     if end >= words.size { return (count, passed) }
-    for index in Int(at) + 1..links_end {
+    for index in at + 1..links_end {
       link = words[index]
-      if link > u64(@settled) and link != u64(parent) and not @recent.has(Address(link)) {
+      if link > u64(@settled) and link != parent and not @recent.has(Address(link)) {
         return (count, passed)
       }
     }
@@ -168,21 +192,33 @@ simd fn Tracer.pass_leaves(
     passed = end
   }
 
-  (links.size, passed)
+  (most, passed)
 }
 
 // Marks the part of an object that's in this region, and writes to the regions that have the rest.
-inline fn Tracer.mark_object(
+inline fn Tracer.mark_object(edit self, view: View, offset: Size, edit bits: [u64]) {
+  extent = Extent(offset, view.words[offset])
+  @mark_piece(view, offset, offset + 1, extent, edit bits)
+  if extent.end > view.words.size {
+    @send_overhangs(view.first_address, extent.end, view.words.size)
+  }
+}
+
+inline fn Tracer.mark_piece(
   edit self,
-  words: [u64],
-  first_address: Address,
+  view: View,
   offset: Size,
+  links_start: Size,
+  extent: Extent,
   edit bits: [u64],
 ) {
-  extent = Extent(offset, words[offset])
-  bitmap.set_range(edit bits, offset, min(extent.end, words.size))
-  if extent.links_end > offset + 1 { @pending.push(offset) }
-  if extent.end > words.size { @send_overhangs(first_address, extent.end, words.size) }
+  bitmap.set_range(edit bits, offset, min(extent.end, view.words.size))
+  end = min(extent.links_end, view.words.size)
+  if end == links_start { return }
+  @found.push(Parent { address: u64(view.first_address + offset), start: links_start, end })
+  for at in offset + line_words..min(end, offset + most_prefetched_words) by line_words {
+    view.words.prefetch(at)
+  }
 }
 
 inline fn Tracer.send(edit self, letter: Address) {
