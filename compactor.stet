@@ -36,6 +36,10 @@ pub data Compacted {
 // catches up with it. They're only allocated as they're needed.
 pub fn compact(take old_heap: ObjectHeap, threads: Threads, spares: Size? = none) -> Compacted
     uses parallel.AgendaSlots {
+  if not old_heap.may_have_garbage {
+    return Compacted { heap: old_heap, longest_chain: [], spares_used: 0 }
+  }
+
   region_words = old_heap.region_words
   forwarding = Forwarding(marking.mark(old_heap, threads), region_words)
   roots = old_heap.roots.map(root => forwarding.new_position(root))

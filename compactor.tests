@@ -1,3 +1,4 @@
+import random
 import ./model
 
 fn load(scene: model.Scene, region_words: RegionWords = 64) -> ObjectHeap {
@@ -64,4 +65,42 @@ test "a packed heap can be added to and packed again" (seed: u64) {
   again = compact(packed, 2)
   expect again.heap.words() == expected.words() and again.heap.roots == expected.root_addresses()
   expect again.longest_chain.is_empty()
+}
+
+type Edit = nothing | allocate | set_link | set_data | drop_root | same_roots
+
+test "each edit between compactions is noticed" (seed: u64, edits: [Edit; 4]) {
+  var scene = model.random_scene(seed).survivors(), rng = random.new(seed)
+  var packed = compact(load(scene), 2).heap
+  for change in edits {
+    if scene.objects.is_empty() { return }
+    index = rng.below(scene.objects.size)
+    address = scene.addresses()[index]
+    match change {
+      :nothing => {}
+      :allocate => {
+        _ = packed.allocate(0, 0)
+        scene.objects.push(model.Object { links: [], data: [] })
+      }
+      :set_link => {
+        for link in 0..packed.link_count(address) {
+          packed.set_link(address, link, address)
+          scene.objects[index].links[link] = index
+        }
+      }
+      :set_data => {
+        for word in 0..packed.data_count(address) { packed.set_data(address, word, 7) }
+        scene.objects[index].data.fill(7)
+      }
+      :drop_root | :same_roots => {
+        if change is :drop_root { scene.roots.pop() }
+        packed.set_roots(scene.root_addresses())
+      }
+    }
+
+    expect not packed.may_have_garbage or change is :allocate | :set_link | :drop_root
+    scene = scene.survivors()
+    packed = compact(packed, 2).heap
+    expect packed.words() == scene.words() and packed.roots == scene.root_addresses()
+  }
 }

@@ -24,6 +24,8 @@ pub unique type ObjectHeap {
   pub readonly roots: List<Address> = [],
   // The words past `size` are all 0.
   internal regions: List<Region> = [],
+  // Whether anything has happened since the last compaction that could leave an object unreachable.
+  internal may_have_garbage: Bool = false,
 }
 
 // These hold the object's address, the link's position in the words, and the root's index.
@@ -91,6 +93,7 @@ internal fn ObjectHeap.from_parts(
 
 // Adds an object at the end of the heap. Its links start out empty, and its data as 0.
 pub fn ObjectHeap.allocate(edit self, link_count: u32, data_count: u32) -> Address {
+  @may_have_garbage = true
   header = @size
   object = header + 1
   @size = object + link_count + data_count
@@ -116,6 +119,7 @@ pub fn ObjectHeap.has_object(self, address: Int) -> Bool {
 // Replaces the roots. They and whatever they lead to are what a compaction keeps.
 pub fn ObjectHeap.set_roots(edit self, take roots: List<Address>) {
   if not roots.all(root => @has_object(root)) { panic("a root isn't an object's address") }
+  if roots != @roots { @may_have_garbage = true }
   @roots = roots
 }
 
@@ -142,6 +146,7 @@ pub fn ObjectHeap.set_link(edit self, object: Address, index: Size, target: Addr
   require @has_object(object), index < @link_count(object)
   require if target is some(address) { @has_object(address) }
 
+  @may_have_garbage = true
   @store(object + index, u64(target else 0))
 }
 
