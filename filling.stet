@@ -3,6 +3,7 @@
 // Each word lands in just one destination, and only that one's job corrects it. A region's overhang
 // says which of its first words are links, so the pieces of a split object don't need each other.
 
+import hint
 import ./forwarding { Forwarding, Stretch }
 import ./region { Extent, Region, note_header }
 
@@ -11,6 +12,7 @@ import ./region { Extent, Region, note_header }
 const batch_words = 128
 const prefetch_words = 512
 const line_words = 8
+const lookup_batch = 128
 
 // A region's old contents. Two destinations may be reading them at once.
 pub data Source { region: Size, contents: Frozen<Region> }
@@ -20,8 +22,9 @@ pub data Job { destination: Size, buffer: Region, is_in_place: Bool, sources: Li
 
 pub data Filled { destination: Size, contents: Region }
 
-// The first `filled` words have been moved in, and the first `corrected` of those are finished.
-// `latest` is the last object that begins among the finished ones.
+// The first `filled` words have been moved in, and the first `corrected` of those have been stepped
+// through.
+// `latest` is the last object that begins among those.
 type Filler {
   destination: Size,
   region: Region,
@@ -29,6 +32,8 @@ type Filler {
   stretch: Stretch = Stretch {},
   filled: Size = 0,
   corrected: Size = 0,
+  // The offsets of the links among those that are still to be looked up.
+  far_links: List<Size> = [],
 }
 
 // The job's sources are let go when this returns.
@@ -60,7 +65,8 @@ pub simd fn fill(take job: Job, forwarding: Forwarding) -> Filled {
     })
   }
 
-  filler.correct(forwarding)
+  filler.correct(forwarding.first_dead)
+  filler.look_up(forwarding)
   filler.region.words[filler.filled..].fill(0)
   Filled { destination: job.destination, contents: take filler.region }
 }
@@ -88,30 +94,30 @@ inline fn Filler.add_runs(
       size = min(batch_words, end - from)
       move(edit @region.words, from, @filled, size)
       @filled += size
-      if @filled - @corrected >= batch_words or end - start >= batch_words { @correct(forwarding) }
+      if @filled - @corrected >= batch_words or end - start >= batch_words {
+        @correct(forwarding.first_dead)
+        if @far_links.size >= 4 * lookup_batch { @look_up(forwarding) }
+      }
     }
   })
 }
 
 // Steps through the objects that have been moved in since the last call, to correct their links
 // and note their headers.
-simd fn Filler.correct(edit self, forwarding: Forwarding) {
+simd fn Filler.correct(edit self, first_dead: Size) {
+  // By itself, the loop has its values in registers.
+  hint.no_inline()
   edit words = @region.words[..@filled]
   edit first_headers = @region.first_headers[..]
   var at = @corrected, extent = @latest
-  first_dead = u64(forwarding.first_dead)
   (start, size, distance) = (u64(@stretch.start), u64(@stretch.size), u64(@stretch.distance))
   loop {
     for index in at..min(extent.links_end, words.size) {
       link = words[index]
-      if link <= first_dead { continue }
+      if link <= u64(first_dead) { continue }
 
       // A link below `start` wraps around, and so fails the test too.
-      words[index] = if link -% start <= size {
-        link - distance
-      } else {
-        u64(forwarding.new_position(Size(link)))
-      }
+      if link -% start <= size { words[index] = link - distance } else { @far_links.push(index) }
     }
 
     if extent.end >= words.size { break }
@@ -121,4 +127,16 @@ simd fn Filler.correct(edit self, forwarding: Forwarding) {
   }
 
   (@corrected, @latest) = (@filled, extent)
+}
+
+fn Filler.look_up(edit self, forwarding: Forwarding) {
+  var addresses = [Size(0); lookup_batch]
+  edit words = @region.words[..]
+  for batch in @far_links.chunks(lookup_batch) {
+    for index, at in batch { addresses[index] = Size(words[at]) }
+    forwarding.forward_all(edit addresses[..batch.size])
+    for index, at in batch { words[at] = u64(addresses[index]) }
+  }
+
+  @far_links.clear()
 }

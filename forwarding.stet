@@ -36,9 +36,22 @@ pub fn Forwarding.new(take regions: List<LiveWords>, region_words: Size) -> Forw
 // Returns the number of live words before `at`. That's also the new address of the object at `at`,
 // and it leaves an empty link's 0 as it is.
 pub inline fn Forwarding.new_position(self, at: Size) -> Size {
-  source = @sources[at >> @region_words.trailing_zeros()]
-  source.live_before + source.live.count_before(at & (@region_words - 1))
+  source = @source_of(at)
+  source.live_before + source.live.count_before(@offset_of(at))
 }
+
+// Replaces each address by its new one. It takes three passes, so that the cache misses overlap.
+pub simd fn Forwarding.forward_all(self, edit addresses: [Size]) {
+  for at in addresses { @source_of(at).live.prefetch_page(@offset_of(at)) }
+  for at in addresses { @source_of(at).live.prefetch_block(@offset_of(at)) }
+  for edit at in addresses { at = @new_position(at) }
+}
+
+inline fn Forwarding.source_of(self, at: Size) -> read Source {
+  @sources[at >> @region_words.trailing_zeros()]
+}
+
+inline fn Forwarding.offset_of(self, at: Size) -> Size { at & (@region_words - 1) }
 
 // Returns a stretch that covers the live words `start..end`. A region's edge may have cut them from
 // a longer run, so it takes in some thousands of words more on each side if it can.

@@ -24,6 +24,9 @@ pub unique type ObjectHeap {
   pub readonly roots: List<Address> = [],
   // The words past `size` are all 0.
   internal regions: List<Region> = [],
+  // The object that was allocated last, if it hasn't been moved. Its caller is usually still
+  // filling it in, and this saves searching a card for it each time.
+  newest: Address = 0,
   // Whether anything has happened since the last compaction that could leave an object unreachable.
   internal may_have_garbage: Bool = false,
 }
@@ -96,6 +99,7 @@ pub fn ObjectHeap.allocate(edit self, link_count: u32, data_count: u32) -> Addre
   @may_have_garbage = true
   header = @size
   object = header + 1
+  @newest = object
   @size = object + link_count + data_count
   while @regions.size * @region_words < @size {
     start = @regions.size * @region_words
@@ -113,7 +117,9 @@ pub fn ObjectHeap.allocate(edit self, link_count: u32, data_count: u32) -> Addre
 }
 
 pub fn ObjectHeap.has_object(self, address: Int) -> Bool {
-  1 <= address <= @size and @regions[@region_of(address - 1)].has_header(@offset_of(address - 1))
+  1 <= address <= @size
+    and (address == @newest
+      or @regions[@region_of(address - 1)].has_header(@offset_of(address - 1)))
 }
 
 // Replaces the roots. They and whatever they lead to are what a compaction keeps.

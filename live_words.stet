@@ -72,6 +72,13 @@ pub inline fn LiveWords.count_before(self, offset: Size) -> Size {
   full_blocks * block_words + @mixed_from(page, block).live_before + in_block
 }
 
+// `count_before` reads a page, which says which block to read. These fetch one each.
+pub inline fn LiveWords.prefetch_page(self, offset: Size) { @pages.prefetch(offset / page_words) }
+
+pub inline fn LiveWords.prefetch_block(self, offset: Size) {
+  @blocks.prefetch(@pages[offset / page_words].mixed_index(offset / block_words))
+}
+
 // Returns the first word in `start..end` for which `has` equals `is_live`, or `end` if there's
 // none.
 pub inline fn LiveWords.find(self, is_live: Bool, start: Size, end: Size) -> Size {
@@ -112,5 +119,9 @@ inline fn LiveWords.block_bits(self, page: Page, block: Size) -> u64 {
 
 // Returns the first mixed block at or after `block`, which is in `page`.
 inline fn LiveWords.mixed_from(self, page: Page, block: Size) -> Block {
-  @blocks[page.mixed_before + (page.mixed & bits_below(block)).count_ones()]
+  @blocks[page.mixed_index(block)]
+}
+
+inline fn Page.mixed_index(self, block: Size) -> Int {
+  @mixed_before + (@mixed & bits_below(block)).count_ones()
 }

@@ -60,7 +60,8 @@ fn find_course(heap: ObjectHeap, head: Address, pacing: Pacing) -> Course? {
         (at, nodes) = (course.after(heap, at), nodes + 1)
       }
 
-      if at != 0 { return course }
+      // The processor fetches a dense list's nodes ahead by itself.
+      if at != 0 and (at - head).abs() >= nodes * pacing.min_gap { return course }
     }
   }
 
