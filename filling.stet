@@ -3,7 +3,6 @@
 // Each word lands in just one destination, and only that one's job corrects it. A region's overhang
 // says which of its first words are links, so the pieces of a split object don't need each other.
 
-import hint
 import ./forwarding { Forwarding, Stretch }
 import ./region { Extent, Region, note_header }
 
@@ -37,7 +36,7 @@ type Filler {
 }
 
 // The job's sources are let go when this returns.
-pub simd fn fill(take job: Job, forwarding: Forwarding) -> Filled {
+pub fn fill(take job: Job, forwarding: Forwarding) -> Filled {
   overhang = if job.is_in_place {
     job.buffer.overhang_at(forwarding.range_for(job.destination, job.destination).0)
   } else {
@@ -103,10 +102,8 @@ inline fn Filler.add_runs(
 }
 
 // Steps through the objects that have been moved in since the last call, to correct their links
-// and note their headers.
-simd fn Filler.correct(edit self, first_dead: Size) {
-  // By itself, the loop has its values in registers.
-  hint.no_inline()
+// and note their headers. Most objects have too few links for `simd` to pay.
+fn Filler.correct(edit self, first_dead: Size) {
   edit words = @region.words[..@filled]
   edit first_headers = @region.first_headers[..]
   var at = @corrected, extent = @latest

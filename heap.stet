@@ -129,18 +129,21 @@ pub fn ObjectHeap.set_roots(edit self, take roots: List<Address>) {
   @roots = roots
 }
 
+// allow(slow-guard): has_object searches one card at most.
 pub fn ObjectHeap.link_count(self, object: Address) -> u32 {
   require @has_object(object)
 
   links_in(@load(object - 1))
 }
 
+// allow(slow-guard): has_object searches one card at most.
 pub fn ObjectHeap.data_count(self, object: Address) -> u32 {
   require @has_object(object)
 
   data_in(@load(object - 1))
 }
 
+// allow(slow-guard): has_object searches one card at most.
 pub fn ObjectHeap.link(self, object: Address, index: Size) -> Address? {
   require @has_object(object), index < @link_count(object)
 
@@ -148,6 +151,7 @@ pub fn ObjectHeap.link(self, object: Address, index: Size) -> Address? {
   if target == 0 { none } else { Address(target) }
 }
 
+// allow(slow-guard): has_object searches one card at most.
 pub fn ObjectHeap.set_link(edit self, object: Address, index: Size, target: Address?) {
   require @has_object(object), index < @link_count(object)
   require if target is some(address) { @has_object(address) }
@@ -156,12 +160,14 @@ pub fn ObjectHeap.set_link(edit self, object: Address, index: Size, target: Addr
   @store(object + index, u64(target else 0))
 }
 
+// allow(slow-guard): has_object searches one card at most.
 pub fn ObjectHeap.data(self, object: Address, index: Size) -> u64 {
   require @has_object(object), index < @data_count(object)
 
   @load(object + @link_count(object) + index)
 }
 
+// allow(slow-guard): has_object searches one card at most.
 pub fn ObjectHeap.set_data(edit self, object: Address, index: Size, value: u64) {
   require @has_object(object), index < @data_count(object)
 

@@ -131,7 +131,7 @@ fn deliver_on_threads(
 
 fn Marking.settle(edit self, region_words: Size) {
   zone = @marks[0] else panic("a job still has a zone")
-  @settled = zone[0].into_live_words(region_words).find(false, 0, region_words)
+  @settled = (copy zone[0]).into_live_words(region_words).find(false, 0, region_words)
 }
 
 // The zones take turns, so that each one's letters build up into batches.

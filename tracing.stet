@@ -3,7 +3,6 @@
 // A *letter* tells a region that one of its objects is reachable, and is that object's address. An
 // overhang counts as an object of its own, whose address is one past the region's start.
 
-import hint
 import ./bitmap { block_words }
 import ./heap { Address, ObjectHeap }
 import ./live_words { LiveWords }
@@ -169,8 +168,6 @@ simd fn Tracer.pass_leaves(
   links: [u64],
   most: Size,
 ) -> (Size, Size) {
-  // By itself, the loop has its values in registers.
-  hint.no_inline()
   words = view.words
   var passed = Size(view.offset_of(links[0]))
   for count, child in links[..most] {
