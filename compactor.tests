@@ -6,7 +6,7 @@ fn load(scene: model.Scene, region_words: RegionWords = 64) -> ObjectHeap {
 }
 
 test "the packed heap is the survivors, in order" (seed: u64, threads: Threads, spares: Size?) {
-  scene = model.random_scene(seed)
+  scene = model.random_scenes(seed)[each(0..3)]
   expected = scene.survivors()
   for region_words in [64, 256] {
     packed = compact(load(scene, region_words), threads, spares).heap

@@ -10,9 +10,9 @@ fn marked_words(heap: ObjectHeap, threads: Int, pacing: Pacing = Pacing {}) -> L
 }
 
 test "just the reachable objects are marked, with any number of threads" (seed: u64) {
-  scene = if each(false, true) { model.random_lists(seed) } else { model.random_scene(seed) }
+  scene = model.random_scenes(seed)[each(0..3)]
   lists = each(scouting.Pacing {}, scouting.Pacing { stripe_words: 40, min_nodes: 2, min_gap: 6 })
-  heap = ObjectHeap.from_words(scene.words(), scene.root_addresses(), 64)
+  heap = ObjectHeap.from_words(scene.words(), scene.root_addresses(), each(64, 512))
   expected = scene.live_words()
   for threads in [1, 2, 3, 16] {
     for min_for_threads in [1, 4] {

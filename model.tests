@@ -107,6 +107,33 @@ pub fn random_lists(seed: u64) -> Scene {
   Scene { objects, roots }
 }
 
+// Makes a scene of groups, each followed by its children. Most children lead only to their group
+// and to the first few objects, but some are dropped, and some are the only way to another object.
+pub fn random_groups(seed: u64) -> Scene {
+  var rng = random.new(seed)
+  var objects = List.filled(4, Object { links: [], data: [] })
+  var roots = List.filled_by(rng.below(5), index => Size(index))
+  for _ in 0..rng.below(20) {
+    group = objects.size
+    objects.push(Object { links: [], data: [] })
+    if rng.chance(0.6) { roots.push(group) }
+    for _ in 0..rng.below(12) {
+      if rng.chance(0.9) { objects[group].links.push(objects.size) }
+      other = Size(rng.below(if rng.chance(0.9) { 4 } else { objects.size }))
+      objects.push(Object {
+        links: [group, other],
+        data: List.filled(random_length(edit rng), u64(1)),
+      })
+    }
+  }
+
+  Scene { objects, roots }
+}
+
+pub fn random_scenes(seed: u64) -> List<Scene> {
+  [random_scene(seed), random_lists(seed), random_groups(seed)]
+}
+
 fn random_length(edit rng: random.Rng) -> Int {
   rng.below(if rng.chance(0.05) { 200 } else { 5 })
 }

@@ -8,6 +8,7 @@ pub table Shape | about: Str {
   tangle        | "small objects with links to anywhere"
   chain         | "one dead word, so that each region waits for the last"
   list          | "one linked list, with garbage between its nodes"
+  strands       | "100 linked lists, with their nodes in no order"
   slab          | "one array of links that fills half of the heap"
 }
 
@@ -22,6 +23,7 @@ pub fn build(shape: Shape, words: Size, region_words: RegionWords) -> ObjectHeap
       add_groups(edit heap, edit rng, words, 1.0)
     }
     :list => add_list(edit heap, edit rng, words)
+    :strands => add_strands(edit heap, edit rng, words)
     :slab => add_slab(edit heap, edit rng, words)
   }
 
@@ -79,6 +81,17 @@ fn add_list(edit heap: ObjectHeap, edit rng: random.Rng, words: Size) -> List<Ad
   }
 
   [head]
+}
+
+fn add_strands(edit heap: ObjectHeap, edit rng: random.Rng, words: Size) -> List<Address> {
+  var nodes = List<Address>()
+  while heap.size < words {
+    nodes.push(add_object(edit heap, edit rng, 1, rng.below(100)))
+  }
+
+  rng.shuffle(edit nodes)
+  for index in 100..nodes.size { heap.set_link(nodes[index - 100], 0, nodes[index]) }
+  nodes.first_items(100).list()
 }
 
 fn add_slab(edit heap: ObjectHeap, edit rng: random.Rng, words: Size) -> List<Address> {

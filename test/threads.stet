@@ -2,6 +2,8 @@
 // heap with the plain compactor's.
 
 import compactor
+import random
+import /bench/editor
 import /bench/plain
 import /bench/shapes { Shape }
 
@@ -10,6 +12,11 @@ fn main() {
   for shape in Shape.all {
     // Tiny regions make for many waits and split objects, and large ones for long jobs.
     spares_used += check(shape, 1 << 18, 64) + check(shape, 1 << 21, 1 << 14)
+  }
+
+  for threads in [1, 4] {
+    check_day(1000, 256, threads)
+    check_day(8000, 1 << 16, threads)
   }
 
   Console.print("all heaps agree, and {spares_used} spares were used")
@@ -33,4 +40,19 @@ fn check(shape: Shape, words: Size, region_words: compactor.RegionWords) -> Int 
   }
 
   spares_used
+}
+
+// The same heap is packed again and again, and its undo list is long enough to be scouted.
+fn check_day(groups: Size, region_words: compactor.RegionWords, threads: compactor.Threads) {
+  var rng = random.new(u64(threads))
+  var heap = editor.open_scene(groups, region_words, edit rng)
+  for share in editor.steps {
+    editor.replace_groups(edit heap, share, edit rng)
+    var expected = heap.words(), roots = copy heap.roots
+    plain.compact(edit expected, edit roots)
+    heap = compactor.compact(heap, threads).heap
+    if heap.words() != expected or heap.roots != roots {
+      panic("wrong heap: a day with {groups} groups and {threads} threads")
+    }
+  }
 }
