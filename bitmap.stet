@@ -25,12 +25,23 @@ pub inline fn set_range(edit bits: [u64], start: Size, end: Size) {
   require start < end
 
   (first, last) = (start / block_words, (end - 1) / block_words)
-  from_start = ~bits_below(start)
-  to_end = u64.max_value() >> (63 - (end - 1) % block_words)
+  (in_first, in_last) = range_masks(start % block_words, (end - 1) % block_words, first != last)
+  bits[first] |= in_first
+  bits[last] |= in_last
+  if last - first > 1 { bits[first + 1..last].fill(u64.max_value()) }
+}
+
+// Returns what to set in the first and the last block of a range, which goes from the bit `low` of
+// one to the bit `high` of the other. `crosses` is false if they're the same block.
+inline fn range_masks(low: Size, high: Size, crosses: Bool) -> (u64, u64) {
+  require low < block_words, high < block_words
+  claim every k in 0..64 {
+    has_bit(result.0, k) == (low <= k and (crosses or k <= high))
+  }
+
+  claim every k in 0..64 { has_bit(result.1, k) == (crosses and k <= high) }
 
   // Whether a small object crosses into the next block is too hard to predict for a branch.
-  crosses = all_if(first != last)
-  bits[first] |= from_start & (to_end | crosses)
-  bits[last] |= to_end & crosses
-  if last - first > 1 { bits[first + 1..last].fill(u64.max_value()) }
+  up_to_high = u64.max_value() >> (63 - high)
+  ((u64.max_value() <<% low) & (up_to_high | all_if(crosses)), up_to_high & all_if(crosses))
 }

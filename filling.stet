@@ -22,8 +22,7 @@ pub data Job { destination: Size, buffer: Region, is_in_place: Bool, sources: Li
 pub data Filled { destination: Size, contents: Region }
 
 // The first `filled` words have been moved in, and the first `corrected` of those have been stepped
-// through.
-// `latest` is the last object that begins among those.
+// through. `latest` is the last object that begins among those.
 type Filler {
   destination: Size,
   region: Region,

@@ -103,12 +103,20 @@ fn Marking.post_lists(
 
 // Delivers letters one by one, on this thread.
 fn Marking.deliver(edit self, heap: ObjectHeap, letters: [Address], edit tracer: Tracer) {
-  for letter in letters { heap.prefetch(letter - 1) }
+  for letter in letters {
+    heap.prefetch(letter - 1)
+    @marks_of(heap.region_of(letter - 1)).prefetch(heap.offset_of(letter - 1))
+  }
+
   for index, letter in letters {
     region = heap.region_of(letter - 1)
-    edit zone = @marks[region >> @zone_shift] else panic("a job still has a zone")
-    tracer.visit(heap, region, letters[index..=index], edit zone[region & ((1 << @zone_shift) - 1)])
+    tracer.visit(heap, region, letters[index..=index], edit @marks_of(region))
   }
+}
+
+inline fn Marking.marks_of(self, region: Size) -> edit Marks {
+  edit zone = @marks[region >> @zone_shift] else panic("a job still has a zone")
+  zone[region & ((1 << @zone_shift) - 1)]
 }
 
 // Goes on until there are too few letters in hand.
@@ -130,8 +138,7 @@ fn deliver_on_threads(
 }
 
 fn Marking.settle(edit self, region_words: Size) {
-  zone = @marks[0] else panic("a job still has a zone")
-  @settled = (copy zone[0]).into_live_words(region_words).find(false, 0, region_words)
+  @settled = (copy @marks_of(0)).into_live_words(region_words).find(false, 0, region_words)
 }
 
 // The zones take turns, so that each one's letters build up into batches.

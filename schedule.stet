@@ -10,6 +10,11 @@ import ./plan { Plan }
 // Threads start this many destinations apart, where they can.
 const lane_regions = 32
 
+// Only this many of the ready destinations are kept in order, and searched, since with tiny regions
+// there can be millions.
+const sorted_regions = 4096
+const searched_regions = 8 * lane_regions
+
 // A destination is `in_spare` for as long as it has two buffers, and is `swapped` afterward.
 type Stage = waiting | in_place | in_spare | swapped
 
@@ -20,7 +25,7 @@ pub type Schedule {
   // For each region, whether it has been filled as a destination.
   is_full: List<Bool>,
   stages: List<Stage>,
-  // The destinations that are safe, and that nobody has taken. The lowest is last.
+  // The destinations that are safe, and that nobody has taken. The lower ones come later.
   ready: List<Size>,
   // No destination below this one is waiting.
   first_waiting: Size = 0,
@@ -91,10 +96,16 @@ pub fn Schedule.next(edit self) -> Turn? {
 fn Schedule.choose(self) -> Size {
   require not @ready.is_empty()
 
-  index = @ready.partition_point(region => region > @following)
+  index = place_for(@ready, @following)
   if @ready.get(index) == @following { return index }
-  @ready.find_last_where(region => region % lane_regions == 0 or @is_full[region - 1])
-    else (@ready.size / 2)
+  window = @ready.last_items(searched_regions)
+  lane = window.find_last_where(region => region % lane_regions == 0 or @is_full[region - 1])
+  @ready.size - window.size + (lane else (window.size / 2))
+}
+
+fn place_for(ready: [Size], region: Size) -> Size {
+  window = ready.last_items(sorted_regions)
+  ready.size - window.size + window.partition_point(other => other > region)
 }
 
 // Records that a destination is full, which may make its sources safe. Returns the regions whose
@@ -115,7 +126,7 @@ pub fn Schedule.finish(edit self, destination: Size) -> List<Size> {
     if not @plan.readers[region].all(reader => @is_full[reader]) { continue }
     if @stages[region] is :waiting {
       @stages[region] = :in_place
-      @ready.insert(@ready.partition_point(other => other > region), region)
+      @ready.insert(place_for(@ready, region), region)
     } else if @stages[region] is :in_spare and @is_full[region] {
       @stages[region] = :swapped
       @free_spares += 1

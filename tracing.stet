@@ -27,6 +27,10 @@ pub fn Marks.into_live_words(take self, region_words: Size) -> LiveWords {
   }
 }
 
+pub inline fn Marks.prefetch(self, offset: Size) {
+  if self is :open(bits) { bits.prefetch(offset / block_words) }
+}
+
 fn blank_bits(region_words: Size) -> List<u64> { List.filled(region_words / block_words, u64(0)) }
 
 // A marked object, or a piece of one, whose links are at the offsets `start..end`.
