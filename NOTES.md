@@ -22,7 +22,8 @@
   ends at the lowest region is returned.
 - `spares_used` is the only part of a result that can differ from run to run. It's 0 on one thread.
 - `threads` is from 1 to 256, and is an upper limit. No more run at once than there are cores.
-- The regions that a compaction empties are freed.
+- The regions that a compaction empties are freed. Until it ends, their buffers may be used for other
+  destinations. `spares_used` counts only the buffers that had to be allocated beyond those.
 - An address from before a compaction is refused only if no object has it now. Keep any that you
   need as roots.
 - In a server's request or an isolated task, Stet runs the work on one thread, and copies each
