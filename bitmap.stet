@@ -2,6 +2,11 @@
 
 pub const block_words = 64
 
+// Whether the bit of the word `at` is set. None is outside the bitmap.
+pub spec fn is_set(bits: [u64], at: Int) -> Bool {
+  0 <= at < 64 * bits.size and has_bit(bits[at / 64], at % 64)
+}
+
 pub inline fn bit_for(at: Size) -> u64 { u64(1) << (at % block_words) }
 
 // Returns a mask of the words before `at` in its block.
@@ -18,11 +23,19 @@ pub inline fn each_bit(mask: u64, visit: fn(Size)) {
   }
 }
 
-pub inline fn has(bits: [u64], at: Size) -> Bool { (bits[at / block_words] & bit_for(at)) != 0 }
+pub inline fn has(bits: [u64], at: Size) -> Bool {
+  claim result == is_set(bits, at)
+
+  (bits[at / block_words] & bit_for(at)) != 0
+}
 
 // Sets the bits of the words `start..end`.
 pub inline fn set_range(edit bits: [u64], start: Size, end: Size) {
   require start < end
+  claim bits.size == old bits.size and end <= 64 * bits.size
+  claim every at in 0..64 * bits.size {
+    is_set(bits, at) == (start <= at < end or is_set(old bits, at))
+  }
 
   (first, last) = (start / block_words, (end - 1) / block_words)
   (in_first, in_last) = range_masks(start % block_words, (end - 1) % block_words, first != last)
