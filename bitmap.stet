@@ -1,10 +1,19 @@
 // Bitmaps that have one bit for each word of a region. A block is the 64 words that share one u64.
 
+part proofs/bitmap
+
 pub const block_words = 64
 
 // Whether the bit of the word `at` is set. None is outside the bitmap.
 pub spec fn is_set(bits: [u64], at: Int) -> Bool {
   0 <= at < 64 * bits.size and has_bit(bits[at / 64], at % 64)
+}
+
+// The number of set bits before `at`.
+pub spec fn set_before(bits: [u64], at: Int) -> Int {
+  claim 0 <= result <= max(at, 0)
+
+  if at <= 0 { 0 } else { set_before(bits, at - 1) + Int(is_set(bits, at - 1)) }
 }
 
 pub inline fn bit_for(at: Size) -> u64 { u64(1) << (at % block_words) }
@@ -15,9 +24,16 @@ pub inline fn bits_below(at: Size) -> u64 { bit_for(at) - 1 }
 pub inline fn all_if(condition: Bool) -> u64 { 0 -% u64(condition) }
 
 // Calls `visit` with the position of each set bit, from the lowest.
-pub inline fn each_bit(mask: u64, visit: fn(Size)) {
+pub inline fn each_bit(mask: u64, visit: fn(Int)) {
   var left = mask
+  proof lowest_bit(mask)
   while left != 0 {
+    invariant every k in 0..64 {
+      has_bit(left, k) == (has_bit(mask, k) and k >= left.trailing_zeros())
+    }
+
+    proof lowest_bit(left)
+    proof lowest_bit(left & (left - 1))
     visit(left.trailing_zeros())
     left &= left - 1
   }

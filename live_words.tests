@@ -18,7 +18,7 @@ test "it answers as a plain list of the words does" (seed: u64) {
     var bits = List.filled(size / 64, u64(0))
     for at, is_live in plain { bits[at / 64] |= u64(is_live) << (at % 64) }
     live = LiveWords(bits)
-    expect live.bits(bits.size) == bits
+    expect live.bits() == bits
 
     var count = 0
     for at, is_live in plain {

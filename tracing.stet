@@ -80,7 +80,7 @@ pub fn Tracer.visit(
   var bits = List<u64>(), packings = 0
   if marks is :packed(live, count) {
     if letters.all(letter => live.has(heap.offset_of(letter - 1))) { return }
-    (bits, packings) = (live.bits(heap.region_words / block_words), count)
+    (bits, packings) = (live.bits(), count)
   } else {
     bits = blank_bits(heap.region_words)
   }
