@@ -45,3 +45,8 @@ pub proof fn none_past_the_end(bits: [u64], at: Int) {
   require at >= 64 * bits.size
   claim set_before(bits, at) == set_before(bits, 64 * bits.size)
 }
+
+pub proof fn counts_a_run(bits: [u64], start: Int, end: Int) {
+  require 0 <= start <= end, every at in start..end { is_set(bits, at) }
+  claim set_before(bits, end) == set_before(bits, start) + end - start
+}

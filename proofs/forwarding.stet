@@ -1,0 +1,47 @@
+part of forwarding
+
+spec fn is_source_of(marks: [u64], source: Source, base: Int, region_words: Int) -> Bool {
+  source.live.size == region_words
+    and source.live_before == set_before(marks, base)
+    and has_region(marks, base, source.live)
+}
+
+spec fn joined(regions: [LiveWords]) -> [u64] {
+  last = regions.last() else return []
+  joined(regions[..regions.size - 1]) + last.marks
+}
+
+proof fn joined_has_regions(regions: [LiveWords], region_words: Int) {
+  require every live in regions { live.size == region_words }
+  claim 64 * joined(regions).size == regions.size * region_words
+  claim every region, live in regions { has_region(joined(regions), region * region_words, live) }
+
+  if regions.last() is some(last) {
+    earlier = regions[..regions.size - 1]
+    joined_has_regions(earlier, region_words)
+    joins_bitmaps(joined(earlier), last.marks)
+    prove every region, live in earlier {
+      has_region(joined(regions), region * region_words, live)
+    } by {
+      prove region * region_words + region_words <= earlier.size * region_words
+    }
+  }
+}
+
+proof fn joins_bitmaps(low: [u64], high: [u64]) {
+  claim every at in 0..64 * low.size { is_set(low + high, at) == is_set(low, at) }
+  claim every at in 0..64 * high.size { is_set(low + high, 64 * low.size + at) == is_set(high, at) }
+}
+
+proof fn counts_in_region(marks: [u64], base: Int, live: LiveWords, offset: Int) {
+  require 0 <= base, 0 <= offset <= live.size, has_region(marks, base, live)
+  claim set_before(marks, base + offset) == set_before(marks, base) + set_before(live.marks, offset)
+
+  if offset > 0 { counts_in_region(marks, base, live, offset - 1) }
+}
+
+// A shift and a mask divide by a region's size.
+pub proof fn splits(at: Size, region_words: RegionWords) {
+  claim at >> region_words.trailing_zeros() == at / region_words
+  claim at & (region_words - 1) == at % region_words
+}
