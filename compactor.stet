@@ -44,7 +44,7 @@ pub fn compact(take old_heap: ObjectHeap, threads: Threads, spares: Size? = none
   forwarding = Forwarding(marking.mark(old_heap, threads), region_words)
   roots = old_heap.roots.map(root => forwarding.new_position(root))
 
-  moves = Plan(forwarding.live_counts(old_heap.regions.size), region_words)
+  moves = Plan.of(forwarding, old_heap.regions.size)
   longest_chain = moves.longest_chain()
   (regions, spares_used) = sliding.slide(
     take old_heap.regions,

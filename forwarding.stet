@@ -149,9 +149,11 @@ pub fn Forwarding.live_in(self, region: Size) -> read LiveWords {
   @sources[region].live
 }
 
-// Counts the live words in each of the first `regions` regions.
+// Counts the live words in each of the first `regions` regions, which have to hold them all.
 pub fn Forwarding.live_counts(self, regions: Size) -> List<Size> {
-  claim result.size == regions
+  require regions <= @sources.size
+  require regions == @sources.size or @sources[regions].live_before == @live_words
+  claim result.size == regions and result.sum() == @live_words
   claim every region in 0..regions + 1 {
     result[..region].sum() == set_before(@marks, region * @region_words)
   }
@@ -163,7 +165,13 @@ pub fn Forwarding.live_counts(self, regions: Size) -> List<Size> {
     counts_in_region(@marks, region * @region_words, @sources[region].live, @region_words)
   }
 
-  @sources[..regions].map(source => source.live.count)
+  counts = @sources[..regions].map(source => source.live.count)
+  prove every region in 0..regions + 1 {
+    counts[..region].sum() == set_before(@marks, region * @region_words)
+  }
+
+  prove counts[..regions].sum() == @live_words
+  counts
 }
 
 // Returns the range of offsets in `region` whose live words go to `destination`.

@@ -17,7 +17,7 @@ test "the heap is the same however the threads' steps interleave" (
   scene = model.random_scene(seed)
   objects = ObjectHeap.from_words(scene.words(), scene.root_addresses(), 64)
   forwarding = Forwarding(marking.mark(objects, 1), 64)
-  moves = Plan(forwarding.live_counts(objects.regions.size), 64)
+  moves = Plan.of(forwarding, objects.regions.size)
   var state = Slide(objects.regions, Schedule(moves, spares))
 
   var rng = random.new(order)

@@ -50,3 +50,27 @@ pub proof fn counts_a_run(bits: [u64], start: Int, end: Int) {
   require 0 <= start <= end, every at in start..end { is_set(bits, at) }
   claim set_before(bits, end) == set_before(bits, start) + end - start
 }
+
+pub proof fn counts_no_more(bits: [u64], at: Int) {
+  require at >= 0
+  claim set_before(bits, at) <= set_before(bits, 64 * bits.size)
+
+  if at >= 64 * bits.size {
+    none_past_the_end(bits, at)
+  } else {
+    set_before_grows(bits, at, 64 * bits.size)
+  }
+}
+
+// The set bits of `start..end` have each count from the one at `start` to the one at `end`.
+pub proof fn finds_by_count(bits: [u64], start: Int, end: Int, low: Int, high: Int) {
+  require 0 <= start <= end
+  claim (max(low, set_before(bits, start)) < min(high, set_before(bits, end)))
+    == any at in start..end { is_set(bits, at) and low <= set_before(bits, at) < high }
+  decreases end - start
+
+  if start < end {
+    finds_by_count(bits, start, end - 1, low, high)
+    set_before_grows(bits, start, end - 1)
+  }
+}
