@@ -5,7 +5,7 @@
 // waiting in a spare buffer, which frees its sources early and so cuts the chain. That buffer then
 // is the region, with no copying back, and the region's old buffer becomes a spare in its turn.
 
-import ./plan { Plan }
+import ./plan { Plan, lists }
 
 // Threads start this many destinations apart, where they can.
 const lane_regions = 32
@@ -15,42 +15,83 @@ const lane_regions = 32
 const sorted_regions = 4096
 const searched_regions = 8 * lane_regions
 
-// A destination is `in_spare` for as long as it has two buffers, and is `swapped` afterward.
-type Stage = waiting | in_place | in_spare | swapped
+// A destination is `ready` once it's safe, and `in_place` once it has been taken as such. It's
+// `in_spare` for as long as it has two buffers, and is `swapped` afterward.
+pub type Stage = waiting | ready | in_place | in_spare | swapped
 
 pub data Turn { destination: Size, uses_spare: Bool }
 
 pub type Schedule {
   pub readonly plan: Plan,
   // For each region, whether it has been filled as a destination.
-  is_full: List<Bool>,
-  stages: List<Stage>,
+  pub readonly is_full: List<Bool>,
+  pub readonly stages: List<Stage>,
   // The destinations that are safe, and that nobody has taken. The lower ones come later.
   ready: List<Size>,
   // No destination below this one is waiting.
   first_waiting: Size = 0,
   // The destination after the one that was finished last.
   following: Size = 0,
-  max_spares: Size,
-  free_spares: Size,
+  pub readonly max_spares: Size,
+  pub readonly free_spares: Size,
 }
-  claim every region in @ready { is_safe(@plan, @is_full, region) }
+  claim @is_full.size == @plan.readers.size and @stages.size == @plan.sources.size
+  claim every region, stage in @stages {
+    stage.fits(is_safe(@plan, @is_full, region), @is_full[region])
+  }
+  claim every region in @stages.size..@is_full.size { not @is_full[region] }
+  claim lists_the_ready(@ready, @stages)
+  claim every region, stage in @stages { region >= @first_waiting or stage is not :waiting }
   claim @free_spares + @stages.count(stage => stage is :in_spare) == @max_spares
 
 // Whether no other destination still needs a region's old contents.
-spec fn is_safe(plan: Plan, is_full: [Bool], region: Size) -> Bool {
-  region < plan.readers.size
+pub spec fn is_safe(plan: Plan, is_full: [Bool], region: Int) -> Bool {
+  0 <= region < plan.readers.size
     and every reader in plan.readers[region] { reader < is_full.size and is_full[reader] }
+}
+
+// Whether a destination can be at this stage. It waits, or holds a spare, no longer than it has to.
+pub spec fn Stage.fits(self, is_safe: Bool, is_full: Bool) -> Bool {
+  match self {
+    :waiting => not is_safe and not is_full
+    :ready => is_safe and not is_full
+    :in_place => is_safe
+    :in_spare => not (is_safe and is_full)
+    :swapped => is_safe and is_full
+  }
+}
+
+// Whether a destination can go on to the stage `after` when another is finished.
+pub spec fn Stage.leads_to(self, after: Stage, is_released: Bool) -> Bool {
+  if is_released {
+    self is :in_spare and after is :swapped
+  } else {
+    after == self or (self is :waiting and after is :ready)
+  }
+}
+
+pub fn Stage.is_taken(self) -> Bool { self is not (:waiting | :ready) }
+
+spec fn lists_the_ready(ready: [Size], stages: [Stage]) -> Bool {
+  every region: Size {
+    ready.count_of(region) == Int(stages.get(region) is some(:ready))
+  }
 }
 
 pub fn Schedule.new(take plan: Plan, spares: Size) -> Schedule {
   claim every is_full in result.is_full { not is_full }
-  claim result.max_spares == spares
+  claim every stage in result.stages { not stage.is_taken() }
+  claim result.max_spares == spares and result.plan == old plan
 
   var stages = List.filled(plan.sources.size, Stage.waiting), ready = List<Size>()
   for region in reverse 0..plan.sources.size {
+    invariant stages.size == plan.sources.size and lists_the_ready(ready, stages)
+    invariant every r, stage in stages {
+      stage == if r >= region and plan.readers[r].is_empty() { Stage.ready } else { :waiting }
+    }
+
     if plan.readers[region].is_empty() {
-      stages[region] = :in_place
+      stages[region] = :ready
       ready.push(region)
     }
   }
@@ -62,7 +103,8 @@ pub fn Schedule.new(take plan: Plan, spares: Size) -> Schedule {
 // Whether a region's buffer can be given to any destination, since nothing will be read from it
 // again.
 pub fn Schedule.is_emptied(self, region: Size) -> Bool {
-  claim if result { is_safe(@plan, @is_full, region) }
+  // Each destination that gets any of its words is full, and it keeps none of them itself.
+  claim result == (is_safe(@plan, @is_full, region) and not lists(@plan.sources, region, region))
 
   not @plan.feeds_itself(region) and @plan.readers[region].all(reader => @is_full[reader])
 }
@@ -77,10 +119,28 @@ pub fn Schedule.next(edit self) -> Turn? {
     }
   }
 
-  claim @is_full == old @is_full and @max_spares == old @max_spares
+  // No destination is handed out twice, and none is held back.
+  claim if result is some(turn) {
+    (old @stages).get(turn.destination)
+        == some(if turn.uses_spare { Stage.waiting } else { :ready })
+      and @stages == (old @stages).with_item_at(
+        turn.destination,
+        if turn.uses_spare { Stage.in_spare } else { :in_place },
+      )
+  } else {
+    @stages == old @stages and every stage in @stages {
+      stage.is_taken() or (stage is :waiting and @free_spares == 0)
+    }
+  }
+
+  claim @is_full == old @is_full and @max_spares == old @max_spares and @plan == old @plan
 
   if not @ready.is_empty() {
-    return Turn { destination: @ready.remove(@choose()), uses_spare: false }
+    index = @choose()
+    prove @ready.count_of(@ready[index]) > 0
+    destination = @ready.remove(index)
+    @stages[destination] = :in_place
+    return Turn { destination, uses_spare: false }
   }
 
   if @free_spares == 0 { return none }
@@ -111,9 +171,11 @@ fn place_for(ready: [Size], region: Size) -> Size {
 // Records that a destination is full, which may make its sources safe. Returns the regions whose
 // old buffers are now spares.
 pub fn Schedule.finish(edit self, destination: Size) -> List<Size> {
-  require not @is_full[destination]
+  require @stages[destination].is_taken() and not @is_full[destination]
   claim every region in result { is_safe(@plan, @is_full, region) and @is_full[region] }
   claim @free_spares == old @free_spares + result.size and @max_spares == old @max_spares
+  claim @plan == old @plan
+    and every region, before in old @stages { before.leads_to(@stages[region], result.has(region)) }
   claim every region in 0..@is_full.size {
     @is_full[region] == (region == destination or (old @is_full)[region])
   }
@@ -121,11 +183,32 @@ pub fn Schedule.finish(edit self, destination: Size) -> List<Size> {
   @is_full[destination] = true
   @following = destination + 1
   var released = List<Size>()
-  for region in @plan.sources[destination] + [destination] {
+  affected = @plan.sources[destination] + [destination]
+  prove every region in 0..@stages.size {
+    affected.has(region) or is_safe(@plan, @is_full, region) == is_safe(@plan, old @is_full, region)
+  } by {
+    prove affected.has(region) or not @plan.readers[region].has(destination)
+  }
+
+  for index, region in affected {
+    invariant @stages.size == old @stages.size and lists_the_ready(@ready, @stages)
+    invariant every r, before in old @stages { before.leads_to(@stages[r], released.has(r)) }
+    invariant every r, stage in @stages {
+      stage.fits(is_safe(@plan, @is_full, r), @is_full[r])
+        or (stage == (old @stages)[r] and affected[index..].has(r))
+    }
+
+    invariant every r in released {
+      r < @stages.size and is_safe(@plan, @is_full, r) and @is_full[r]
+    }
+
+    invariant @free_spares == old @free_spares + released.size
+    invariant @free_spares + @stages.count(stage => stage is :in_spare) == @max_spares
+
     if region >= @stages.size { continue }
     if not @plan.readers[region].all(reader => @is_full[reader]) { continue }
     if @stages[region] is :waiting {
-      @stages[region] = :in_place
+      @stages[region] = :ready
       @ready.insert(place_for(@ready, region), region)
     } else if @stages[region] is :in_spare and @is_full[region] {
       @stages[region] = :swapped
@@ -135,4 +218,26 @@ pub fn Schedule.finish(edit self, destination: Size) -> List<Size> {
   }
 
   released
+}
+
+// A compaction never gets stuck, even with no spares: if each destination that was taken is full,
+// and none is ready, then they're all full.
+pub proof fn never_stuck(schedule: Schedule) {
+  require every region, stage in schedule.stages {
+    stage is not :ready and (not stage.is_taken() or schedule.is_full[region])
+  }
+
+  claim every region in 0..schedule.stages.size { schedule.is_full[region] }
+
+  prove every end in 0..schedule.stages.size + 1 {
+    every region in 0..end { schedule.is_full[region] }
+  } by {
+    if end > 0 {
+      prove every reader in schedule.plan.readers[end - 1] { reader < end - 1 } by {
+        prove lists(schedule.plan.sources, reader, end - 1)
+      }
+
+      prove is_safe(schedule.plan, schedule.is_full, end - 1)
+    }
+  }
 }
