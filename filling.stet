@@ -19,6 +19,18 @@ pub data Source { region: Size, contents: Frozen<Region> }
 // If `buffer` is the destination's own region, the live words that are there aren't in `sources`.
 pub data Job { destination: Size, buffer: Region, is_in_place: Bool, sources: List<Source> }
 
+// The regions that a job takes words from, in order.
+pub spec fn Job.regions(self) -> [Size] {
+  others = @sources.map(source => source.region)
+  if @is_in_place { [@destination] + others } else { others }
+}
+
+// Whether the job has those regions as they are in `regions`.
+pub spec fn Job.reads(self, regions: [Region]) -> Bool {
+  (not @is_in_place or regions.get(@destination) == some(@buffer))
+    and every source in @sources { regions.get(source.region) == some(source.contents.value) }
+}
+
 pub data Filled { destination: Size, contents: Region }
 
 // The first `filled` words have been moved in, and the first `corrected` of those have been stepped

@@ -78,9 +78,12 @@ spec fn lists_the_ready(ready: [Size], stages: [Stage]) -> Bool {
   }
 }
 
+pub spec fn Schedule.is_new(self) -> Bool {
+  (every is_full in @is_full { not is_full }) and every stage in @stages { not stage.is_taken() }
+}
+
 pub fn Schedule.new(take plan: Plan, spares: Size) -> Schedule {
-  claim every is_full in result.is_full { not is_full }
-  claim every stage in result.stages { not stage.is_taken() }
+  claim result.is_new()
   claim result.max_spares == spares and result.plan == old plan
 
   var stages = List.filled(plan.sources.size, Stage.waiting), ready = List<Size>()

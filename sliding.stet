@@ -6,19 +6,41 @@
 // A destination that keeps none of its own words doesn't need its own buffer. It gets the one that
 // was emptied last, which is still in the cache, so that writing to it reads nothing from memory.
 
+part proofs/sliding
+
 import parallel
 import ./filling { Filled, Job, Source }
 import ./forwarding { Forwarding }
+import ./plan { lists }
 import ./region { Region }
-import ./schedule { Schedule, Turn }
+import ./schedule { Schedule, Stage, Turn, is_safe }
 
-type Slide {
-  schedule: Schedule,
+// Its claims hold between any two calls of `next` and `finish`, so in any order of the threads.
+type Slide { schedule: Schedule, buffers: Buffers, packed: List<Region?> }
+  claim @buffers.old_regions.size == @schedule.is_full.size
+  // No region is overwritten while it's needed: it's still there for each destination that gets any
+  // of its words, until that one is full. Only its own job may have taken it, to fill it in place.
+  claim every region, contents in @buffers.old_regions {
+    every destination, stage in @schedule.stages {
+      if lists(@schedule.plan.sources, destination, region) and not @schedule.is_full[destination] {
+        contents is not none or (destination == region and stage is :in_place)
+      }
+    }
+  }
+  claim @buffers.spares_made <= @schedule.max_spares
+  claim is_in_step(@schedule, @buffers)
+
+type Buffers {
   old_regions: List<Frozen<Region>?>,
-  packed: List<Region?>,
   emptied: List<Region> = [],
   spares_made: Size = 0,
+  // The regions as they were before anything moved.
+  original: ProofOnly<List<Region>>,
 }
+  claim @old_regions.size == @original.size
+  claim every region, contents in @old_regions {
+    if contents is some(kept) { kept.value == @original[region] }
+  }
 
 // Returns the packed heap's regions, and how many spare buffers were made.
 pub fn slide(
@@ -27,7 +49,8 @@ pub fn slide(
   forwarding: Forwarding,
   threads: Int,
 ) -> (List<Region>, Size) {
-  require threads >= 1
+  require threads >= 1, regions.size == schedule.plan.readers.size
+  proved require schedule.is_new()
 
   finished = parallel.work_through(
     Slide(regions, schedule),
@@ -42,56 +65,133 @@ pub fn slide(
     packed.push(contents else panic("a region wasn't filled"))
   }
 
-  (packed, finished.spares_made)
+  (packed, finished.buffers.spares_made)
 }
 
 fn Slide.new(take regions: List<Region>, take schedule: Schedule) -> Slide {
-  var old_regions = List<Frozen<Region>?>()
-  for contents in take regions { old_regions.push(Frozen.of(contents)) }
+  proved require regions.size == schedule.plan.readers.size, schedule.is_new()
+  claim result.buffers.original == old regions and result.schedule == old schedule
+
+  var buffers = Buffers(regions)
+  for region in 0..buffers.old_regions.size {
+    invariant buffers.original == old regions
+      and buffers.spares_made == 0
+      and buffers.count() == buffers.original.size
+    invariant every r, contents in buffers.old_regions {
+      (contents is none) == (r < region and is_given_up(schedule, r))
+    }
+
+    if schedule.is_emptied(region) { buffers.reclaim(region) }
+  }
+
   packed = List<Region?>.filled(schedule.plan.sources.size, none)
-  var state = Slide { schedule, old_regions, packed }
-  for region in 0..state.old_regions.size { state.reclaim_if_emptied(region) }
-  state
+  prove schedule.stages.count(stage => stage.is_taken()) == 0
+  proof keeps_what_is_needed(schedule, buffers)
+  Slide { schedule, buffers, packed }
 }
 
 fn Slide.next(edit self) -> Job? {
-  Turn { destination, uses_spare } = try @schedule.next()
-  is_in_place = not uses_spare and @schedule.plan.feeds_itself(destination)
-  buffer = if is_in_place { @take_buffer(destination) } else { @take_emptied() }
-  var sources = List<Source>()
-  for region in @schedule.plan.sources[destination] {
-    if region == destination and is_in_place { continue }
-    contents = @old_regions[region] else panic("a region was overwritten while it was needed")
-    sources.push(Source { region, contents })
+  // A job gets each of the regions that the plan lists for it, just as they were.
+  claim if result is some(job) {
+    job.regions() == @schedule.plan.sources[job.destination] and job.reads(@buffers.original)
   }
 
+  claim @buffers.original == old @buffers.original and @schedule.plan == old @schedule.plan
+  claim @schedule.max_spares == old @schedule.max_spares
+
+  Turn { destination, uses_spare } = try @schedule.next()
+  is_in_place = not uses_spare and @schedule.plan.feeds_itself(destination)
+  prove @schedule.stages.count(stage => stage.is_taken())
+    == (old @schedule.stages).count(stage => stage.is_taken()) + 1
+  buffer = if is_in_place {
+    @buffers.take_old(destination)
+  } else {
+    @buffers.take_emptied(@schedule.plan.region_words)
+  }
+
+  prove every region, contents in @buffers.old_regions {
+    (contents is none) == is_given_up(@schedule, region)
+  }
+
+  proof spares_are_counted(@schedule, @buffers.old_regions, @buffers.old_regions.size)
+  proof keeps_what_is_needed(@schedule, @buffers)
+  sources = @buffers.share(@schedule.plan.sources[destination][Int(is_in_place)..])
   Job { destination, buffer, is_in_place, sources }
 }
 
 fn Slide.finish(edit self, take filled: Filled) {
-  for region in @schedule.finish(filled.destination) { @reclaim(region) }
-  for region in copy @schedule.plan.sources[filled.destination] { @reclaim_if_emptied(region) }
+  claim @buffers.original == old @buffers.original and @schedule.plan == old @schedule.plan
+  claim @schedule.max_spares == old @schedule.max_spares
+  claim @packed == (old @packed).with_item_at(old filled.destination, some(old filled.contents))
+
+  released = @schedule.finish(filled.destination)
+  spec sources = @schedule.plan.sources[filled.destination]
+  proof gives_up_more(old @schedule, @schedule, filled.destination, released)
+  for index, region in released {
+    invariant @buffers.has_as_many_as(old @buffers)
+    invariant every r, contents in @buffers.old_regions {
+      (contents is none) == (is_given_up(old @schedule, r) or released[..index].has(r))
+    }
+
+    @buffers.reclaim(region)
+  }
+
+  for index, region in @schedule.plan.sources[filled.destination] {
+    invariant @buffers.has_as_many_as(old @buffers)
+    invariant every r, contents in @buffers.old_regions {
+      (contents is none)
+        == (is_given_up(old @schedule, r)
+          or released.has(r)
+          or (sources[..index].has(r) and is_given_up(@schedule, r)))
+    }
+
+    if @schedule.is_emptied(region) { @buffers.reclaim(region) }
+  }
+
+  proof keeps_what_is_needed(@schedule, @buffers)
   @packed[filled.destination] = take filled.contents
 }
 
-fn Slide.reclaim_if_emptied(edit self, region: Size) {
-  if @schedule.is_emptied(region) { @reclaim(region) }
+fn Buffers.new(take regions: List<Region>) -> Buffers {
+  claim result.original == old regions
+    and result.spares_made == 0
+    and result.count() == (old regions).size
+  claim every contents in result.old_regions { contents is not none }
+
+  spec original = regions
+  var old_regions = List<Frozen<Region>?>()
+  for contents in take regions { old_regions.push(Frozen.of(contents)) }
+  Buffers { old_regions, original: proof_only(original) }
 }
 
-fn Slide.reclaim(edit self, region: Size) {
-  if @old_regions[region] is not none { @emptied.push(@take_buffer(region)) }
+fn Buffers.share(self, regions: [Size]) -> List<Source> {
+  // So the panic below can't happen.
+  proved require every region in regions { @old_regions.get(region) is some(some(_)) }
+  claim result.map(source => source.region) == regions
+  claim every source in result { @original.get(source.region) == some(source.contents.value) }
+
+  regions.map(region => {
+    contents = @old_regions[region] else panic("a region was overwritten while it was needed")
+    Source { region, contents }
+  })
 }
 
-// Each destination that the schedule doesn't count as in a spare has given up a buffer, so no more
-// are made than it allows.
-fn Slide.take_emptied(edit self) -> Region {
+fn Buffers.reclaim(edit self, region: Size) {
+  claim @has_as_many_as(old self) and @old_regions == (old @old_regions).with_item_at(region, none)
+
+  if @old_regions[region] is not none { @emptied.push(@take_old(region)) }
+}
+
+fn Buffers.take_emptied(edit self, region_words: Size) -> Region {
   if @emptied.pop() is some(buffer) { return buffer }
   @spares_made += 1
-  Region(@schedule.plan.region_words)
+  Region(region_words)
 }
 
 // The jobs that were reading the region have all ended, so this doesn't copy it.
-fn Slide.take_buffer(edit self, region: Size) -> Region {
+fn Buffers.take_old(edit self, region: Size) -> Region {
+  proved require @old_regions.get(region) is some(some(_))
+
   contents = @old_regions[region].take() else panic("a region was taken twice")
   contents.into_owned()
 }

@@ -34,12 +34,12 @@ test "the heap is the same however the threads' steps interleave" (
 
     // No job is reading a region whose buffer has been given to another.
     expect started.all(
-      job => job.sources.all(source => state.old_regions[source.region] is not none)
+      job => job.sources.all(source => state.buffers.old_regions[source.region] is not none)
     )
   }
 
   // Even the unused end of the last region is the same, whichever buffer it was filled in.
   expected = ObjectHeap.from_words(scene.survivors().words(), [], 64)
   expect state.packed == expected.regions.map(contents => some(contents))
-  expect state.spares_made <= spares
+  expect state.buffers.spares_made <= spares
 }
