@@ -1,15 +1,23 @@
 // One region of a heap, with what it takes to find its objects without reading any other region.
 // An offset counts words from the region's start.
 
+import ./layout { Layout, goes_on, steps_over }
+
 // A card is the words that share one item of `first_headers`.
 const card_words = 64
 const no_header = u8(card_words)
 
 // The offsets at which an object's links and the whole object end. They may be past the region's
 // end.
-pub data Extent { links_end: Size = 0, end: Size = 0 }
+pub data Extent { links_end: Size = 0, end: Size = 0 } where links_end <= end
+
+pub spec fn Extent.is_for_header(self, at: Int, header: u64) -> Bool {
+  @links_end == at + 1 + Int(header) % (1 << 32) and @end == @links_end + Int(header) / (1 << 32)
+}
 
 pub inline fn Extent.new(header_at: Size, header: u64) -> Extent {
+  claim result.is_for_header(header_at, header)
+
   links_end = header_at + 1 + links_in(header)
   Extent { links_end, end: links_end + data_in(header) }
 }
@@ -33,6 +41,18 @@ pub data Region {
   overhang: Extent = Extent {},
 }
 
+pub spec fn Region.layout(self) -> Layout { Layout { words: @words, overhang: @overhang } }
+
+// Whether each word that the cards name is a header.
+pub spec fn are_cards_of(layout: Layout, first_headers: [u8]) -> Bool {
+  every card, first in first_headers {
+    first == no_header
+      or (first < no_header
+        and 64 * card + first < layout.words.size
+        and layout.is_header(64 * card + first))
+  }
+}
+
 pub fn Region.new(region_words: Size) -> Region {
   Region {
     words: List.filled(region_words, u64(0)),
@@ -49,19 +69,40 @@ pub inline fn note_header(edit first_headers: [u8], offset: Size) {
 
 // `offset` has to be in use, since the zeros past a heap's end look like headers.
 pub inline fn Region.has_header(self, offset: Size) -> Bool {
+  spec is_sound = are_cards_of(@layout(), @first_headers)
+  claim if is_sound and result { @layout().is_header(offset) }
+
   var at = @first_header(offset / card_words)
-  while at < offset { at = @extent(at).end }
+  while at < offset {
+    invariant if is_sound and at <= offset { @layout().is_header(at) }
+
+    extent = @extent(at)
+    proof if is_sound { steps_over(@layout(), at, extent) }
+    at = extent.end
+  }
+
   at == offset
 }
 
 // Returns the overhang that a region would have if it began at `offset`.
 pub fn Region.overhang_at(self, offset: Size) -> Extent {
+  spec is_sound = are_cards_of(@layout(), @first_headers)
+  claim if is_sound { result == @layout().rest_at(offset) }
+
   var extent = @overhang
+  proof goes_on(@layout(), extent, 0)
   if extent.end < offset {
     var card = offset / card_words
     while @first_headers[card] == no_header or @first_header(card) >= offset { card -= 1 }
     extent = @extent(@first_header(card))
-    while extent.end < offset { extent = @extent(extent.end) }
+    proof if is_sound { steps_over(@layout(), @first_header(card), extent) }
+    while extent.end < offset {
+      invariant if is_sound { @layout().is_inside(extent, min(extent.end, offset)) }
+
+      spec header_at = extent.end
+      extent = @extent(extent.end)
+      proof if is_sound { steps_over(@layout(), header_at, extent) }
+    }
   }
 
   extent.rest_from(offset)

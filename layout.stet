@@ -1,0 +1,45 @@
+// Says, for claims only, which words are headers, links and data. It reads one word at a time, and
+// shares no code with what it judges.
+
+import ./region { Extent }
+
+// Some words that lie end to end, and what's left of any object that began before them.
+pub spec data Layout { words: List<u64>, overhang: Extent = Extent {} }
+
+// The words past the end are 0.
+pub spec fn Layout.word(self, at: Int) -> u64 { @words.get(at) else 0 }
+
+// How many links, and how many words in all, are left at `at` of an object that began before it.
+pub spec fn Layout.rest_at(self, at: Int) -> Extent {
+  if at <= 0 { return @overhang }
+  rest = @rest_at(at - 1)
+  if rest.end > 0 {
+    return Extent { links_end: max(rest.links_end - 1, 0), end: rest.end - 1 }
+  }
+
+  (links, data) = (Int(@word(at - 1)) % (1 << 32), Int(@word(at - 1)) / (1 << 32))
+  Extent { links_end: links, end: links + data }
+}
+
+pub spec fn Layout.is_header(self, at: Int) -> Bool { @rest_at(at).end == 0 }
+
+pub spec fn Layout.is_link(self, at: Int) -> Bool { @rest_at(at).links_end > 0 }
+
+// Whether the object that began before `at` ends where `extent` says.
+pub spec fn Layout.is_inside(self, extent: Extent, at: Int) -> Bool {
+  0 <= at
+    and @rest_at(at).end == extent.end - at
+    and @rest_at(at).links_end == max(extent.links_end - at, 0)
+}
+
+pub proof fn steps_over(layout: Layout, header_at: Size, extent: Extent) {
+  require layout.is_header(header_at), extent.is_for_header(header_at, layout.word(header_at))
+  claim every at in header_at + 1..extent.end + 1 { layout.is_inside(extent, at) }
+
+  goes_on(layout, extent, header_at + 1)
+}
+
+pub proof fn goes_on(layout: Layout, extent: Extent, from: Int) {
+  require layout.is_inside(extent, from)
+  claim every at in from..extent.end + 1 { layout.is_inside(extent, at) }
+}
