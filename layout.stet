@@ -43,3 +43,10 @@ pub proof fn goes_on(layout: Layout, extent: Extent, from: Int) {
   require layout.is_inside(extent, from)
   claim every at in from..extent.end + 1 { layout.is_inside(extent, at) }
 }
+
+// What's at a position only depends on the headers before it.
+pub proof fn same_headers(one: Layout, other: Layout, end: Int) {
+  require one.overhang == other.overhang
+  require every at in 0..end { one.word(at) == other.word(at) or not one.is_header(at) }
+  claim every at in 0..end + 1 { one.rest_at(at) == other.rest_at(at) }
+}

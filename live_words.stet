@@ -222,16 +222,6 @@ pub inline fn LiveWords.find(self, is_live: Bool, start: Size, end: Size) -> Siz
   end
 }
 
-// Calls `visit(start, end)` for each run of live words in `start..end`, in order.
-pub inline fn LiveWords.each_run(self, start: Size, end: Size, visit: fn(Size, Size)) {
-  var at = @find(true, start, end)
-  while at < end {
-    run_end = @find(false, at, end)
-    visit(at, run_end)
-    at = @find(true, run_end, end)
-  }
-}
-
 // It has no branches, so that the cache misses of one link's lookup overlap with the next one's.
 inline fn LiveWords.block_bits(self, page: Page, block: Size) -> u64 {
   proved require is_page_of(@marks, page, block / 64) and block / 64 < @pages.size

@@ -30,10 +30,19 @@ test "it answers as a plain list of the words does" (seed: u64) {
 
     start = rng.below(size)
     end = start + rng.below(size - start + 1)
-    var runs = List<(Int, Int)>()
-    live.each_run(start, end, (from, to) => runs.push((from, to)))
-    expect runs == plain_runs(plain, start, end)
+    expect found_runs(live, start, end) == plain_runs(plain, start, end)
   }
+}
+
+fn found_runs(live: LiveWords, start: Size, end: Size) -> List<(Int, Int)> {
+  var runs = List<(Int, Int)>(), from = live.find(true, start, end)
+  while from < end {
+    to = live.find(false, from, end)
+    runs.push((from, to))
+    from = live.find(true, to, end)
+  }
+
+  runs
 }
 
 fn plain_runs(live: [Bool], start: Int, end: Int) -> List<(Int, Int)> {
