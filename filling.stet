@@ -8,7 +8,8 @@ part proofs/filling
 import ./bitmap { is_set, set_before }
 import ./forwarding { Forwarding, Stretch }
 import ./layout { Layout }
-import ./region { Extent, Region, are_cards_of, note_header }
+import ./plan
+import ./region { Extent, Region, are_cards_of, layout_of, note_header }
 
 // Words are moved and corrected this many at a time, so that they're still in the nearest cache,
 // and the next ones can be fetched meanwhile.
@@ -21,7 +22,14 @@ const lookup_batch = 128
 pub data Source { region: Size, contents: Frozen<Region> }
 
 // If `buffer` is the destination's own region, the live words that are there aren't in `sources`.
-pub data Job { destination: Size, buffer: Region, is_in_place: Bool, sources: List<Source> }
+pub data Job {
+  destination: Size,
+  buffer: Region,
+  is_in_place: Bool,
+  sources: List<Source>,
+  // All of the heap's regions, as they were before anything moved.
+  original: ProofOnly<List<Region>>,
+}
 
 // The regions that a job takes words from, in order.
 pub spec fn Job.regions(self) -> [Size] {
@@ -29,10 +37,19 @@ pub spec fn Job.regions(self) -> [Size] {
   if @is_in_place { [@destination] + others } else { others }
 }
 
-// Whether the job has those regions as they are in `regions`.
-pub spec fn Job.reads(self, regions: [Region]) -> Bool {
-  (not @is_in_place or regions.get(@destination) == some(@buffer))
-    and every source in @sources { regions.get(source.region) == some(source.contents.value) }
+pub spec fn Job.has_the_originals(self) -> Bool {
+  (not @is_in_place or @original.get(@destination) == some(@buffer))
+    and every source in @sources { @original.get(source.region) == some(source.contents.value) }
+}
+
+// Whether the job has just the regions that feed its destination.
+pub spec fn Job.is_ready_for(self, marks: [u64], region_words: Int) -> Bool {
+  @has_the_originals()
+    and region.is_marked_heap(@original, marks, region_words)
+    and is_rising(@regions())
+    and every source: Size {
+      @regions().has(source) == plan.feeds(marks, region_words, source, @destination)
+    }
 }
 
 pub data Filled { destination: Size, contents: Region }
@@ -64,26 +81,85 @@ pub spec fn corrected_word(layout: Layout, marks: [u64], at: Int) -> Int {
   if layout.is_link(at) { set_before(marks, Int(layout.word(at))) } else { Int(layout.word(at)) }
 }
 
+// A destination's share of the packed heap: the `size` words from the position `start`.
+pub spec data Share { heap: Layout, marks: List<u64>, start: Int, size: Int }
+
+pub spec fn Job.share(self, forwarding: Forwarding) -> Share {
+  size = forwarding.region_words
+  Share { heap: layout_of(@original), marks: forwarding.marks, start: @destination * size, size }
+}
+
+// Where in the destination the old word `at` goes, if it's live and goes there.
+pub spec fn Share.offset_of(self, at: Int) -> Int { set_before(@marks, at) - @start }
+
+pub spec fn Share.gets(self, at: Int) -> Bool { is_set(@marks, at) and 0 <= @offset_of(at) < @size }
+
+// Whether each word of the share is in its place in `region`, and is still the same part of its
+// object. A link has been corrected once, any other word is unchanged, and all that follows is 0.
+pub spec fn Share.is_in(self, region: Region) -> Bool {
+  (every at in 0..64 * @marks.size {
+    if @gets(at) {
+      @offset_of(at) < region.words.size
+        and Int(region.words[@offset_of(at)]) == corrected_word(@heap, @marks, at)
+        and region.layout().rest_at(@offset_of(at)) == @heap.rest_at(at)
+    }
+  })
+    and (every offset, word in region.words {
+      offset < min(@offset_of(64 * @marks.size), @size) or word == 0
+    })
+    and are_cards_of(region.layout(), region.first_headers)
+}
+
 // The job's sources are let go when this returns.
 pub fn fill(take job: Job, forwarding: Forwarding) -> Filled {
-  overhang = if job.is_in_place {
-    job.buffer.overhang_at(forwarding.range_for(job.destination, job.destination).0)
-  } else {
-    first = job.sources[0]
-    first.contents.overhang_at(forwarding.range_for(first.region, job.destination).0)
-  }
+  spec given = old job
+  spec share = given.share(forwarding)
+  spec is_ready = given.is_ready_for(forwarding.marks, forwarding.region_words)
+  claim result.destination == given.destination
+    and result.contents.words.size == given.buffer.words.size
+  claim if is_ready { share.is_in(result.contents) }
 
+  overhang = job.first_overhang(forwarding)
   var filler = Filler(job.destination, take job.buffer, overhang, forwarding.marks)
 
   // The region's own words come first, and get out of the way of the rest.
-  if job.is_in_place { filler.add_runs(job.destination, none, forwarding) }
-  for source in job.sources {
-    invariant filler.marks == forwarding.marks
-
-    filler.add_runs(source.region, source.contents.words[..], forwarding)
+  if job.is_in_place {
+    proof if is_ready { takes_next(given, forwarding, 0, []) }
+    filler.add_runs(job.destination, none, forwarding, proof_only(share))
   }
 
-  Filled { destination: job.destination, contents: filler.finish(forwarding) }
+  spec own = Int(given.is_in_place)
+  for index, source in job.sources {
+    invariant filler.is_for(given, forwarding) and filler.moved.overhang == overhang
+    invariant if is_ready {
+      share.is_moved(filler.moved.words, given.end_of(own + index, share.size))
+    }
+
+    proof if is_ready {
+      takes_next(given, forwarding, own + index, filler.moved.words)
+    }
+
+    prove given.regions()[own + index] == source.region
+    filler.add_runs(source.region, source.contents.words[..], forwarding, proof_only(share))
+  }
+
+  spec moved = filler.moved
+  proof if is_ready { takes_no_more(given, forwarding, moved.words) }
+  contents = filler.finish(forwarding)
+  proof if is_ready { is_all_in(share, moved, contents) }
+  Filled { destination: job.destination, contents }
+}
+
+// Returns what's left, at the destination's first word, of an object that began before it.
+fn Job.first_overhang(self, forwarding: Forwarding) -> Extent {
+  spec is_ready = @is_ready_for(forwarding.marks, forwarding.region_words)
+  claim if is_ready { @share(forwarding).starts_with(result) }
+
+  source = if @is_in_place { @destination } else { @sources[0].region }
+  offset = forwarding.range_for(source, @destination).0
+  prove @regions()[0] == source
+  proof if is_ready { starts_at(self, forwarding, offset) }
+  if @is_in_place { @buffer.overhang_at(offset) } else { @sources[0].contents.overhang_at(offset) }
 }
 
 fn Filler.new(
@@ -128,29 +204,52 @@ inline fn prefetch_after(words: [u64], from: Size, size: Size) {
 
 // Adds the words that the region `source` has for this destination. They're in `old_words`, or if
 // that's none, in the destination's own buffer.
-inline fn Filler.add_runs(edit self, source: Size, old_words: [u64]?, forwarding: Forwarding) {
-  proved require @marks == forwarding.marks
-  claim @marks == old @marks
+inline fn Filler.add_runs(
+  edit self,
+  source: Size,
+  old_words: [u64]?,
+  forwarding: Forwarding,
+  share: ProofOnly<Share>,
+) {
+  spec words = old_words else (old @region.words)
+  spec size = forwarding.region_words
+  spec is_next =
+    share.has_words(words, source * size) and share.is_moved(old @moved.words, source * size)
+  proved require @marks == forwarding.marks, old_words is not none or @filled == 0
+  proved require share.marks == @marks, share.start == @destination * size, share.size == size
+  claim @is_later_than(old self)
+  claim if is_next { share.is_moved(@moved.words, source * size + size) }
 
   base = source * forwarding.region_words
   (first, last) = forwarding.range_for(source, @destination)
   live = forwarding.live_in(source)
+  prove every at in base..base + size {
+    share.gets(at) == (first <= at - base < last and is_set(live.marks, at - base))
+  }
+
   var start = live.find(true, first, last)
+  proof if is_next { passes_over(share, @moved.words, base, base + start) }
   while start < last {
-    invariant @marks == old @marks
+    invariant @is_later_than(old self)
+      and first <= start <= last
+      and (old_words is not none or @filled <= start)
+    invariant if is_next { share.is_moved(@moved.words, base + start) }
 
     end = live.find(false, start, last)
-    prove every at in base + start..base + end { is_set(@marks, at) } by {
-      prove is_set(live.marks, at - base)
-    }
-
+    prove every at in base + start..base + end { share.gets(at) }
     if end - start >= batch_words {
       @stretch = forwarding.stretch_around(base + start, base + end)
     }
 
+    proof if is_next { moves_run(share, @moved.words, words, base, start, end) }
+    spec before = self
     @add_run(old_words, start, end, forwarding)
+    prove start == end or @moved.words == before.moved.words + words[start..end]
     start = live.find(true, end, last)
+    proof if is_next { passes_over(share, @moved.words, base + end, base + start) }
   }
+
+  proof if is_next { passes_over(share, @moved.words, base + start, base + size) }
 }
 
 inline fn Filler.add_run(
@@ -160,13 +259,29 @@ inline fn Filler.add_run(
   end: Size,
   forwarding: Forwarding,
 ) {
-  proved require @marks == forwarding.marks
-  claim @marks == old @marks
+  spec words = old_words else (old @region.words)
+  proved require @marks == forwarding.marks, start <= end, old_words is not none or @filled <= start
+  claim @is_later_than(old self) and @filled == old @filled + end - start
+  claim if start == end {
+    @moved == old @moved
+  } else {
+    end <= words.size and @moved.words == old @moved.words + words[start..end]
+  }
 
-  for from in start..end by batch_words {
-    invariant @marks == old @marks
+  var from = start
+  while from < end {
+    invariant @is_later_than(old self)
+      and start <= from <= end
+      and @filled == old @filled + from - start
+    invariant if start == from {
+      @moved == old @moved
+    } else {
+      from <= words.size and @moved.words == old @moved.words + words[start..from]
+    }
 
-    @move_in(old_words, from, min(batch_words, end - from))
+    size = min(batch_words, end - from)
+    @move_in(old_words, from, size)
+    from += size
     if @filled - @corrected >= batch_words or end - start >= batch_words {
       @correct(forwarding.first_dead)
       if @far_links.size >= 4 * lookup_batch { @look_up(forwarding) }

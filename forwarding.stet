@@ -177,7 +177,8 @@ pub fn Forwarding.live_counts(self, regions: Size) -> List<Size> {
 // Returns the range of offsets in `region` whose live words go to `destination`.
 pub fn Forwarding.range_for(self, region: Size, destination: Size) -> (Size, Size) {
   spec base = region * @region_words
-  claim result.0 <= @region_words and result.1 <= @region_words
+  claim result.0 <= result.1 <= @region_words
+  claim result.0 == @region_words or is_set(@marks, base + result.0)
   claim every at in base..base + @region_words {
     if is_set(@marks, at) {
       (result.0 <= at - base < result.1)

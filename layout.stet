@@ -1,6 +1,7 @@
 // Says, for claims only, which words are headers, links and data. It reads one word at a time, and
 // shares no code with what it judges.
 
+import ./bitmap { is_set }
 import ./region { Extent }
 
 // Some words that lie end to end, and what's left of any object that began before them.
@@ -24,6 +25,11 @@ pub spec fn Layout.rest_at(self, at: Int) -> Extent {
 pub spec fn Layout.is_header(self, at: Int) -> Bool { @rest_at(at).end == 0 }
 
 pub spec fn Layout.is_link(self, at: Int) -> Bool { @rest_at(at).links_end > 0 }
+
+// Whether `marks` has either all of each object's words or none.
+pub spec fn Layout.is_marked_whole(self, marks: [u64]) -> Bool {
+  every at in 1..64 * marks.size { @is_header(at) or is_set(marks, at) == is_set(marks, at - 1) }
+}
 
 // Whether the object that began before `at` ends where `extent` says.
 pub spec fn Layout.is_inside(self, extent: Extent, at: Int) -> Bool {

@@ -1,6 +1,8 @@
 // One region of a heap, with what it takes to find its objects without reading any other region.
 // An offset counts words from the region's start.
 
+part proofs/region
+
 import ./layout { Layout, goes_on, steps_over }
 
 // A card is the words that share one item of `first_headers`.
@@ -51,6 +53,26 @@ pub spec fn are_cards_of(layout: Layout, first_headers: [u8]) -> Bool {
         and 64 * card + first < layout.words.size
         and layout.is_header(64 * card + first))
   }
+}
+
+// The heap that some regions make up.
+pub spec fn layout_of(regions: [Region]) -> Layout {
+  Layout { words: regions.flat_map(region => region.words) }
+}
+
+// Whether each region's cards and overhang are true to the words.
+pub spec fn fit_together(regions: [Region], region_words: Int) -> Bool {
+  every index, region in regions {
+    region.words.size == region_words
+      and are_cards_of(region.layout(), region.first_headers)
+      and region.overhang
+        == if index == 0 { Extent {} } else { regions[index - 1].layout().rest_at(region_words) }
+  }
+}
+
+// What the claims about sliding suppose of the heap and its marks.
+pub spec fn is_marked_heap(regions: [Region], marks: [u64], region_words: Int) -> Bool {
+  fit_together(regions, region_words) and layout_of(regions).is_marked_whole(marks)
 }
 
 pub fn Region.new(region_words: Size) -> Region {

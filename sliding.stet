@@ -12,7 +12,7 @@ import parallel
 import ./filling { Filled, Job, Source }
 import ./forwarding { Forwarding }
 import ./plan { lists }
-import ./region { Region }
+import ./region { Region, is_marked_heap }
 import ./schedule { Schedule, Stage, Turn, is_safe }
 
 // Its claims hold between any two calls of `next` and `finish`, so in any order of the threads.
@@ -50,7 +50,8 @@ pub fn slide(
   threads: Int,
 ) -> (List<Region>, Size) {
   require threads >= 1, regions.size == schedule.plan.readers.size
-  proved require schedule.is_new()
+  proved require schedule.is_new(), schedule.plan.is_for(forwarding.marks)
+  proved require schedule.plan.region_words == forwarding.region_words
 
   finished = parallel.work_through(
     Slide(regions, schedule),
@@ -91,9 +92,15 @@ fn Slide.new(take regions: List<Region>, take schedule: Schedule) -> Slide {
 }
 
 fn Slide.next(edit self) -> Job? {
-  // A job gets each of the regions that the plan lists for it, just as they were.
+  // A job gets just the regions that feed its destination, as they were, which is what `fill`
+  // needs.
   claim if result is some(job) {
-    job.regions() == @schedule.plan.sources[job.destination] and job.reads(@buffers.original)
+    job.original == @buffers.original and every marks: List<u64> {
+      if @schedule.plan.is_for(marks)
+          and is_marked_heap(job.original, marks, @schedule.plan.region_words) {
+        job.is_ready_for(marks, @schedule.plan.region_words)
+      }
+    }
   }
 
   claim @buffers.original == old @buffers.original and @schedule.plan == old @schedule.plan
@@ -116,7 +123,9 @@ fn Slide.next(edit self) -> Job? {
   proof spares_are_counted(@schedule, @buffers.old_regions, @buffers.old_regions.size)
   proof keeps_what_is_needed(@schedule, @buffers)
   sources = @buffers.share(@schedule.plan.sources[destination][Int(is_in_place)..])
-  Job { destination, buffer, is_in_place, sources }
+  job = Job { destination, buffer, is_in_place, sources, original: @buffers.original }
+  prove job.regions() == @schedule.plan.sources[destination] and job.has_the_originals()
+  job
 }
 
 fn Slide.finish(edit self, take filled: Filled) {
