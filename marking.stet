@@ -61,8 +61,7 @@ pub fn mark(heap: ObjectHeap, threads: Int, pacing: Pacing = Pacing {}) -> List<
 
     if letters.size < pacing.min_for_threads {
       marking.deliver(heap, letters, edit tracer)
-      letters.clear()
-      swap(edit letters, edit tracer.sent)
+      tracer.hand_over(edit letters)
     }
 
     if marking.letter_count > 0 or letters.size >= pacing.min_for_threads {
@@ -192,13 +191,13 @@ fn work(take job: Job, heap: ObjectHeap, zone_shift: Int, pacing: Pacing) -> Don
   for bundle in take job.mail { sorter.add(heap, bundle) }
   sorter.busy.sort()
 
-  var visits: Size = 0, sent = 0
+  var visits: Size = 0, sent = 0, letters = List<Address>()
   while sent <= most_sent and sorter.busy.get(visits) is some(index) {
     tracer.visit(heap, sorter.first_region + index, sorter.inboxes[index].take(), edit marks[index])
     visits += 1
-    sent += tracer.sent.size
-    sorter.add(heap, tracer.sent)
-    tracer.sent.clear()
+    tracer.hand_over(edit letters)
+    sent += letters.size
+    sorter.add(heap, letters)
   }
 
   sorter.bundles[job.zone] = sorter.inboxes.flatten()

@@ -3,7 +3,7 @@
 // A *letter* tells a region that one of its objects is reachable, and is that object's address. An
 // overhang counts as an object of its own, whose address is one past the region's start.
 
-import ./bitmap { block_words }
+import ./bitmap { block_words, is_set }
 import ./heap { Address, ObjectHeap }
 import ./live_words { LiveWords }
 import ./region { Extent, data_in, links_in }
@@ -19,7 +19,17 @@ const line_words = 8
 // The words of one region that are known to be live. The Int counts how often they've been packed.
 pub type Marks = blank | packed(LiveWords, Int) | open(List<u64>)
 
+pub spec fn Marks.bitmap(self, region_words: Size) -> [u64] {
+  match self {
+    :blank => range_list(0, region_words / 64).map(_ => u64(0))
+    :packed(live, _) => live.marks
+    :open(bits) => bits
+  }
+}
+
 pub fn Marks.into_live_words(take self, region_words: Size) -> LiveWords {
+  claim result.marks == (old self).bitmap(region_words)
+
   match take self {
     :blank => LiveWords(blank_bits(region_words))
     :packed(live, _) => live
@@ -52,7 +62,7 @@ inline fn View.prefetch(self, link: u64) {
 pub type Tracer {
   // Every object up to this address is marked, so a link that's no higher can be passed over. That
   // covers the empty links, and often the oldest objects, which tend to be the most shared.
-  settled: Address,
+  pub readonly settled: Address,
   // Without this, each link to a popular object would be another letter.
   recent: Recent = Recent {},
   // The links that are being followed, and the objects that they were copied from.
@@ -60,11 +70,30 @@ pub type Tracer {
   parents: List<Parent> = [],
   // The objects that have been marked since then.
   found: List<Parent> = [],
-  // The letters to other regions.
-  pub sent: List<Address> = [],
+  // The letters to other regions, and those that have been handed over already.
+  pub readonly sent: List<Address> = [],
+  pub readonly handed_over: ProofOnly<List<Address>> = proof_only([]),
+}
+  // A link is never taken for one that was recently sent unless it was.
+  claim every address: Address {
+    not @recent.holds(address) or @handed_over.has(address) or @sent.has(address)
+  }
+
+pub fn Tracer.new(settled: Address) -> Tracer {
+  claim result.settled == settled and result.sent.is_empty() and result.handed_over.is_empty()
+
+  Tracer { settled }
 }
 
-pub fn Tracer.new(settled: Address) -> Tracer { Tracer { settled } }
+// Replaces `letters` by those that have been sent since the last call.
+pub fn Tracer.hand_over(edit self, edit letters: List<Address>) {
+  claim letters == old @sent and @sent.is_empty() and @handed_over == old @handed_over + letters
+  claim @settled == old @settled
+
+  letters.clear()
+  swap(edit letters, edit @sent)
+  @handed_over = proof_only(@handed_over + letters)
+}
 
 // Marks the objects that `letters` name, which are all in `region`, and all that they lead to
 // there.
@@ -237,11 +266,23 @@ fn Tracer.send_overhangs(edit self, first_address: Address, end: Size, region_wo
 type Recent { slots: [Slot; recent_slots] = [Slot {}; recent_slots] }
 type Slot { block: Size = 0, bits: u64 = 0 }
 
+spec fn Recent.holds(self, address: Address) -> Bool {
+  slot = @slots[address / 64 % recent_slots]
+  slot.block == address / 64 and has_bit(slot.bits, address % 64)
+}
+
 inline fn Recent.has(self, address: Address) -> Bool {
+  claim result == @holds(address)
+
   (@bits_near(address) & bitmap.bit_for(address)) != 0
 }
 
 inline fn Recent.add(edit self, address: Address) {
+  claim @holds(address)
+  claim every other: Address {
+    not @holds(other) or other == address or (old self).holds(other)
+  }
+
   block = address / block_words
   @slots[block % recent_slots] = Slot { block, bits: @bits_near(address) | bitmap.bit_for(address) }
 }
