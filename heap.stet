@@ -5,6 +5,7 @@
 // words in its high half.
 
 import ./bitmap
+import ./forwarding
 import ./region { Extent, Region, data_in, links_in, note_header }
 
 // An object's address is the position of the word after its header. So no object has the address
@@ -199,3 +200,12 @@ internal inline fn ObjectHeap.region_of(self, at: Size) -> Size {
 }
 
 internal inline fn ObjectHeap.offset_of(self, at: Size) -> Size { at & (@region_words - 1) }
+
+pub proof fn ObjectHeap.finds_word(self, region: Size, offset: Int) {
+  require 0 <= offset < @region_words
+  claim every at: Size {
+    at != region * @region_words + offset or (@region_of(at) == region and @offset_of(at) == offset)
+  } by {
+    forwarding.splits(at, @region_words)
+  }
+}

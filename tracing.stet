@@ -3,10 +3,14 @@
 // A *letter* tells a region that one of its objects is reachable, and is that object's address. An
 // overhang counts as an object of its own, whose address is one past the region's start.
 
+part proofs/tracing
+
 import ./bitmap { block_words, is_set }
 import ./heap { Address, ObjectHeap }
+import ./layout { Layout, goes_on, steps_over }
 import ./live_words { LiveWords }
 import ./region { Extent, data_in, links_in }
+import ./walk { Progress, Walk, leads_along_link, leads_to_letter, leads_to_rest }
 
 // A region that's come back to more often than this keeps its whole bitmap, which saves unpacking
 // it.
@@ -47,7 +51,10 @@ fn blank_bits(region_words: Size) -> List<u64> { List.filled(region_words / bloc
 type Parent { address: u64, start: Size, end: Size }
 
 // A region's words, and the address of an object whose header is the first of them.
-type View { words: [u64], first_address: Address }
+type View { words: [u64], first_address: Address, walk: ProofOnly<Walk> }
+  claim @words == @walk.layout.words
+    and @first_address == @walk.first_address
+    and @first_address > 0
 
 // A link to an earlier region wraps around, so it's past the end just as one to a later region is.
 inline fn View.offset_of(self, link: u64) -> u64 { link -% u64(@first_address) }
@@ -95,6 +102,32 @@ pub fn Tracer.hand_over(edit self, edit letters: List<Address>) {
   @handed_over = proof_only(@handed_over + letters)
 }
 
+pub spec fn Tracer.progress(self, bits: [u64]) -> Progress {
+  Progress { bits, sent: @handed_over + @sent }
+}
+
+pub spec fn Tracer.walk(
+  self,
+  heap: ObjectHeap,
+  region: Size,
+  letters: [Address],
+  bits: [u64],
+) -> Walk {
+  layout = if heap.regions.get(region) is some(contents) {
+    contents.layout()
+  } else {
+    Layout { words: [] }
+  }
+
+  Walk {
+    layout,
+    first_address: region * heap.region_words + 1,
+    letters,
+    settled: @settled,
+    start: @progress(bits),
+  }
+}
+
 // Marks the objects that `letters` name, which are all in `region`, and all that they lead to
 // there.
 pub fn Tracer.visit(
@@ -104,16 +137,39 @@ pub fn Tracer.visit(
   letters: [Address],
   edit marks: Marks,
 ) {
+  spec walk = (old self).walk(heap, region, letters, (old marks).bitmap(heap.region_words))
+  spec is_sound = walk.is_sound() and walk.size() == heap.region_words
+  claim @progress(marks.bitmap(heap.region_words)).is_after(walk.start)
+  claim @settled == old @settled and @handed_over == old @handed_over
+  claim if is_sound {
+    walk.loses_nothing(@progress(marks.bitmap(heap.region_words)))
+  }
+
+  claim if is_sound {
+    walk.marks_whole_objects(@progress(marks.bitmap(heap.region_words)))
+  }
+
+  claim if is_sound {
+    walk.keeps_no_garbage(@progress(marks.bitmap(heap.region_words)))
+  }
+
   if edit marks is :open(open) { return @trace(heap, region, letters, edit open) }
 
   var bits = List<u64>(), packings = 0
   if marks is :packed(live, count) {
+    prove every letter in letters {
+      not is_sound or heap.offset_of(letter - 1) == walk.offset_of(letter)
+    } by {
+      if is_sound { heap.finds_word(region, walk.offset_of(letter)) }
+    }
+
     if letters.all(letter => live.has(heap.offset_of(letter - 1))) { return }
     (bits, packings) = (live.bits(), count)
   } else {
     bits = blank_bits(heap.region_words)
   }
 
+  prove bits == walk.start.bits
   @trace(heap, region, letters, edit bits)
   marks = if packings < max_packings { :packed(LiveWords(bits), packings + 1) } else { :open(bits) }
 }
@@ -126,9 +182,32 @@ simd fn Tracer.trace(
   letters: [Address],
   edit bits: [u64],
 ) {
+  spec walk = (old self).walk(heap, region, letters, old bits)
+  claim @progress(bits).is_after(walk.start)
+    and @settled == old @settled
+    and @handed_over == old @handed_over
+  claim if walk.is_sound() {
+    walk.loses_nothing(@progress(bits))
+      and walk.marks_whole_objects(@progress(bits))
+      and walk.keeps_no_garbage(@progress(bits))
+  }
+
   overhang = heap.regions[region].overhang
-  view = View { words: heap.regions[region].words, first_address: region * heap.region_words + 1 }
+  view = View {
+    words: heap.regions[region].words,
+    first_address: region * heap.region_words + 1,
+    walk: proof_only(walk),
+  }
+
+  @parents.clear()
+  @found.clear()
   for index, letter in letters {
+    invariant @progress(bits).is_after(walk.start) and @is_like(old self) and @parents.is_empty()
+    invariant if walk.is_sound() {
+      @is_on_track(walk, bits)
+        and every done in letters[..index] { is_set(bits, walk.offset_of(done)) }
+    }
+
     if index % prefetch_links == 0 {
       for later in letters[index..].first_items(prefetch_links) {
         if not bitmap.has(bits, later - view.first_address) { view.prefetch(u64(later)) }
@@ -137,26 +216,72 @@ simd fn Tracer.trace(
 
     offset = letter - view.first_address
     if bitmap.has(bits, offset) { continue }
+    proof leads_to_letter(walk, letter)
+    proof goes_on(walk.layout, overhang, 0)
+    prove not (offset < overhang.end) or walk.layout.is_inside(overhang, offset)
     if offset < overhang.end {
-      @mark_piece(view, 0, 0, overhang, edit bits)
+      @mark_overhang(view, overhang, edit bits)
     } else {
       @mark_object(view, offset, edit bits)
     }
   }
 
   while not @found.is_empty() {
+    invariant @progress(bits).is_after(walk.start) and @is_like(old self)
+    invariant if walk.is_sound() {
+      @is_on_track(walk, bits) and are_followed(walk, @progress(bits), @parents)
+    }
+
+    invariant if walk.is_sound() {
+      every letter in letters { is_set(bits, walk.offset_of(letter)) }
+    }
+
     swap(edit @parents, edit @found)
     @found.clear()
-    @links.clear()
-    for parent in @parents { @links.extend(view.words[parent.start..parent.end]) }
+    @follow_parents(view, edit bits)
+  }
+}
 
-    var start: Size = 0
-    for index in 0..@parents.size {
-      parent = @parents[index]
-      end = start + parent.end - parent.start
-      @follow(view, parent.address, start, end, edit bits)
-      start = end
+inline fn Tracer.follow_parents(edit self, view: View, edit bits: [u64]) {
+  spec walk = view.walk
+  spec is_on_track = (old self).is_on_track(walk, old bits)
+  claim @goes_on_from(old self, bits, old bits)
+  claim if is_on_track {
+    @is_on_track(walk, bits) and are_followed(walk, @progress(bits), @parents)
+  }
+
+  @links.clear()
+  for index, parent in @parents {
+    invariant @links == @parents[..index].flat_map(one => one.links(walk))
+
+    @links.extend(view.words[parent.start..parent.end])
+  }
+
+  spec links = @links
+  var start: Size = 0
+  for index in 0..@parents.size {
+    invariant @goes_on_from(old self, bits, old bits) and @links == links
+    invariant if is_on_track {
+      @is_on_track(walk, bits) and are_followed(walk, @progress(bits), @parents[..index])
     }
+
+    invariant if is_on_track {
+      start == @parents[..index].flat_map(one => one.links(walk)).size
+    }
+
+    parent = @parents[index]
+    end = start + parent.end - parent.start
+    proof if is_on_track { finds_links(walk, @progress(bits), @parents, index, start) }
+    @follow(view, parent.address, start, end, edit bits)
+    prove not is_on_track or every at in parent.start..parent.end {
+      walk.is_followed(@progress(bits), walk.link_at(at))
+    } by {
+      prove not is_on_track or every at in parent.start..parent.end {
+        Int(links[start + at - parent.start]) == walk.link_at(at)
+      }
+    }
+
+    start = end
   }
 }
 
@@ -169,13 +294,33 @@ inline fn Tracer.follow(
   end: Size,
   edit bits: [u64],
 ) {
+  spec walk = view.walk
+  spec is_on_track = (old self).is_on_track(walk, old bits)
+    and walk.is_followed((old self).progress(old bits), Int(parent))
+    and end <= old @links.size
+    and every index in start..end { may_follow(walk, Int((old @links)[index])) }
+  claim @goes_on_from(old self, bits, old bits) and @links == old @links
+  claim if is_on_track {
+    @is_on_track(walk, bits)
+      and every index in start..end { walk.is_followed(@progress(bits), Int(@links[index])) }
+  }
+
   var next = start
   while next < end {
+    invariant @goes_on_from(old self, bits, old bits) and @links == old @links and start <= next
+    invariant if is_on_track {
+      @is_on_track(walk, bits) and every index in start..min(next, end) {
+        walk.is_followed(@progress(bits), Int(@links[index]))
+      }
+    }
+
     link = @links[next]
     next += 1
     if link <= u64(@settled) { continue }
     if view.offset_of(link) >= u64(view.words.size) {
+      spec before = self
       @send(Address(link))
+      proof if is_on_track { sends_more(walk, before, self, bits) }
       continue
     }
 
@@ -185,7 +330,12 @@ inline fn Tracer.follow(
     if count == 0 {
       @mark_object(view, offset, edit bits)
     } else {
+      spec unmarked = bits
       bitmap.set_range(edit bits, offset, leaves_end)
+      proof if is_on_track {
+        marks_leaves(walk, self, unmarked, bits, parent, offset, leaves_end)
+      }
+
       next += count - 1
     }
   }
@@ -201,9 +351,23 @@ simd fn Tracer.pass_leaves(
   links: [u64],
   most: Size,
 ) -> (Size, Size) {
+  spec walk = view.walk
+  spec first = walk.offset_of(Int(links[0]))
+  spec is_sound = walk.layout.is_header(first)
+    and every link in links[..most] { link == 0 or walk.leads_to(walk.offset_of(Int(link))) }
+  require 1 <= most <= links.size
+  proved require walk.has(Int(links[0]))
+  claim result.0 <= most
+    and every link in links[..result.0] { first <= walk.offset_of(Int(link)) < result.1 }
+  claim if is_sound { @is_row_of_leaves(walk, parent, first, result.1) }
+
   words = view.words
   var passed = Size(view.offset_of(links[0]))
   for count, child in links[..most] {
+    invariant first <= passed < words.size
+      and every link in links[..count] { first <= walk.offset_of(Int(link)) < passed }
+    invariant if is_sound { @is_row_of_leaves(walk, parent, first, passed) }
+
     if view.offset_of(child) != u64(passed) { return (count, passed) }
     if links.get(count + prefetch_links) is some(later) { view.prefetch(later) }
 
@@ -213,12 +377,15 @@ simd fn Tracer.pass_leaves(
     end = links_end + data_in(words[at])
     if end >= words.size { return (count, passed) }
     for index in at + 1..links_end {
+      invariant every earlier in at + 1..index { @is_known(walk.link_at(earlier), parent) }
+
       link = words[index]
       if link > u64(@settled) and link != parent and not @recent.has(Address(link)) {
         return (count, passed)
       }
     }
 
+    proof if is_sound { spans_object(walk, at, Extent { links_end, end }) }
     passed = end
   }
 
@@ -227,10 +394,36 @@ simd fn Tracer.pass_leaves(
 
 // Marks the part of an object that's in this region, and writes to the regions that have the rest.
 inline fn Tracer.mark_object(edit self, view: View, offset: Size, edit bits: [u64]) {
+  spec walk = view.walk
+  spec is_on_track = (old self).is_on_track(walk, old bits)
+    and walk.layout.is_header(offset)
+    and walk.leads_to(offset)
+  claim @goes_on_from(old self, bits, old bits) and @links == old @links and is_set(bits, offset)
+  claim if is_on_track { @is_on_track(walk, bits) }
+
   extent = Extent(offset, view.words[offset])
   @mark_piece(view, offset, offset + 1, extent, edit bits)
   if extent.end > view.words.size {
     @send_overhangs(view.first_address, extent.end, view.words.size)
+  }
+
+  proof if is_on_track {
+    spans_object(walk, offset, extent)
+    marks_piece(walk, old self, old bits, self, bits, offset, offset + 1, extent)
+  }
+}
+
+inline fn Tracer.mark_overhang(edit self, view: View, overhang: Extent, edit bits: [u64]) {
+  spec walk = view.walk
+  spec is_on_track = (old self).is_on_track(walk, old bits) and walk.leads_to(0)
+  proved require overhang == walk.layout.overhang
+  claim @goes_on_from(old self, bits, old bits) and is_set(bits, 0)
+  claim if is_on_track { @is_on_track(walk, bits) }
+
+  @mark_piece(view, 0, 0, overhang, edit bits)
+  proof if is_on_track {
+    spans_overhang(walk)
+    marks_piece(walk, old self, old bits, self, bits, 0, 0, overhang)
   }
 }
 
@@ -242,6 +435,11 @@ inline fn Tracer.mark_piece(
   extent: Extent,
   edit bits: [u64],
 ) {
+  claim offset < min(extent.end, view.words.size)
+    and has_range(bits, old bits, offset, min(extent.end, view.words.size))
+  claim @found == old @found + parents_in(view.walk, offset, links_start, extent)
+  claim self == Tracer { ..old self, found: @found }
+
   bitmap.set_range(edit bits, offset, min(extent.end, view.words.size))
   end = min(extent.links_end, view.words.size)
   if end == links_start { return }
@@ -252,13 +450,31 @@ inline fn Tracer.mark_piece(
 }
 
 inline fn Tracer.send(edit self, letter: Address) {
+  claim (@handed_over + @sent).has(letter) and (@sent == old @sent or @sent == old @sent + [letter])
+  claim @only_sent_since(old self)
+
   if @recent.has(letter) { return }
   @recent.add(letter)
   @sent.push(letter)
 }
 
 fn Tracer.send_overhangs(edit self, first_address: Address, end: Size, region_words: Size) {
-  for start in region_words..end by region_words { @sent.push(first_address + start) }
+  require region_words > 0
+  claim @only_sent_since(old self)
+    and are_edges(@sent[old @sent.size..], first_address, end, region_words)
+
+  var start = region_words
+  while start < end {
+    invariant @only_sent_since(old self)
+      and @recent == old @recent
+      and start % region_words == 0
+      and start >= region_words
+    invariant are_edges(@sent[old @sent.size..], first_address, min(start, end), region_words)
+
+    proof next_edge(start, region_words)
+    @sent.push(first_address + start)
+    start += region_words
+  }
 }
 
 // Some of the addresses that letters have been sent to. A slot has those of one block, so neighbors
