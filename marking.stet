@@ -40,6 +40,28 @@ type Marking {
   // This many words at the start of the heap are all marked.
   settled: Size = 0,
 }
+  // A tracer passes over a link to a settled object, so it had better be marked.
+  claim if @marks.first() is some(some(zone)) { are_settled(zone, @settled) }
+  // `mark` only comes for the letters if it has counted some.
+  claim @letter_count == @mail.sum(mail => letters_in(mail))
+
+spec fn are_settled(first_zone: [Marks], settled: Size) -> Bool {
+  every at in 0..settled { first_zone.first() is some(marks) and marks.has(at) }
+}
+
+spec fn letters_in(bundles: [List<Address>]) -> Int {
+  claim result >= 0
+
+  bundles.sum(bundle => bundle.size)
+}
+
+spec fn has_letter(bundles: [List<Address>], letter: Address) -> Bool {
+  any bundle in bundles { bundle.has(letter) }
+}
+
+spec fn Marking.has_letter(self, letter: Address) -> Bool {
+  any mail in @mail { has_letter(mail, letter) }
+}
 
 type Job { zone: Size, marks: List<Marks>, mail: Mail, settled: Size }
 
@@ -126,7 +148,8 @@ fn deliver_on_threads(
   pacing: Pacing,
 ) -> Marking {
   zone_shift = marking.zone_shift
-  marking.settle(heap.region_words)
+  first_zone = marking.marks[0] else panic("a job still has a zone")
+  marking.settled = count_settled(first_zone, heap.region_words)
   parallel.work_through(
     marking,
     at_once: threads,
@@ -136,14 +159,27 @@ fn deliver_on_threads(
   )
 }
 
-fn Marking.settle(edit self, region_words: Size) {
-  @settled = (copy @marks_of(0)).into_live_words(region_words).find(false, 0, region_words)
+fn count_settled(first_zone: [Marks], region_words: Size) -> Size {
+  claim are_settled(first_zone, result)
+
+  (copy first_zone[0]).into_live_words(region_words).find(false, 0, region_words)
 }
 
 // The zones take turns, so that each one's letters build up into batches.
 fn Marking.next(edit self, pacing: Pacing) -> Job? {
+  claim if result is some(job) {
+    job.settled == old @settled
+      and some(job.marks) == (old @marks)[job.zone]
+      and job.mail == (old @mail)[job.zone]
+      and @mail == (old @mail).with_item_at(job.zone, [])
+  } else {
+    @mail == old @mail
+  }
+
   if @letter_count < pacing.min_for_threads { return none }
   for _ in 0..@mail.size {
+    invariant @marks == old @marks and @mail == old @mail
+
     zone = @next_zone
     @next_zone = (zone + 1) % @mail.size
     if @mail[zone].is_empty() { continue }
@@ -156,19 +192,39 @@ fn Marking.next(edit self, pacing: Pacing) -> Job? {
 }
 
 fn Marking.finish(edit self, take done: Done, region_words: Size) {
+  claim @marks == (old @marks).with_item_at(old done.zone, some(old done.marks))
+  claim every letter: Address {
+    @has_letter(letter) == ((old self).has_letter(letter) or has_letter(old done.bundles, letter))
+  }
+
+  if done.zone == 0 { @settled = count_settled(done.marks, region_words) }
   @marks[done.zone] = take done.marks
-  if done.zone == 0 { @settle(region_words) }
   @post(take done.bundles)
 }
 
 fn Marking.post(edit self, take bundles: List<List<Address>>) {
-  @letter_count += count_letters(bundles)
+  claim every letter: Address {
+    @has_letter(letter) == ((old self).has_letter(letter) or has_letter(old bundles, letter))
+  }
+
+  claim @marks == old @marks
+
   for zone, bundle in take bundles {
-    if not bundle.is_empty() { @mail[zone].push(bundle) }
+    invariant every letter: Address {
+      @has_letter(letter)
+        == ((old self).has_letter(letter) or has_letter((old bundles)[..zone], letter))
+    }
+
+    if bundle.is_empty() { continue }
+    @letter_count += bundle.size
+    @mail[zone].push(bundle)
   }
 }
 
 fn Marking.take_letters(edit self) -> List<Address> {
+  claim every letter: Address { result.has(letter) == (old self).has_letter(letter) }
+  claim @letter_count == 0
+
   var letters = List<Address>()
   for edit mail in @mail { letters.append(mail.take().flatten()) }
   @letter_count = 0
@@ -185,6 +241,10 @@ fn Marking.into_live_words(take self, region_words: Size) -> List<LiveWords> {
 
 // Delivers a zone's letters, and those that its regions then send to each other.
 fn work(take job: Job, heap: ObjectHeap, zone_shift: Int, pacing: Pacing) -> Done {
+  // No mark is ever taken back, so what was settled stays so.
+  claim result.zone == old job.zone and result.marks.size == old job.marks.size
+  claim every index, marks in result.marks { marks.has_all_of((old job.marks)[index]) }
+
   var marks = take job.marks, tracer = Tracer(job.settled)
   var sorter = Sorter(heap, job.zone, marks.size, zone_shift)
   most_sent = pacing.job_letters + 2 * count_letters(job.mail)
@@ -214,6 +274,10 @@ type Sorter {
   bundles: List<List<Address>>,
 }
 
+spec fn Sorter.has_letter(self, letter: Address) -> Bool {
+  has_letter(@inboxes, letter) or has_letter(@bundles, letter)
+}
+
 fn Sorter.new(heap: ObjectHeap, zone: Size, regions: Size, zone_shift: Int) -> Sorter {
   Sorter {
     zone_shift,
@@ -224,6 +288,12 @@ fn Sorter.new(heap: ObjectHeap, zone: Size, regions: Size, zone_shift: Int) -> S
 }
 
 fn Sorter.add(edit self, heap: ObjectHeap, letters: [Address]) {
+  claim every letter: Address {
+    @has_letter(letter) == ((old self).has_letter(letter) or letters.has(letter))
+  }
+
+  claim @inboxes.size == old @inboxes.size
+
   for letter in letters {
     region = heap.region_of(letter - 1)
     index = region - @first_region
@@ -241,6 +311,8 @@ fn Sorter.add(edit self, heap: ObjectHeap, letters: [Address]) {
 }
 
 fn by_zone(heap: ObjectHeap, letters: [Address], zone_shift: Int) -> List<List<Address>> {
+  claim every letter: Address { has_letter(result, letter) == letters.has(letter) }
+
   var sorter = Sorter(heap, zone: 0, regions: 0, zone_shift)
   sorter.add(heap, letters)
   take sorter.bundles

@@ -31,6 +31,14 @@ pub spec fn Marks.bitmap(self, region_words: Size) -> [u64] {
   }
 }
 
+pub spec fn Marks.has(self, offset: Int) -> Bool {
+  self is not :blank and is_set(@bitmap(0), offset)
+}
+
+pub spec fn Marks.has_all_of(self, other: Marks) -> Bool {
+  every at: Size { @has(at) or not other.has(at) }
+}
+
 pub fn Marks.into_live_words(take self, region_words: Size) -> LiveWords {
   claim result.marks == (old self).bitmap(region_words)
 
@@ -139,7 +147,7 @@ pub fn Tracer.visit(
 ) {
   spec walk = (old self).walk(heap, region, letters, (old marks).bitmap(heap.region_words))
   spec is_sound = walk.is_sound() and walk.size() == heap.region_words
-  claim @progress(marks.bitmap(heap.region_words)).is_after(walk.start)
+  claim marks.has_all_of(old marks) and (old @sent).is_prefix_of(@sent)
   claim @settled == old @settled and @handed_over == old @handed_over
   claim if is_sound {
     walk.loses_nothing(@progress(marks.bitmap(heap.region_words)))
