@@ -3,6 +3,7 @@
 pub module
 
 import parallel
+import ./bitmap { set_before }
 import ./forwarding { Forwarding }
 import ./heap
 import ./marking
@@ -36,6 +37,20 @@ pub data Compacted {
 // catches up with it. They're only allocated as they're needed.
 pub fn compact(take old_heap: ObjectHeap, threads: Threads, spares: Size? = none) -> Compacted
     uses parallel.AgendaSlots {
+  spec given = old old_heap
+
+  // A heap is only passed over if it can't have garbage, as ObjectHeap's claims say.
+  claim if given.may_have_garbage { marking.mark returned _ } else { identical(result.heap, given) }
+
+  // Each root is corrected once, and keeps its place among the roots.
+  claim every Forwarding.new(_, _) returned moves {
+    result.heap.size == moves.live_words
+      and result.heap.roots.size == given.roots.size
+      and every index, root in given.roots {
+        result.heap.roots[index] == set_before(moves.marks, root)
+      }
+  }
+
   if not old_heap.may_have_garbage {
     return Compacted { heap: old_heap, longest_chain: [], spares_used: 0 }
   }
@@ -47,7 +62,7 @@ pub fn compact(take old_heap: ObjectHeap, threads: Threads, spares: Size? = none
   moves = Plan.of(forwarding, old_heap.regions.size)
   longest_chain = moves.longest_chain()
   (regions, spares_used) = sliding.slide(
-    take old_heap.regions,
+    old_heap.into_regions(),
     Schedule(moves, spares else (2 * threads)),
     forwarding,
     threads,

@@ -5,7 +5,7 @@
 part proofs/forwarding
 
 import ./bitmap { is_set, set_before }
-import ./heap { RegionWords }
+import ./heap { RegionWords, splits }
 import ./live_words { LiveWords }
 
 type Source { live: LiveWords, live_before: Size }

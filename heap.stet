@@ -4,9 +4,13 @@
 // links, then its data. A header has the number of links in its low half, and the number of data
 // words in its high half.
 
+part proofs/heap
+
 import ./bitmap
-import ./forwarding
-import ./region { Extent, Region, data_in, links_in, note_header }
+import ./layout { Layout, same_headers, steps_over }
+import ./region {
+  Extent, Region, are_cards_of, data_in, fit_together, layout_of, links_in, note_header,
+}
 
 // An object's address is the position of the word after its header. So no object has the address
 // 0, which is what an empty link holds.
@@ -24,12 +28,50 @@ pub unique type ObjectHeap {
   pub readonly size: Size = 0,
   pub readonly roots: List<Address> = [],
   // The words past `size` are all 0.
-  internal regions: List<Region> = [],
+  internal readonly regions: List<Region> = [],
   // The object that was allocated last, if it hasn't been moved. Its caller is usually still
   // filling it in, and this saves searching a card for it each time.
   newest: Address = 0,
   // Whether anything has happened since the last compaction that could leave an object unreachable.
-  internal may_have_garbage: Bool = false,
+  internal readonly may_have_garbage: Bool = false,
+}
+  claim every pub method {
+    if (old self).is_sound() { @is_sound() }
+  }
+  // `compact` passes over a heap that can't have garbage. So any change but one to an object's data
+  // has to say that it may.
+  claim every pub method {
+    @may_have_garbage
+      or (not old @may_have_garbage and (@has_the_graph_of(old self) or not (old self).is_sound()))
+  }
+
+internal spec fn ObjectHeap.layout(self) -> Layout { layout_of(@regions) }
+
+internal spec fn ObjectHeap.is_object(self, address: Int) -> Bool {
+  1 <= address <= @size and @layout().is_header(address - 1)
+}
+
+// Whether whole objects fill the heap, and each link and root leads to one.
+internal spec fn ObjectHeap.is_sound(self) -> Bool {
+  @is_laid_out() and (every root in @roots { @is_object(root) }) and every at in 0..@size {
+    not @layout().is_link(at) or @layout().word(at) == 0 or @is_object(Int(@layout().word(at)))
+  }
+}
+
+spec fn ObjectHeap.is_laid_out(self) -> Bool {
+  fit_together(@regions, @region_words)
+    and @size <= @regions.size * @region_words < @size + @region_words
+    and @layout().is_header(@size)
+    and (every at, word in @layout().words { at < @size or word == 0 })
+    and (every index, one in @regions { one.has_cards_below(@size - index * @region_words) })
+    and (@newest == 0 or @is_object(@newest))
+}
+
+// Whether the two have the same roots, objects and links, and so differ at most in their data.
+internal spec fn ObjectHeap.has_the_graph_of(self, other: ObjectHeap) -> Bool {
+  @size == other.size and @roots == other.roots and every at in 0..@size {
+    @layout().word(at) == other.layout().word(at) or other.layout().is_data(at)
+  }
 }
 
 // These hold the object's address, the link's position in the words, and the root's index.
@@ -46,6 +88,8 @@ BadImage is Shown {
 }
 
 pub fn ObjectHeap.new(region_words: RegionWords = default_region_words) -> ObjectHeap {
+  claim result.is_sound() and result.size == 0
+
   ObjectHeap { region_words }
 }
 
@@ -55,6 +99,8 @@ pub fn ObjectHeap.from_words(
   roots: [Address],
   region_words: RegionWords = default_region_words,
 ) -> ObjectHeap fails BadImage {
+  claim if succeeds { result.may_have_garbage or result.size == 0 }
+
   var heap = ObjectHeap.new(region_words)
   while heap.size < words.size {
     header = words[heap.size]
@@ -95,6 +141,8 @@ internal fn ObjectHeap.from_parts(
   ObjectHeap { region_words, size, roots, regions }
 }
 
+internal fn ObjectHeap.into_regions(take self) -> List<Region> { take @regions }
+
 // Adds an object at the end of the heap. Its links start out empty, and its data as 0.
 pub fn ObjectHeap.allocate(edit self, link_count: u32, data_count: u32) -> Address {
   @may_have_garbage = true
@@ -102,7 +150,11 @@ pub fn ObjectHeap.allocate(edit self, link_count: u32, data_count: u32) -> Addre
   object = header + 1
   @newest = object
   @size = object + link_count + data_count
+  spec extent = Extent { links_end: object + link_count, end: @size }
   while @regions.size * @region_words < @size {
+    invariant (old @regions).is_prefix_of(@regions)
+    invariant if (old self).is_laid_out() { has_grown(@regions, old self, extent) }
+
     start = @regions.size * @region_words
     var added = Region(@region_words)
     if start > header {
@@ -112,12 +164,20 @@ pub fn ObjectHeap.allocate(edit self, link_count: u32, data_count: u32) -> Addre
     @regions.push(added)
   }
 
-  @store(header, (u64(data_count) << 32) | u64(link_count))
+  spec grown = @regions
+  word = (u64(data_count) << 32) | u64(link_count)
+  prove extent.is_for_header(header, word)
+  @store(header, word)
+  spec stored = @regions
   note_header(edit @regions[@region_of(header)].first_headers, @offset_of(header))
+  proof if (old self).is_sound() { adds_object(old self, grown, stored, self, word, extent) }
   object
 }
 
 pub fn ObjectHeap.has_object(self, address: Int) -> Bool {
+  claim if result and @is_laid_out() { @is_object(address) }
+
+  proof if @is_laid_out() and 1 <= address <= @size { locates(self, address - 1) }
   1 <= address <= @size
     and (address == @newest
       or @regions[@region_of(address - 1)].has_header(@offset_of(address - 1)))
@@ -159,6 +219,10 @@ pub fn ObjectHeap.set_link(edit self, object: Address, index: Size, target: Addr
 
   @may_have_garbage = true
   @store(object + index, u64(target else 0))
+  proof if (old self).is_sound() {
+    reads_object(old self, object)
+    stores_inside(old self, self, object + index, u64(target else 0))
+  }
 }
 
 // allow(slow-guard): has_object searches one card at most.
@@ -172,7 +236,12 @@ pub fn ObjectHeap.data(self, object: Address, index: Size) -> u64 {
 pub fn ObjectHeap.set_data(edit self, object: Address, index: Size, value: u64) {
   require @has_object(object), index < @data_count(object)
 
-  @store(object + @link_count(object) + index, value)
+  at = object + @link_count(object) + index
+  @store(at, value)
+  proof if (old self).is_sound() {
+    reads_object(old self, object)
+    stores_inside(old self, self, at, value)
+  }
 }
 
 // Returns a copy of all the words in use.
@@ -188,10 +257,16 @@ internal inline fn ObjectHeap.prefetch(self, at: Size) {
 }
 
 internal inline fn ObjectHeap.load(self, at: Size) -> u64 {
+  claim if @is_laid_out() { result == @layout().word(at) }
+
+  proof if @is_laid_out() and @region_of(at) < @regions.size { locates(self, at) }
   @regions[@region_of(at)].words[@offset_of(at)]
 }
 
 inline fn ObjectHeap.store(edit self, at: Size, word: u64) {
+  claim @region_of(at) < @regions.size and self == ObjectHeap { ..old self, regions: @regions }
+  claim has_stored(@regions, old @regions, @region_of(at), @offset_of(at), word)
+
   @regions[@region_of(at)].words[@offset_of(at)] = word
 }
 
@@ -200,12 +275,3 @@ internal inline fn ObjectHeap.region_of(self, at: Size) -> Size {
 }
 
 internal inline fn ObjectHeap.offset_of(self, at: Size) -> Size { at & (@region_words - 1) }
-
-pub proof fn ObjectHeap.finds_word(self, region: Size, offset: Int) {
-  require 0 <= offset < @region_words
-  claim every at: Size {
-    at != region * @region_words + offset or (@region_of(at) == region and @offset_of(at) == offset)
-  } by {
-    forwarding.splits(at, @region_words)
-  }
-}

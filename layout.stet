@@ -26,6 +26,8 @@ pub spec fn Layout.is_header(self, at: Int) -> Bool { @rest_at(at).end == 0 }
 
 pub spec fn Layout.is_link(self, at: Int) -> Bool { @rest_at(at).links_end > 0 }
 
+pub spec fn Layout.is_data(self, at: Int) -> Bool { not @is_header(at) and not @is_link(at) }
+
 // Whether `marks` has either all of each object's words or none.
 pub spec fn Layout.is_marked_whole(self, marks: [u64]) -> Bool {
   every at in 1..64 * marks.size { @is_header(at) or is_set(marks, at) == is_set(marks, at - 1) }
@@ -48,6 +50,16 @@ pub proof fn steps_over(layout: Layout, header_at: Size, extent: Extent) {
 pub proof fn goes_on(layout: Layout, extent: Extent, from: Int) {
   require layout.is_inside(extent, from)
   claim every at in from..extent.end + 1 { layout.is_inside(extent, at) }
+}
+
+pub proof fn counts_down(layout: Layout, from: Int) {
+  require from >= 0
+
+  spec rest = layout.rest_at(from)
+  claim every at in from..from + rest.end + 1 {
+    layout.rest_at(at).end == from + rest.end - at
+      and layout.rest_at(at).links_end == max(from + rest.links_end - at, 0)
+  }
 }
 
 // What's at a position only depends on the headers before it.

@@ -55,6 +55,10 @@ pub spec fn are_cards_of(layout: Layout, first_headers: [u8]) -> Bool {
   }
 }
 
+pub spec fn Region.has_cards_below(self, end: Int) -> Bool {
+  every card, first in @first_headers { first == no_header or 64 * card + first < end }
+}
+
 // The heap that some regions make up.
 pub spec fn layout_of(regions: [Region]) -> Layout {
   Layout { words: regions.flat_map(region => region.words) }
@@ -75,7 +79,13 @@ pub spec fn is_marked_heap(regions: [Region], marks: [u64], region_words: Int) -
   fit_together(regions, region_words) and layout_of(regions).is_marked_whole(marks)
 }
 
+pub spec fn Region.is_blank(self) -> Bool {
+  (every word in @words { word == 0 }) and every first in @first_headers { first == no_header }
+}
+
 pub fn Region.new(region_words: Size) -> Region {
+  claim result.is_blank() and result.words.size == region_words and result.overhang == Extent {}
+
   Region {
     words: List.filled(region_words, u64(0)),
     first_headers: List.filled(region_words / card_words, no_header),

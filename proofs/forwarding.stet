@@ -39,9 +39,3 @@ proof fn counts_in_region(marks: [u64], base: Int, live: LiveWords, offset: Int)
 
   if offset > 0 { counts_in_region(marks, base, live, offset - 1) }
 }
-
-// A shift and a mask divide by a region's size.
-pub proof fn splits(at: Size, region_words: RegionWords) {
-  claim at >> region_words.trailing_zeros() == at / region_words
-  claim at & (region_words - 1) == at % region_words
-}

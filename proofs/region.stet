@@ -18,7 +18,7 @@ pub proof fn is_part(regions: [Region], region_words: Int, index: Int) {
   reads_on(regions[index], layout_of(regions), index * region_words, region_words)
 }
 
-proof fn reads_on(region: Region, heap: Layout, base: Int, end: Int) {
+pub proof fn reads_on(region: Region, heap: Layout, base: Int, end: Int) {
   require 0 <= base, 0 <= end <= region.words.size, region.overhang == heap.rest_at(base)
   require every offset, word in region.words { word == heap.word(base + offset) }
   claim every offset in 0..end + 1 {
@@ -26,6 +26,23 @@ proof fn reads_on(region: Region, heap: Layout, base: Int, end: Int) {
   }
 
   if end > 0 { reads_on(region, heap, base, end - 1) }
+}
+
+pub proof fn finds_in_regions(regions: [Region], region_words: Int, at: Int) {
+  require region_words > 0, at >= 0, every region in regions { region.words.size == region_words }
+  claim layout_of(regions).words.size == regions.size * region_words
+  claim layout_of(regions).word(at)
+    == if regions.get(at / region_words) is some(region) {
+      region.words[at % region_words]
+    } else {
+      0
+    }
+
+  if regions.size > 0 {
+    has_words_of(regions, region_words, min(at / region_words, regions.size - 1))
+  }
+
+  prove (at / region_words < regions.size) == (at < regions.size * region_words)
 }
 
 pub proof fn has_words_of(regions: [Region], region_words: Int, index: Int) {
