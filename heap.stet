@@ -53,9 +53,17 @@ internal spec fn ObjectHeap.is_object(self, address: Int) -> Bool {
 
 // Whether whole objects fill the heap, and each link and root leads to one.
 internal spec fn ObjectHeap.is_sound(self) -> Bool {
-  @is_laid_out() and (every root in @roots { @is_object(root) }) and every at in 0..@size {
+  @is_laid_out() and @has_sound_links(@size) and every root in @roots { @is_object(root) }
+}
+
+spec fn ObjectHeap.has_sound_links(self, end: Int) -> Bool {
+  every at in 0..end {
     not @layout().is_link(at) or @layout().word(at) == 0 or @is_object(Int(@layout().word(at)))
   }
+}
+
+spec fn ObjectHeap.has_words(self, words: [u64]) -> Bool {
+  @size == words.size and every at, word in words { @layout().word(at) == word }
 }
 
 spec fn ObjectHeap.is_laid_out(self) -> Bool {
@@ -99,28 +107,55 @@ pub fn ObjectHeap.from_words(
   roots: [Address],
   region_words: RegionWords = default_region_words,
 ) -> ObjectHeap fails BadImage {
+  // No damaged image gets in.
+  claim if succeeds {
+    result.is_sound() and result.has_words(words) and result.roots == roots
+  }
+
   claim if succeeds { result.may_have_garbage or result.size == 0 }
 
   var heap = ObjectHeap.new(region_words)
   while heap.size < words.size {
+    invariant heap.size <= words.size and heap.is_laid_out() and heap.has_words(words[..heap.size])
+
     header = words[heap.size]
     if Int(links_in(header)) + data_in(header) >= words.size - heap.size {
       fail BadImage.cut_off(heap.size + 1)
     }
 
     object = heap.allocate(links_in(header), data_in(header))
-    for at in object..heap.size { heap.store(at, words[at]) }
+    prove heap.layout().word(object - 1) == header
+    proof reads_object(heap, object)
+    spec allocated = heap
+    for at in object..heap.size {
+      invariant heap.size == allocated.size and heap.may_have_garbage and heap.is_laid_out()
+      invariant every other in 0..heap.size {
+        heap.layout().rest_at(other) == allocated.layout().rest_at(other)
+      }
+
+      invariant every other in 0..at { heap.layout().word(other) == words[other] }
+
+      spec before = heap
+      heap.store(at, words[at])
+      proof stores_inside(before, heap, at, words[at])
+    }
   }
 
   var header_at: Size = 0
   while header_at < words.size {
+    invariant heap.layout().is_header(header_at) and heap.has_sound_links(min(header_at, heap.size))
+
     extent = Extent(header_at, words[header_at])
+    proof steps_over(heap.layout(), header_at, extent)
     for at in header_at + 1..extent.links_end {
+      invariant heap.has_sound_links(min(at, heap.size))
+
       if words[at] != 0 and not (Int.of(words[at]) is some(target) and heap.has_object(target)) {
         fail BadImage.bad_link(at)
       }
     }
 
+    prove every at in header_at + 1..extent.end + 1 { heap.layout().is_inside(extent, at) }
     header_at = extent.end
   }
 
@@ -128,6 +163,7 @@ pub fn ObjectHeap.from_words(
     fail BadImage.bad_root(index)
   }
 
+  prove every root in roots { heap.is_object(root) }
   heap.roots = roots.list()
   heap
 }
@@ -145,6 +181,14 @@ internal fn ObjectHeap.into_regions(take self) -> List<Region> { take @regions }
 
 // Adds an object at the end of the heap. Its links start out empty, and its data as 0.
 pub fn ObjectHeap.allocate(edit self, link_count: u32, data_count: u32) -> Address {
+  claim result == old @size + 1 and @size == result + link_count + data_count
+  claim if (old self).is_laid_out() {
+    @is_laid_out()
+      and @is_object(result)
+      and Int(@layout().word(result - 1)) == (Int(data_count) << 32) + link_count
+      and every at in 0..result - 1 { @layout().word(at) == (old self).layout().word(at) }
+  }
+
   @may_have_garbage = true
   header = @size
   object = header + 1
@@ -170,7 +214,7 @@ pub fn ObjectHeap.allocate(edit self, link_count: u32, data_count: u32) -> Addre
   @store(header, word)
   spec stored = @regions
   note_header(edit @regions[@region_of(header)].first_headers, @offset_of(header))
-  proof if (old self).is_sound() { adds_object(old self, grown, stored, self, word, extent) }
+  proof if (old self).is_laid_out() { adds_object(old self, grown, stored, self, word, extent) }
   object
 }
 

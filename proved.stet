@@ -3,7 +3,9 @@
 import ./bitmap { is_set, set_before }
 import ./filling { Share }
 import ./forwarding { Forwarding }
+import ./heap { ObjectHeap }
 import ./region { Region }
+import ./walk { Walk }
 
 // No survivor passes another, or lands on it.
 pub proof fn survivors_keep_their_order(forwarding: Forwarding, earlier: Size, later: Size) {
@@ -46,5 +48,26 @@ pub proof fn a_share_has_one_filling(share: Share, one: Region, other: Region) {
   prove every offset, word in one.words { word == other.words[offset] } by {
     position = share.start + offset
     bitmap.finds_by_count(share.marks, 0, 64 * share.marks.size, position, position + 1)
+  }
+}
+
+// A sound heap is what the claims on a visit suppose, if the letters are for its objects.
+pub proof fn a_sound_heap_can_be_walked(heap: ObjectHeap, index: Size, walk: Walk) {
+  spec size = heap.region_words
+
+  require heap.is_sound(), index < heap.regions.size, 64 * walk.start.bits.size == size
+  require walk.layout == heap.regions[index].layout(), walk.first_address == index * size + 1
+  require every letter in walk.letters {
+    walk.has(letter) and (heap.is_object(letter) or letter == walk.first_address)
+  }
+
+  claim walk.is_sound() and walk.size() == size
+
+  region.is_part(heap.regions, size, index)
+  prove every at in 0..size {
+    not (walk.layout.is_link(at) and walk.has(walk.link_at(at))) or heap.is_object(walk.link_at(at))
+  } by {
+    prove walk.layout.word(at) == heap.layout().word(index * size + at)
+    prove walk.layout.rest_at(at) == heap.layout().rest_at(index * size + at)
   }
 }

@@ -163,13 +163,15 @@ proof fn adds_object(
   spec header = before.size
   spec size = before.region_words
 
-  require before.is_sound(), has_grown(grown, before, extent), extent.is_for_header(header, word)
+  require before.is_laid_out(), has_grown(grown, before, extent), extent.is_for_header(header, word)
   require has_stored(stored, grown, before.region_of(header), before.offset_of(header), word),
     has_noted(after, stored, header)
   require after.region_words == size, after.roots == before.roots, after.newest == header + 1
   require after.size == extent.end, extent.end <= grown.size * size
 
-  claim after.is_sound()
+  claim after.is_laid_out() and after.is_object(header + 1) and after.layout().word(header) == word
+  claim every at in 0..header { after.layout().word(at) == before.layout().word(at) }
+  claim if before.is_sound() { after.is_sound() }
 
   (was, now) = (before.layout(), after.layout())
   splits(header, size)
