@@ -5,7 +5,7 @@
 // zones.
 
 import parallel
-import ./heap { Address, ObjectHeap }
+import ./heap { Address, ObjectHeap, splits }
 import ./live_words { LiveWords }
 import ./scouting
 import ./tracing { Marks, Tracer }
@@ -66,7 +66,18 @@ spec fn Marking.has_letter(self, letter: Address) -> Bool {
 type Job { zone: Size, marks: List<Marks>, mail: Mail, settled: Size }
 
 // `bundles` has the letters that are yet to be delivered, by zone.
-type Done { zone: Size, marks: List<Marks>, bundles: List<List<Address>> }
+type Done {
+  zone: Size,
+  marks: List<Marks>,
+  bundles: List<List<Address>>,
+  // All that the job's tracer sent.
+  sent: ProofOnly<List<Address>>,
+}
+
+// Whether a letter's object is marked in `zone`, whose first region is `first`.
+spec fn is_marked(zone: [Marks], first: Int, region_words: Int, letter: Address) -> Bool {
+  any index, marks in zone { marks.has(letter - 1 - (first + index) * region_words) }
+}
 
 // Returns each region's live words, up to the one that the position `heap.size` is in.
 pub fn mark(heap: ObjectHeap, threads: Int, pacing: Pacing = Pacing {}) -> List<LiveWords> {
@@ -245,23 +256,63 @@ fn work(take job: Job, heap: ObjectHeap, zone_shift: Int, pacing: Pacing) -> Don
   claim result.zone == old job.zone and result.marks.size == old job.marks.size
   claim every index, marks in result.marks { marks.has_all_of((old job.marks)[index]) }
 
+  // Each letter that it got or sent has been delivered, or else is passed on.
+  claim every letter: Address {
+    if has_letter(old job.mail, letter) or result.sent.has(letter) {
+      is_marked(result.marks, result.zone << zone_shift, heap.region_words, letter)
+        or has_letter(result.bundles, letter)
+    }
+  }
+
+  spec given = job
   var marks = take job.marks, tracer = Tracer(job.settled)
   var sorter = Sorter(heap, job.zone, marks.size, zone_shift)
   most_sent = pacing.job_letters + 2 * count_letters(job.mail)
-  for bundle in take job.mail { sorter.add(heap, bundle) }
+  for index, bundle in take job.mail {
+    invariant sorter.is_sorted(heap.region_words)
+      and sorter.first_region == given.zone << zone_shift
+    invariant every letter: Address {
+      sorter.has_letter(letter) == has_letter(given.mail[..index], letter)
+    }
+
+    sorter.add(heap, bundle)
+  }
+
   sorter.busy.sort()
 
   var visits: Size = 0, sent = 0, letters = List<Address>()
   while sent <= most_sent and sorter.busy.get(visits) is some(index) {
+    invariant sorter.is_sorted(heap.region_words)
+      and sorter.first_region == given.zone << zone_shift
+    invariant marks.size == given.marks.size
+      and every i, one in marks { one.has_all_of(given.marks[i]) }
+    invariant every letter: Address {
+      not (has_letter(given.mail, letter) or tracer.handed_over.has(letter))
+        or is_marked(marks, sorter.first_region, heap.region_words, letter)
+        or sorter.has_letter(letter)
+    }
+
+    spec (unvisited, waiting) = (marks, sorter)
     tracer.visit(heap, sorter.first_region + index, sorter.inboxes[index].take(), edit marks[index])
+    prove every letter: Address {
+      not (is_marked(unvisited, sorter.first_region, heap.region_words, letter)
+          or waiting.inboxes[index].has(letter))
+        or is_marked(marks, sorter.first_region, heap.region_words, letter)
+    }
+
+    prove every letter: Address {
+      not waiting.has_letter(letter)
+        or sorter.has_letter(letter)
+        or waiting.inboxes[index].has(letter)
+    }
+
     visits += 1
     tracer.hand_over(edit letters)
     sent += letters.size
     sorter.add(heap, letters)
   }
 
-  sorter.bundles[job.zone] = sorter.inboxes.flatten()
-  Done { zone: job.zone, marks, bundles: take sorter.bundles }
+  Done { zone: job.zone, marks, bundles: sorter.into_bundles(job.zone), sent: tracer.handed_over }
 }
 
 // Sorts the letters for one zone by region, and all others by zone. `busy` lists an inbox each time
@@ -278,6 +329,14 @@ spec fn Sorter.has_letter(self, letter: Address) -> Bool {
   has_letter(@inboxes, letter) or has_letter(@bundles, letter)
 }
 
+spec fn Sorter.is_sorted(self, region_words: Int) -> Bool {
+  every index, inbox in @inboxes {
+    every letter in inbox {
+      0 <= letter - 1 - (@first_region + index) * region_words < region_words
+    }
+  }
+}
+
 fn Sorter.new(heap: ObjectHeap, zone: Size, regions: Size, zone_shift: Int) -> Sorter {
   Sorter {
     zone_shift,
@@ -292,10 +351,14 @@ fn Sorter.add(edit self, heap: ObjectHeap, letters: [Address]) {
     @has_letter(letter) == ((old self).has_letter(letter) or letters.has(letter))
   }
 
-  claim @inboxes.size == old @inboxes.size
+  claim @first_region == old @first_region
+  claim if (old self).is_sorted(heap.region_words) { @is_sorted(heap.region_words) }
 
   for letter in letters {
+    invariant if (old self).is_sorted(heap.region_words) { @is_sorted(heap.region_words) }
+
     region = heap.region_of(letter - 1)
+    proof splits(letter - 1, heap.region_words)
     index = region - @first_region
     if 0 <= index < @inboxes.size {
       if @inboxes[index].is_empty() {
@@ -308,6 +371,14 @@ fn Sorter.add(edit self, heap: ObjectHeap, letters: [Address]) {
       @bundles[region >> @zone_shift].push(letter)
     }
   }
+}
+
+// The letters that are still in the inboxes go back to their zone.
+fn Sorter.into_bundles(take self, zone: Size) -> List<List<Address>> {
+  claim every letter: Address { has_letter(result, letter) == (old self).has_letter(letter) }
+
+  @bundles[zone].append(@inboxes.flatten())
+  take @bundles
 }
 
 fn by_zone(heap: ObjectHeap, letters: [Address], zone_shift: Int) -> List<List<Address>> {

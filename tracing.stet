@@ -147,6 +147,10 @@ pub fn Tracer.visit(
 ) {
   spec walk = (old self).walk(heap, region, letters, (old marks).bitmap(heap.region_words))
   spec is_sound = walk.is_sound() and walk.size() == heap.region_words
+  claim every letter in letters {
+    not (0 <= walk.offset_of(letter) < heap.region_words) or marks.has(walk.offset_of(letter))
+  }
+
   claim marks.has_all_of(old marks) and (old @sent).is_prefix_of(@sent)
   claim @settled == old @settled and @handed_over == old @handed_over
   claim if is_sound {
@@ -166,9 +170,12 @@ pub fn Tracer.visit(
   var bits = List<u64>(), packings = 0
   if marks is :packed(live, count) {
     prove every letter in letters {
-      not is_sound or heap.offset_of(letter - 1) == walk.offset_of(letter)
+      not (0 <= walk.offset_of(letter) < heap.region_words)
+        or heap.offset_of(letter - 1) == walk.offset_of(letter)
     } by {
-      if is_sound { heap.finds_word(region, walk.offset_of(letter)) }
+      if 0 <= walk.offset_of(letter) < heap.region_words {
+        heap.finds_word(region, walk.offset_of(letter))
+      }
     }
 
     if letters.all(letter => live.has(heap.offset_of(letter - 1))) { return }
@@ -194,6 +201,7 @@ simd fn Tracer.trace(
   claim @progress(bits).is_after(walk.start)
     and @settled == old @settled
     and @handed_over == old @handed_over
+  claim every letter in letters { is_set(bits, walk.offset_of(letter)) }
   claim if walk.is_sound() {
     walk.loses_nothing(@progress(bits))
       and walk.marks_whole_objects(@progress(bits))
@@ -211,10 +219,8 @@ simd fn Tracer.trace(
   @found.clear()
   for index, letter in letters {
     invariant @progress(bits).is_after(walk.start) and @is_like(old self) and @parents.is_empty()
-    invariant if walk.is_sound() {
-      @is_on_track(walk, bits)
-        and every done in letters[..index] { is_set(bits, walk.offset_of(done)) }
-    }
+    invariant every done in letters[..index] { is_set(bits, walk.offset_of(done)) }
+    invariant if walk.is_sound() { @is_on_track(walk, bits) }
 
     if index % prefetch_links == 0 {
       for later in letters[index..].first_items(prefetch_links) {
@@ -225,9 +231,7 @@ simd fn Tracer.trace(
     offset = letter - view.first_address
     if bitmap.has(bits, offset) { continue }
     proof leads_to_letter(walk, letter)
-    proof goes_on(walk.layout, overhang, 0)
-    prove not (offset < overhang.end) or walk.layout.is_inside(overhang, offset)
-    if offset < overhang.end {
+    if offset == 0 and overhang.end > 0 {
       @mark_overhang(view, overhang, edit bits)
     } else {
       @mark_object(view, offset, edit bits)
@@ -240,9 +244,7 @@ simd fn Tracer.trace(
       @is_on_track(walk, bits) and are_followed(walk, @progress(bits), @parents)
     }
 
-    invariant if walk.is_sound() {
-      every letter in letters { is_set(bits, walk.offset_of(letter)) }
-    }
+    invariant every letter in letters { is_set(bits, walk.offset_of(letter)) }
 
     swap(edit @parents, edit @found)
     @found.clear()
