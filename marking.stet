@@ -86,6 +86,8 @@ pub fn mark(heap: ObjectHeap, threads: Int, pacing: Pacing = Pacing {}) -> List<
   var marking = Marking(heap.size / heap.region_words + 1, threads * zones_per_thread)
   var tracer = Tracer(0), letters = copy heap.roots, steps = 0
   while not letters.is_empty() {
+    invariant marking.letter_count == 0
+
     // Looking for lists less and less often limits what's wasted on a heap that has none.
     steps += 1
     if steps.is_power_of_two() and letters.size <= max_lists {
@@ -243,6 +245,9 @@ fn Marking.take_letters(edit self) -> List<Address> {
 }
 
 fn Marking.into_live_words(take self, region_words: Size) -> List<LiveWords> {
+  // Marking doesn't end while there's a letter in the mail.
+  proved require @letter_count == 0
+
   var regions = List<Marks>()
   for zone in take @marks { regions.append(zone else panic("a job still has a zone")) }
   var live = List<LiveWords>()

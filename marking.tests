@@ -1,3 +1,4 @@
+import random
 import ./model
 
 fn marked_words(heap: ObjectHeap, threads: Int, pacing: Pacing = Pacing {}) -> List<Bool> {
@@ -20,6 +21,39 @@ test "just the reachable objects are marked, with any number of threads" (seed: 
         == expected
     }
   }
+}
+
+type Few = Size where it <= 5
+
+// A test has no real threads, so this stands in for them. It starts, runs and finishes jobs in a
+// random order, so letters come for zones that are away, and jobs go by an old `settled`.
+test "the marks are the same however the threads' steps interleave" (
+  seed: u64,
+  order: u64,
+  others: Few,
+) {
+  scene = model.random_scenes(seed)[each(0..3)]
+  heap = ObjectHeap.from_words(scene.words(), scene.root_addresses(), 64)
+  pacing = Pacing { min_for_threads: 1, job_letters: 0 }
+  var marking = Marking(heap.size / 64 + 1, max_zones: 6), rng = random.new(order)
+  marking.post(by_zone(heap, heap.roots, marking.zone_shift))
+
+  var started = List<Job>(), done = List<Done>()
+  loop {
+    is_idle = started.is_empty() and done.is_empty()
+    if is_idle or (started.size + done.size <= others and rng.chance(0.6)) {
+      if marking.next(pacing) is some(job) { started.push(job) } else if is_idle { break }
+    } else if not started.is_empty() and (done.is_empty() or rng.chance(0.5)) {
+      job = started.swap_remove(rng.below(started.size))
+      done.push(work(job, heap, marking.zone_shift, pacing))
+    } else {
+      marking.finish(done.swap_remove(rng.below(done.size)), 64)
+    }
+  }
+
+  expect marking.take_letters().is_empty()
+  regions = marking.into_live_words(64)
+  expect List.filled_by(heap.size, at => regions[at / 64].has(at % 64)) == scene.live_words()
 }
 
 test "a cycle is marked only if a root leads to it" {
