@@ -18,6 +18,24 @@ test "the packed heap is the survivors, in order" (seed: u64, threads: Threads, 
   }
 }
 
+// Small scenes never grow a stretch, fill a list of far links, or reuse a slot of recent letters.
+test "a large heap with long runs and far links packs to its survivors" {
+  set_time_limit(120s)
+  scene = model.random_forest(u64(each(0..3)))
+  region_words: RegionWords = each(1024, 16_384)
+  expected = scene.survivors()
+  packed = compact(load(scene, region_words), 4).heap
+  expect packed.words() == expected.words() and packed.roots == expected.root_addresses()
+  expect packed.regions == load(expected, region_words).regions
+}
+
+test "a packed heap has just its survivors' addresses" (seed: u64) {
+  scene = model.random_scene(seed)
+  packed = compact(load(scene), 2).heap
+  addresses = List.filled_by(scene.words().size + 2, address => Size(address))
+  expect addresses.filter(address => packed.has_object(address)) == scene.survivors().addresses()
+}
+
 test "an empty heap, and one that's all garbage, pack to nothing" {
   var objects = ObjectHeap.new(64)
   for _ in 0..each(0, 100) { _ = objects.allocate(1, 1) }

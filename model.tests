@@ -130,6 +130,33 @@ pub fn random_groups(seed: u64) -> Scene {
   Scene { objects, roots }
 }
 
+// Makes a scene of some 80,000 words, whose objects live and die in runs of up to thousands. Just
+// one link keeps most of them, from anywhere in the heap, and the other links are short.
+pub fn random_forest(seed: u64) -> Scene {
+  var rng = random.new(seed)
+  var objects = List<Object>(), live = List<Size>()
+  while objects.size < 8000 {
+    is_live = rng.chance(0.6)
+    for _ in 0..1 + rng.below(1 << rng.below(12)) {
+      if is_live { live.push(objects.size) }
+      objects.push(Object {
+        links: [],
+        data: List.filled(random_length(edit rng), u64(objects.size)),
+      })
+    }
+  }
+
+  for rank, index in live {
+    if rng.chance(0.1) {
+      objects[index].links.push(live[max(rank - rng.below(50), 0)])
+    }
+  }
+
+  rng.shuffle(edit live)
+  for rank in 1..live.size { objects[live[rng.below(rank)]].links.push(live[rank]) }
+  Scene { objects, roots: live.first_items(1).list() }
+}
+
 pub fn random_scenes(seed: u64) -> List<Scene> {
   [random_scene(seed), random_lists(seed), random_groups(seed)]
 }

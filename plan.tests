@@ -42,3 +42,8 @@ test chain_of {
   [0, 0, 4, 4, 4] => [(2, 0)]
   [2, 2, 2, 4, 4] => [(1, 0), (2, 1), (3, 2)]
 }
+
+test "of several longest chains, the one that ends at the lowest region is returned" {
+  // Region 2 waits for 0, and region 3 for 1.
+  expect chain_of([0, 0, 4, 4, 4, 4]) == [(2, 0)]
+}

@@ -78,3 +78,22 @@ test "threads start apart, and each goes on from the destination that it finishe
   _ = schedule.finish(lane_regions)
   expect schedule.next()?.destination == lane_regions + 1
 }
+
+test "with more destinations ready than are kept in order, each is still taken once" {
+  set_time_limit(120s)
+  count = sorted_regions + 500
+
+  // The first half of the destinations are ready at once, and each then frees one of the rest.
+  var schedule = Schedule(Plan(List.filled(count, Size(0)) + List.filled(2 * count, Size(4)), 4), 0)
+  var taken = List<Size>()
+  while schedule.next() is some(turn) {
+    taken.push(turn.destination)
+    _ = schedule.finish(turn.destination)
+  }
+
+  expect taken.sorted() == List.filled_by(2 * count, destination => Size(destination))
+
+  // One thread goes straight up through those that were kept in order.
+  expect taken.first_items(sorted_regions)
+    == List.filled_by(sorted_regions, destination => Size(destination))
+}
