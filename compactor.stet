@@ -40,14 +40,22 @@ pub fn compact(take old_heap: ObjectHeap, threads: Threads, spares: Size? = none
   spec given = old old_heap
 
   // A heap is only passed over if it can't have garbage, as ObjectHeap's claims say.
-  claim if given.may_have_garbage { marking.mark returned _ } else { identical(result.heap, given) }
+  claim if given.may_have_garbage {
+    marking.mark returned _ and sliding.slide returned _
+  } else {
+    identical(result.heap, given)
+  }
+
+  claim before sliding.slide(_, schedule, _, _) {
+    schedule.max_spares == (spares else (2 * threads))
+  }
 
   // Each root is corrected once, and keeps its place among the roots.
-  claim every Forwarding.new(_, _) returned moves {
-    result.heap.size == moves.live_words
+  claim every Forwarding.new(_, _) returned made {
+    result.heap.size == made.live_words
       and result.heap.roots.size == given.roots.size
       and every index, root in given.roots {
-        result.heap.roots[index] == set_before(moves.marks, root)
+        result.heap.roots[index] == set_before(made.marks, root)
       }
   }
 

@@ -164,18 +164,49 @@ pub fn Plan.feeds_itself(self, region: Size) -> Bool {
   region < @sources.size and @sources[region].first() == region
 }
 
+// Whether each wait is for a destination that needs the region's words, and follows from the last.
+pub spec fn Plan.is_chain(self, chain: [Wait]) -> Bool {
+  every index, wait in chain {
+    wait.region < @sources.size
+      and @readers[wait.region].has(wait.waits_for)
+      and (index == 0 or wait.waits_for == chain[index - 1].region)
+  }
+}
+
 // Returns the most waits that follow one from another, starting with the first to end. A tie goes
 // to the lower regions.
 pub fn Plan.longest_chain(self) -> List<Wait> {
+  claim @is_chain(result)
+  claim every other: List<Wait> { not @is_chain(other) or other.size <= result.size }
+
   // The number of waits in the longest chain that ends at each destination.
   var depths = List<Int>()
   for region in 0..@sources.size {
+    invariant depths.size == region and are_depths(@readers, depths)
+
+    prove every reader in @readers[region] { reader < region } by {
+      prove lists(@sources, reader, region)
+    }
+
     depths.push(@readers[region].map(reader => depths[reader] + 1).max() else 0)
   }
 
+  prove every other: List<Wait> {
+    not @is_chain(other) or other.is_empty() or other.size <= depths[other[other.size - 1].region]
+  } by {
+    if @is_chain(other) and not other.is_empty() {
+      chain_is_no_deeper(self, depths, other, other.size - 1)
+    }
+  }
+
   var region = depths.find_max_by(depth => depth) else return []
+  spec deepest = depths[region]
   var chain = List<Wait>()
   while @readers[region].max_by(reader => depths[reader]) is some(waits_for) {
+    invariant 0 <= region < depths.size and chain.size + depths[region] == deepest
+    invariant @is_chain(chain.reversed())
+      and (chain.is_empty() or chain[chain.size - 1].waits_for == region)
+
     chain.push(Wait { region, waits_for })
     region = waits_for
   }

@@ -41,3 +41,21 @@ proof fn counts_show_feeding(
     bitmap.counts_no_more(marks, end)
   }
 }
+
+// Whether each destination is one deeper than the deepest that it waits for.
+spec fn are_depths(readers: [List<Size>], depths: [Int]) -> Bool {
+  depths.size <= readers.size and every region, depth in depths {
+    depth >= 0
+      and (every reader in readers[region] { reader < region and depths[reader] < depth })
+      and (depth == 0
+        or any reader in readers[region] { reader < region and depths[reader] == depth - 1 })
+  }
+}
+
+proof fn chain_is_no_deeper(plan: Plan, depths: [Int], chain: [Wait], index: Int) {
+  require depths.size == plan.sources.size, are_depths(plan.readers, depths)
+  require plan.is_chain(chain), 0 <= index < chain.size
+  claim index < depths[chain[index].region]
+
+  if index > 0 { chain_is_no_deeper(plan, depths, chain, index - 1) }
+}
