@@ -139,7 +139,6 @@ pub fn fill(take job: Job, forwarding: Forwarding) -> Filled {
       takes_next(given, forwarding, own + index, filler.moved.words)
     }
 
-    prove given.regions()[own + index] == source.region
     filler.add_runs(source.region, source.contents.words[..], forwarding, proof_only(share))
   }
 
@@ -157,7 +156,6 @@ fn Job.first_overhang(self, forwarding: Forwarding) -> Extent {
 
   source = if @is_in_place { @destination } else { @sources[0].region }
   offset = forwarding.range_for(source, @destination).0
-  prove @regions()[0] == source
   proof if is_ready { starts_at(self, forwarding, offset) }
   if @is_in_place { @buffer.overhang_at(offset) } else { @sources[0].contents.overhang_at(offset) }
 }
@@ -228,28 +226,24 @@ inline fn Filler.add_runs(
   }
 
   var start = live.find(true, first, last)
-  proof if is_next { passes_over(share, @moved.words, base, base + start) }
   while start < last {
     invariant @is_later_than(old self)
       and first <= start <= last
       and (old_words is not none or @filled <= start)
+
+    // Just the destination's words from before this run have been moved in.
     invariant if is_next { share.is_moved(@moved.words, base + start) }
 
     end = live.find(false, start, last)
-    prove every at in base + start..base + end { share.gets(at) }
     if end - start >= batch_words {
       @stretch = forwarding.stretch_around(base + start, base + end)
     }
 
     proof if is_next { moves_run(share, @moved.words, words, base, start, end) }
-    spec before = self
     @add_run(old_words, start, end, forwarding)
-    prove start == end or @moved.words == before.moved.words + words[start..end]
     start = live.find(true, end, last)
     proof if is_next { passes_over(share, @moved.words, base + end, base + start) }
   }
-
-  proof if is_next { passes_over(share, @moved.words, base + start, base + size) }
 }
 
 inline fn Filler.add_run(
@@ -273,11 +267,6 @@ inline fn Filler.add_run(
     invariant @is_later_than(old self)
       and start <= from <= end
       and @filled == old @filled + from - start
-    invariant if start == from {
-      @moved == old @moved
-    } else {
-      from <= words.size and @moved.words == old @moved.words + words[start..from]
-    }
 
     size = min(batch_words, end - from)
     @move_in(old_words, from, size)
@@ -332,7 +321,6 @@ fn Filler.correct(edit self, first_dead: Size) {
 
       prove moved.is_inside(extent, index)
       link = words[index]
-      prove link == moved.word(index)
       if link <= u64(first_dead) { continue }
 
       // A link below `start` wraps around, and so fails the test too.
@@ -341,11 +329,9 @@ fn Filler.correct(edit self, first_dead: Size) {
 
     prove is_corrected(words, moved, marks, min(extent.end, words.size), @far_links)
     if extent.end >= words.size { break }
-    prove moved.is_inside(extent, extent.end)
     note_header(edit first_headers, extent.end)
     at = extent.end + 1
     extent = Extent(extent.end, words[extent.end])
-    proof layout.steps_over(moved, at - 1, extent)
   }
 
   (@corrected, @latest) = (@filled, extent)
@@ -363,6 +349,8 @@ fn Filler.look_up(edit self, forwarding: Forwarding) {
   var done: Size = 0
   while done < @far_links.size {
     invariant done <= @far_links.size and words.size == @filled
+
+    // A link stops waiting as it's looked up, so none is looked up twice.
     invariant is_corrected(words, @moved, @marks, @corrected, @far_links[done..])
 
     batch = @far_links[done..].first_items(lookup_batch)

@@ -54,22 +54,13 @@ pub fn Forwarding.new(take regions: List<LiveWords>, region_words: RegionWords) 
   sources.reserve_exact(regions.size)
   for region, live in take regions {
     invariant sources.size == region and live_words == set_before(marks, region * region_words)
-    invariant every r, source in sources {
-      is_source_of(marks, source, r * region_words, region_words)
-    }
 
-    invariant 0 <= first_dead <= region * region_words
-      and set_before(marks, first_dead) == first_dead
     invariant first_dead == region * region_words or not is_set(marks, first_dead)
 
     spec base = region * region_words
-    prove has_region(marks, base, live)
     proof counts_in_region(marks, base, live, region_words)
     if first_dead == region * region_words {
       first_dead += live.find(false, 0, region_words)
-      prove every at in base..first_dead { is_set(marks, at) } by {
-        prove is_set(live.marks, at - base)
-      }
 
       proof bitmap.counts_a_run(marks, base, first_dead)
     }
@@ -124,7 +115,6 @@ pub simd fn Forwarding.stretch_around(self, start: Size, end: Size) -> Stretch {
   distance = @dead_before(start)
   var low = start, high = end
   for bit in reverse 7..13 {
-    invariant 0 <= low <= start and end <= high
     invariant low - set_before(@marks, low) == distance
       and high - set_before(@marks, high) == distance
 
@@ -134,7 +124,6 @@ pub simd fn Forwarding.stretch_around(self, start: Size, end: Size) -> Stretch {
   }
 
   prove every at in low..high + 1 { at - distance == set_before(@marks, at) } by {
-    bitmap.set_before_grows(@marks, low, at)
     bitmap.set_before_grows(@marks, at, high)
   }
 

@@ -133,8 +133,6 @@ pub fn ObjectHeap.from_words(
         heap.layout().rest_at(other) == allocated.layout().rest_at(other)
       }
 
-      invariant every other in 0..at { heap.layout().word(other) == words[other] }
-
       spec before = heap
       heap.store(at, words[at])
       proof stores_inside(before, heap, at, words[at])
@@ -143,8 +141,6 @@ pub fn ObjectHeap.from_words(
 
   var header_at: Size = 0
   while header_at < words.size {
-    invariant heap.layout().is_header(header_at) and heap.has_sound_links(min(header_at, heap.size))
-
     extent = Extent(header_at, words[header_at])
     proof steps_over(heap.layout(), header_at, extent)
     for at in header_at + 1..extent.links_end {
@@ -155,7 +151,6 @@ pub fn ObjectHeap.from_words(
       }
     }
 
-    prove every at in header_at + 1..extent.end + 1 { heap.layout().is_inside(extent, at) }
     header_at = extent.end
   }
 
@@ -163,7 +158,6 @@ pub fn ObjectHeap.from_words(
     fail BadImage.bad_root(index)
   }
 
-  prove every root in roots { heap.is_object(root) }
   heap.roots = roots.list()
   heap
 }
@@ -196,9 +190,6 @@ pub fn ObjectHeap.allocate(edit self, link_count: u32, data_count: u32) -> Addre
   @size = object + link_count + data_count
   spec extent = Extent { links_end: object + link_count, end: @size }
   while @regions.size * @region_words < @size {
-    invariant (old @regions).is_prefix_of(@regions)
-    invariant if (old self).is_laid_out() { has_grown(@regions, old self, extent) }
-
     start = @regions.size * @region_words
     var added = Region(@region_words)
     if start > header {

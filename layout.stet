@@ -43,8 +43,6 @@ pub spec fn Layout.is_inside(self, extent: Extent, at: Int) -> Bool {
 pub proof fn steps_over(layout: Layout, header_at: Size, extent: Extent) {
   require layout.is_header(header_at), extent.is_for_header(header_at, layout.word(header_at))
   claim every at in header_at + 1..extent.end + 1 { layout.is_inside(extent, at) }
-
-  goes_on(layout, extent, header_at + 1)
 }
 
 pub proof fn goes_on(layout: Layout, extent: Extent, from: Int) {

@@ -45,7 +45,6 @@ pub simd fn LiveWords.new(bits: [u64]) -> LiveWords {
     full = blocks_where(page_bits, live => live == u64.max_value())
     mixed = blocks_where(page_bits, live => live != 0) & ~full
     pages.push(Page { mixed, full, mixed_before, full_before })
-    prove is_page_of(bits, pages[index], index)
     proof page_counts(bits, pages[index], index, 64)
     mixed_before += mixed.count_ones()
     full_before += full.count_ones()
@@ -78,7 +77,6 @@ inline fn gather_blocks(bits: [u64], pages: [Page], count: Int) -> List<Block> {
 
       proof passes_unmixed(bits, blocks, done, 64 * index + block)
       live = bits[index * page_blocks + block]
-      proof adds_block(bits, blocks, 64 * index + block, Block { live, live_before })
       spec done = 64 * index + block + 1
       blocks.push(Block { live, live_before })
       live_before += live.count_ones()
@@ -87,7 +85,6 @@ inline fn gather_blocks(bits: [u64], pages: [Page], count: Int) -> List<Block> {
     proof passes_unmixed(bits, blocks, done, 64 * index + 64)
   }
 
-  proof ends_blocks(bits, blocks, 64 * pages.size, Block { live: 0, live_before })
   blocks.push(Block { live: 0, live_before })
   blocks
 }
@@ -190,11 +187,6 @@ pub inline fn LiveWords.find(self, is_live: Bool, start: Size, end: Size) -> Siz
     }
 
     proof bitmap.lowest_bit(found)
-    prove every word in at..64 * block + found.trailing_zeros() {
-      is_set(@marks, word) != is_live
-    } by {
-      prove not has_bit(found, word % 64)
-    }
 
     if found != 0 {
       return min(block * block_words + found.trailing_zeros(), end)
@@ -208,7 +200,6 @@ pub inline fn LiveWords.find(self, is_live: Bool, start: Size, end: Size) -> Siz
     }
 
     proof bitmap.lowest_bit(later_blocks)
-    prove later_blocks.trailing_zeros() > block % 64
     prove every word in 64 * block + 64..at / 4096 * 4096 + later_blocks.trailing_zeros() * 64 {
       is_set(@marks, word) != is_live
     } by {

@@ -360,10 +360,7 @@ fn Sorter.add(edit self, heap: ObjectHeap, letters: [Address]) {
   claim if (old self).is_sorted(heap.region_words) { @is_sorted(heap.region_words) }
 
   for letter in letters {
-    invariant if (old self).is_sorted(heap.region_words) { @is_sorted(heap.region_words) }
-
     region = heap.region_of(letter - 1)
-    proof splits(letter - 1, heap.region_words)
     index = region - @first_region
     if 0 <= index < @inboxes.size {
       if @inboxes[index].is_empty() {

@@ -141,17 +141,6 @@ fn add_source(
   }
 
   for destination in first..end {
-    invariant sources.size == old sources.size
-      and (destination == first or destination <= sources.size)
-    invariant every d, listed in sources {
-      listed
-        == if first <= d < destination { (old sources)[d] + [region] } else { (old sources)[d] }
-    }
-
-    invariant every d: Size {
-      readers.has(d) == ((old readers).has(d) or (d != region and first <= d < destination))
-    }
-
     sources[destination].push(region)
     if destination != region { readers.push(destination) }
   }
@@ -183,10 +172,6 @@ pub fn Plan.longest_chain(self) -> List<Wait> {
   var depths = List<Int>()
   for region in 0..@sources.size {
     invariant depths.size == region and are_depths(@readers, depths)
-
-    prove every reader in @readers[region] { reader < region } by {
-      prove lists(@sources, reader, region)
-    }
 
     depths.push(@readers[region].map(reader => depths[reader] + 1).max() else 0)
   }

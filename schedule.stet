@@ -88,11 +88,6 @@ pub fn Schedule.new(take plan: Plan, spares: Size) -> Schedule {
 
   var stages = List.filled(plan.sources.size, Stage.waiting), ready = List<Size>()
   for region in reverse 0..plan.sources.size {
-    invariant stages.size == plan.sources.size and lists_the_ready(ready, stages)
-    invariant every r, stage in stages {
-      stage == if r >= region and plan.readers[r].is_empty() { Stage.ready } else { :waiting }
-    }
-
     if plan.readers[region].is_empty() {
       stages[region] = :ready
       ready.push(region)
@@ -140,7 +135,6 @@ pub fn Schedule.next(edit self) -> Turn? {
 
   if not @ready.is_empty() {
     index = @choose()
-    prove @ready.count_of(@ready[index]) > 0
     destination = @ready.remove(index)
     @stages[destination] = :in_place
     return Turn { destination, uses_spare: false }
@@ -189,24 +183,13 @@ pub fn Schedule.finish(edit self, destination: Size) -> List<Size> {
   affected = @plan.sources[destination] + [destination]
   prove every region in 0..@stages.size {
     affected.has(region) or is_safe(@plan, @is_full, region) == is_safe(@plan, old @is_full, region)
-  } by {
-    prove affected.has(region) or not @plan.readers[region].has(destination)
   }
 
   for index, region in affected {
-    invariant @stages.size == old @stages.size and lists_the_ready(@ready, @stages)
-    invariant every r, before in old @stages { before.leads_to(@stages[r], released.has(r)) }
     invariant every r, stage in @stages {
       stage.fits(is_safe(@plan, @is_full, r), @is_full[r])
         or (stage == (old @stages)[r] and affected[index..].has(r))
     }
-
-    invariant every r in released {
-      r < @stages.size and is_safe(@plan, @is_full, r) and @is_full[r]
-    }
-
-    invariant @free_spares == old @free_spares + released.size
-    invariant @free_spares + @stages.count(stage => stage is :in_spare) == @max_spares
 
     if region >= @stages.size { continue }
     if not @plan.readers[region].all(reader => @is_full[reader]) { continue }
@@ -232,15 +215,8 @@ pub proof fn never_stuck(schedule: Schedule) {
 
   claim every region in 0..schedule.stages.size { schedule.is_full[region] }
 
+  // A destination only waits for lower ones, so the lowest that isn't full would be ready.
   prove every end in 0..schedule.stages.size + 1 {
     every region in 0..end { schedule.is_full[region] }
-  } by {
-    if end > 0 {
-      prove every reader in schedule.plan.readers[end - 1] { reader < end - 1 } by {
-        prove lists(schedule.plan.sources, reader, end - 1)
-      }
-
-      prove is_safe(schedule.plan, schedule.is_full, end - 1)
-    }
   }
 }

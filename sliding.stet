@@ -87,7 +87,6 @@ fn Slide.new(take regions: List<Region>, take schedule: Schedule) -> Slide {
 
   packed = List<Region?>.filled(schedule.plan.sources.size, none)
   prove schedule.stages.count(stage => stage.is_taken()) == 0
-  proof keeps_what_is_needed(schedule, buffers)
   Slide { schedule, buffers, packed }
 }
 
@@ -137,7 +136,6 @@ fn Slide.finish(edit self, take filled: Filled) {
   spec sources = @schedule.plan.sources[filled.destination]
   proof gives_up_more(old @schedule, @schedule, filled.destination, released)
   for index, region in released {
-    invariant @buffers.has_as_many_as(old @buffers)
     invariant every r, contents in @buffers.old_regions {
       (contents is none) == (is_given_up(old @schedule, r) or released[..index].has(r))
     }

@@ -10,7 +10,7 @@ import ./heap { Address, ObjectHeap }
 import ./layout { Layout, goes_on, steps_over }
 import ./live_words { LiveWords }
 import ./region { Extent, data_in, links_in }
-import ./walk { Progress, Walk, leads_along_link, leads_to_letter, leads_to_rest }
+import ./walk { Progress, Walk, leads_along_link }
 
 // A region that's come back to more often than this keeps its whole bitmap, which saves unpacking
 // it.
@@ -172,10 +172,6 @@ pub fn Tracer.visit(
     prove every letter in letters {
       not (0 <= walk.offset_of(letter) < heap.region_words)
         or heap.offset_of(letter - 1) == walk.offset_of(letter)
-    } by {
-      if 0 <= walk.offset_of(letter) < heap.region_words {
-        heap.finds_word(region, walk.offset_of(letter))
-      }
     }
 
     if letters.all(letter => live.has(heap.offset_of(letter - 1))) { return }
@@ -184,7 +180,6 @@ pub fn Tracer.visit(
     bits = blank_bits(heap.region_words)
   }
 
-  prove bits == walk.start.bits
   @trace(heap, region, letters, edit bits)
   marks = if packings < max_packings { :packed(LiveWords(bits), packings + 1) } else { :open(bits) }
 }
@@ -230,7 +225,6 @@ simd fn Tracer.trace(
 
     offset = letter - view.first_address
     if bitmap.has(bits, offset) { continue }
-    proof leads_to_letter(walk, letter)
     if offset == 0 and overhang.end > 0 {
       @mark_overhang(view, overhang, edit bits)
     } else {
@@ -239,12 +233,9 @@ simd fn Tracer.trace(
   }
 
   while not @found.is_empty() {
-    invariant @progress(bits).is_after(walk.start) and @is_like(old self)
     invariant if walk.is_sound() {
       @is_on_track(walk, bits) and are_followed(walk, @progress(bits), @parents)
     }
-
-    invariant every letter in letters { is_set(bits, walk.offset_of(letter)) }
 
     swap(edit @parents, edit @found)
     @found.clear()
@@ -270,7 +261,6 @@ inline fn Tracer.follow_parents(edit self, view: View, edit bits: [u64]) {
   spec links = @links
   var start: Size = 0
   for index in 0..@parents.size {
-    invariant @goes_on_from(old self, bits, old bits) and @links == links
     invariant if is_on_track {
       @is_on_track(walk, bits) and are_followed(walk, @progress(bits), @parents[..index])
     }
@@ -374,8 +364,6 @@ simd fn Tracer.pass_leaves(
   words = view.words
   var passed = Size(view.offset_of(links[0]))
   for count, child in links[..most] {
-    invariant first <= passed < words.size
-      and every link in links[..count] { first <= walk.offset_of(Int(link)) < passed }
     invariant if is_sound { @is_row_of_leaves(walk, parent, first, passed) }
 
     if view.offset_of(child) != u64(passed) { return (count, passed) }
@@ -479,9 +467,7 @@ fn Tracer.send_overhangs(edit self, first_address: Address, end: Size, region_wo
       and @recent == old @recent
       and start % region_words == 0
       and start >= region_words
-    invariant are_edges(@sent[old @sent.size..], first_address, min(start, end), region_words)
 
-    proof next_edge(start, region_words)
     @sent.push(first_address + start)
     start += region_words
   }

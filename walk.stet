@@ -98,25 +98,7 @@ spec fn Walk.is_closed(self, words: [Int]) -> Bool {
   }
 }
 
-pub proof fn leads_to_letter(walk: Walk, letter: Address) {
-  require walk.letters.has(letter)
-  claim walk.leads_to(walk.offset_of(letter))
-
-  unfold walk.leads_to(walk.offset_of(letter))
-}
-
-pub proof fn leads_to_rest(walk: Walk, at: Int, end: Int) {
-  require 0 <= at < walk.size(), walk.leads_to(at), end == at + 1 + walk.layout.rest_at(at + 1).end
-  claim every later in at..end { walk.leads_to(later) } by {
-    unfold walk.leads_to(at)
-    unfold walk.leads_to(later)
-  }
-}
-
 pub proof fn leads_along_link(walk: Walk, at: Int) {
   require 0 <= at < walk.size(), walk.leads_to(at), walk.layout.is_link(at), walk.link_at(at) != 0
   claim walk.leads_to(walk.offset_of(walk.link_at(at)))
-
-  unfold walk.leads_to(at)
-  unfold walk.leads_to(walk.offset_of(walk.link_at(at)))
 }

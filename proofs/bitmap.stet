@@ -11,7 +11,7 @@ pub spec fn ones_below(block: u64, count: Int) -> Int {
 
 pub proof fn ones_step(block: u64, k: Int) {
   require 0 <= k < 64
-  claim ones_below(block, k + 1) == ones_below(block, k) + Int(has_bit(block, k)) by { cases k }
+  claim ones_below(block, k + 1) == ones_below(block, k) + Int(has_bit(block, k))
 }
 
 // A block's bits can be counted all at once.
@@ -54,12 +54,6 @@ pub proof fn counts_a_run(bits: [u64], start: Int, end: Int) {
 pub proof fn counts_no_more(bits: [u64], at: Int) {
   require at >= 0
   claim set_before(bits, at) <= set_before(bits, 64 * bits.size)
-
-  if at >= 64 * bits.size {
-    none_past_the_end(bits, at)
-  } else {
-    set_before_grows(bits, at, 64 * bits.size)
-  }
 }
 
 // The set bits of `start..end` have each count from the one at `start` to the one at `end`.
@@ -69,8 +63,5 @@ pub proof fn finds_by_count(bits: [u64], start: Int, end: Int, low: Int, high: I
     == any at in start..end { is_set(bits, at) and low <= set_before(bits, at) < high }
   decreases end - start
 
-  if start < end {
-    finds_by_count(bits, start, end - 1, low, high)
-    set_before_grows(bits, start, end - 1)
-  }
+  if start < end { finds_by_count(bits, start, end - 1, low, high) }
 }

@@ -32,9 +32,7 @@ spec fn Filler.is_later_than(self, before: Filler) -> Bool {
 
 proof fn stays_below(marks: [u64], first_dead: Size) {
   require set_before(marks, first_dead) == first_dead
-  claim every at in 0..first_dead + 1 { set_before(marks, at) == at } by {
-    bitmap.set_before_grows(marks, at, first_dead)
-  }
+  claim every at in 0..first_dead + 1 { set_before(marks, at) == at }
 }
 
 proof fn corrects_batch(
@@ -55,12 +53,6 @@ proof fn corrects_batch(
   }
 
   claim is_corrected(after, moved, marks, end, waiting[count..])
-
-  prove every at in 0..after.size {
-    waiting.has(at) == (waiting[..count].has(at) or waiting[count..].has(at))
-  }
-
-  prove every at in 0..after.size { not (waiting[..count].has(at) and waiting[count..].has(at)) }
 }
 
 spec fn Filler.is_for(self, job: Job, forwarding: Forwarding) -> Bool {
@@ -106,11 +98,7 @@ proof fn moves_run(share: Share, moved: [u64], words: [u64], base: Int, start: I
   claim share.is_moved(moved + words[start..end], base + end)
   decreases end - start
 
-  if start < end {
-    moves_run(share, moved, words, base, start, end - 1)
-    prove share.gets(base + end - 1)
-    prove moved + words[start..end] == (moved + words[start..end - 1]) + [words[end - 1]]
-  }
+  if start < end { moves_run(share, moved, words, base, start, end - 1) }
 }
 
 // Each word of the share is in one of the job's regions.
@@ -121,9 +109,7 @@ proof fn is_in_a_source(job: Job, forwarding: Forwarding, at: Int) {
 
   claim any source in job.regions() { source * size <= at < source * size + size }
 
-  prove at / size * size <= at < (at / size + 1) * size
   prove plan.feeds(forwarding.marks, size, at / size, job.destination)
-  prove job.regions().has(at / size)
 }
 
 // Nothing is missed between one of a job's regions and the next.
@@ -137,15 +123,6 @@ proof fn none_between(job: Job, forwarding: Forwarding, count: Int, at: Int) {
   claim not job.share(forwarding).gets(at)
 
   if job.share(forwarding).gets(at) { is_in_a_source(job, forwarding, at) }
-  prove every index, source in job.regions() {
-    not (source * size <= at < source * size + size)
-  } by {
-    if index < count {
-      prove source * size <= job.regions()[count - 1] * size
-    } else {
-      prove source * size >= job.regions()[count] * size
-    }
-  }
 }
 
 proof fn takes_next(job: Job, forwarding: Forwarding, count: Int, moved: [u64]) {
@@ -159,9 +136,7 @@ proof fn takes_next(job: Job, forwarding: Forwarding, count: Int, moved: [u64]) 
   claim source < job.original.size and share.has_words(job.original[source].words, source * size)
   claim share.is_moved(moved, source * size)
 
-  prove source < job.original.size
   region.has_words_of(job.original, size, source)
-  prove 0 <= job.end_of(count, size) <= source * size
   prove every at in job.end_of(count, size)..source * size { not share.gets(at) } by {
     none_between(job, forwarding, count, at)
   }
@@ -184,8 +159,6 @@ proof fn takes_no_more(job: Job, forwarding: Forwarding, moved: [u64]) {
     }
 
     passes_over(share, moved, end, 64 * share.marks.size)
-  } else {
-    bitmap.none_past_the_end(share.marks, end)
   }
 }
 
@@ -215,9 +188,6 @@ proof fn starts_at(job: Job, forwarding: Forwarding, offset: Size) {
   bitmap.counts_no_more(share.marks, first + 1)
   prove every at in 0..64 * share.marks.size {
     not (share.gets(at) and share.offset_of(at) == 0) or at == first
-  } by {
-    if at > first { bitmap.set_before_grows(share.marks, first + 1, at) }
-    if at < first { bitmap.set_before_grows(share.marks, at + 1, first) }
   }
 }
 

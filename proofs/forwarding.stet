@@ -19,18 +19,7 @@ proof fn joined_has_regions(regions: [LiveWords], region_words: Int) {
   if regions.last() is some(last) {
     earlier = regions[..regions.size - 1]
     joined_has_regions(earlier, region_words)
-    joins_bitmaps(joined(earlier), last.marks)
-    prove every region, live in earlier {
-      has_region(joined(regions), region * region_words, live)
-    } by {
-      prove region * region_words + region_words <= earlier.size * region_words
-    }
   }
-}
-
-proof fn joins_bitmaps(low: [u64], high: [u64]) {
-  claim every at in 0..64 * low.size { is_set(low + high, at) == is_set(low, at) }
-  claim every at in 0..64 * high.size { is_set(low + high, 64 * low.size + at) == is_set(high, at) }
 }
 
 proof fn counts_in_region(marks: [u64], base: Int, live: LiveWords, offset: Int) {

@@ -6,15 +6,6 @@ pub proof fn splits(at: Size, region_words: RegionWords) {
   claim at & (region_words - 1) == at % region_words
 }
 
-internal proof fn ObjectHeap.finds_word(self, region: Size, offset: Int) {
-  require 0 <= offset < @region_words
-  claim every at: Size {
-    at != region * @region_words + offset or (@region_of(at) == region and @offset_of(at) == offset)
-  } by {
-    splits(at, @region_words)
-  }
-}
-
 // Whether just one word has been stored.
 spec fn has_stored(now: [Region], before: [Region], index: Int, offset: Int, word: u64) -> Bool {
   now.size == before.size and every r, was in before {
@@ -38,8 +29,6 @@ proof fn locates(heap: ObjectHeap, at: Size) {
   claim heap.regions[index].words[offset] == heap.layout().word(at)
   claim heap.regions[index].layout().rest_at(offset) == heap.layout().rest_at(at)
 
-  splits(at, heap.region_words)
-  prove index < heap.regions.size
   region.is_part(heap.regions, heap.region_words, index)
 }
 
@@ -55,7 +44,6 @@ proof fn reads_object(heap: ObjectHeap, object: Address) {
   }
 
   layout.counts_down(heap.layout(), object)
-  prove heap.layout().rest_at(object).end == end - object
 }
 
 // Storing one word changes just that word of the whole heap.
@@ -105,15 +93,12 @@ proof fn stores_inside(before: ObjectHeap, after: ObjectHeap, at: Size, word: u6
 
   size = before.region_words
   locates(before, at)
-  splits(at, size)
   stores_word(after.regions, before.regions, size, at, word)
   same_headers(before.layout(), after.layout(), before.size)
   prove every index, was in before.regions {
     every offset in 0..size + 1 {
       after.regions[index].layout().rest_at(offset) == was.layout().rest_at(offset)
     }
-  } by {
-    same_headers(was.layout(), after.regions[index].layout(), size)
   }
 }
 

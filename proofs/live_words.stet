@@ -66,18 +66,6 @@ proof fn passes_unmixed(bits: [u64], blocks: [Block], from: Int, to: Int) {
   if from < to { passes_unmixed(bits, blocks, from, to - 1) }
 }
 
-proof fn adds_block(bits: [u64], blocks: [Block], block: Int, added: Block) {
-  require 0 <= block, is_mixed(bits, block), has_blocks_up_to(bits, blocks, block)
-  require added.live == bits[block], added.live_before == mixed_words(bits, block)
-  claim has_blocks_up_to(bits, blocks + [added], block + 1)
-}
-
-proof fn ends_blocks(bits: [u64], blocks: [Block], end: Int, last: Block) {
-  require end == (bits.size + 63) / 64 * 64, has_blocks_up_to(bits, blocks, end)
-  require last.live_before == mixed_words(bits, end)
-  claim are_blocks_of(bits, blocks + [last]) and has_block(bits, blocks + [last], end)
-}
-
 proof fn page_counts(bits: [u64], page: Page, index: Int, count: Int) {
   require 0 <= index, 0 <= count <= 64, is_page_of(bits, page, index)
   claim full_blocks(bits, 64 * index + count)
@@ -88,7 +76,6 @@ proof fn page_counts(bits: [u64], page: Page, index: Int, count: Int) {
   if count > 0 {
     page_counts(bits, page, index, count - 1)
     bitmap.ones_step(page.full, count - 1)
-    bitmap.ones_step(page.mixed, count - 1)
   }
 }
 

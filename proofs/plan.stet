@@ -33,12 +33,9 @@ proof fn counts_show_feeding(
   )
   if region < live_counts.size {
     prove live_counts[..region + 1].sum() == set_before(marks, end)
-    prove live_counts[..region].sum() == set_before(marks, start)
   } else {
     prove live_counts[..live_counts.size].sum()
       == set_before(marks, live_counts.size * region_words)
-    bitmap.set_before_grows(marks, live_counts.size * region_words, start)
-    bitmap.counts_no_more(marks, end)
   }
 }
 

@@ -14,8 +14,6 @@ pub proof fn is_part(regions: [Region], region_words: Int, index: Int) {
 
   has_words_of(regions, region_words, index)
   if index > 0 { is_part(regions, region_words, index - 1) }
-  prove regions[index].overhang == layout_of(regions).rest_at(index * region_words)
-  reads_on(regions[index], layout_of(regions), index * region_words, region_words)
 }
 
 pub proof fn reads_on(region: Region, heap: Layout, base: Int, end: Int) {
@@ -37,12 +35,6 @@ pub proof fn finds_in_regions(regions: [Region], region_words: Int, at: Int) {
     } else {
       0
     }
-
-  if regions.size > 0 {
-    has_words_of(regions, region_words, min(at / region_words, regions.size - 1))
-  }
-
-  prove (at / region_words < regions.size) == (at < regions.size * region_words)
 }
 
 pub proof fn has_words_of(regions: [Region], region_words: Int, index: Int) {
@@ -53,10 +45,7 @@ pub proof fn has_words_of(regions: [Region], region_words: Int, index: Int) {
   }
 
   earlier = regions[..regions.size - 1]
-  prove layout_of(regions).words == layout_of(earlier).words + regions[regions.size - 1].words
   if earlier.size > 0 {
     has_words_of(earlier, region_words, min(index, earlier.size - 1))
   }
-
-  prove index == earlier.size or index * region_words + region_words <= earlier.size * region_words
 }

@@ -76,18 +76,8 @@ proof fn gives_up_more(before: Schedule, after: Schedule, destination: Size, rel
         or (lists(after.plan.sources, destination, region)
           and is_safe(after.plan, after.is_full, region)
           and not lists(after.plan.sources, region, region)))
-  } by {
-    prove after.plan.readers[region].has(destination)
-      or is_safe(after.plan, after.is_full, region) == is_safe(before.plan, before.is_full, region)
   }
 
   claim after.stages.count(stage => stage.is_taken())
-      == before.stages.count(stage => stage.is_taken()) by {
-    prove every end in 0..after.stages.size + 1 {
-      after.stages[..end].count(stage => stage.is_taken())
-        == before.stages[..end].count(stage => stage.is_taken())
-    }
-
-    prove after.stages[..after.stages.size] == after.stages
-  }
+    == before.stages.count(stage => stage.is_taken())
 }

@@ -109,19 +109,11 @@ proof fn spans_object(walk: Walk, offset: Size, extent: Extent) {
   require offset < walk.size(), walk.layout.is_header(offset), walk.leads_to(offset)
   require extent.is_for_header(offset, walk.layout.word(offset))
   claim is_piece(walk, offset, offset + 1, extent)
-
-  steps_over(walk.layout, offset, extent)
-  prove walk.layout.is_inside(extent, offset + 1)
-  leads_to_rest(walk, offset, extent.end)
 }
 
 proof fn spans_overhang(walk: Walk) {
   require walk.size() > 0, walk.layout.overhang.end > 0, walk.leads_to(0)
   claim is_piece(walk, 0, 0, walk.layout.overhang)
-
-  goes_on(walk.layout, walk.layout.overhang, 0)
-  prove walk.layout.is_inside(walk.layout.overhang, 1)
-  leads_to_rest(walk, 0, walk.layout.overhang.end)
 }
 
 proof fn marks_piece(
@@ -155,11 +147,7 @@ proof fn marks_piece(
   (was, now) = (before.progress(old_bits), after.progress(bits))
   prove now.is_after(was)
   prove walk.marks_whole_objects(now)
-  prove walk.keeps_no_garbage(now)
   prove walk.has_sent_overhangs(now)
-  prove every parent in after.found { parent.is_right(walk, now) }
-  prove every at in 0..walk.size() { not is_among(before.found, at) or is_among(after.found, at) }
-  prove every at in links_start..min(extent.links_end, walk.size()) { is_among(after.found, at) }
 }
 
 proof fn marks_leaves(
@@ -203,18 +191,8 @@ proof fn finds_links(walk: Walk, now: Progress, parents: [Parent], index: Int, s
   claim every at in start..end { may_follow(walk, Int(links[at])) }
 
   flat_map_join(parents[..index + 1], parents[index + 1..], one => one.links(walk))
-  prove parents[..index + 1] + parents[index + 1..] == parents
-  prove end == parents[..index + 1].flat_map(one => one.links(walk)).size and end <= links.size
-  prove links[start..end] == parent.links(walk)
   prove every at in start..end { may_follow(walk, Int(links[at])) } by {
     offset = parent.start + at - start
-    prove Int(links[at]) == walk.link_at(offset)
     if links[at] != 0 { leads_along_link(walk, offset) }
   }
-}
-
-proof fn next_edge(edge: Int, region_words: Int) {
-  require region_words > 0, edge >= 0, edge % region_words == 0
-  claim (edge + region_words) % region_words == 0
-  claim every at in edge + 1..edge + region_words { at % region_words != 0 }
 }
