@@ -17,7 +17,7 @@ pub type Forwarding {
   // The position of the first dead word. No address up to here changes.
   pub readonly first_dead: Size,
   // The whole heap's bitmap of live words. So `set_before(@marks, at)` is the number of live words
-  // before `at`, and claims call it by that name.
+  // before `at`.
   pub readonly marks: ProofOnly<List<u64>>,
 }
   claim @live_words == set_before(@marks, 64 * @marks.size)
@@ -54,14 +54,12 @@ pub fn Forwarding.new(take regions: List<LiveWords>, region_words: RegionWords) 
   sources.reserve_exact(regions.size)
   for region, live in take regions {
     invariant sources.size == region and live_words == set_before(marks, region * region_words)
-
     invariant first_dead == region * region_words or not is_set(marks, first_dead)
 
     spec base = region * region_words
     proof counts_in_region(marks, base, live, region_words)
     if first_dead == region * region_words {
       first_dead += live.find(false, 0, region_words)
-
       proof bitmap.counts_a_run(marks, base, first_dead)
     }
 

@@ -5,7 +5,7 @@
 // zones.
 
 import parallel
-import ./heap { Address, ObjectHeap, splits }
+import ./heap { Address, ObjectHeap }
 import ./live_words { LiveWords }
 import ./scouting
 import ./tracing { Marks, Tracer }

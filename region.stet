@@ -3,7 +3,7 @@
 
 part proofs/region
 
-import ./layout { Layout, goes_on, steps_over }
+import ./layout { Layout, steps_over }
 
 // A card is the words that share one item of `first_headers`.
 const card_words = 64

@@ -1,7 +1,7 @@
 // Lends the regions to threads, in the order that the schedule allows.
 //
 // A region's old contents are shared and read-only. To overwrite them, a job has to take the buffer
-// out of `old_regions`. A job that came for them after that would panic, and not read wrong words.
+// out of `old_regions`, and no job comes for them after that.
 //
 // A destination that keeps none of its own words doesn't need its own buffer. It gets the one that
 // was emptied last, which is still in the cache, so that writing to it reads nothing from memory.
@@ -13,7 +13,7 @@ import ./filling { Filled, Job, Source }
 import ./forwarding { Forwarding }
 import ./plan { lists }
 import ./region { Region, is_marked_heap }
-import ./schedule { Schedule, Stage, Turn, is_safe }
+import ./schedule { Schedule, Turn, is_safe }
 
 // Its claims hold between any two calls of `next` and `finish`, so in any order of the threads.
 type Slide { schedule: Schedule, buffers: Buffers, packed: List<Region?> }

@@ -7,7 +7,7 @@ part proofs/tracing
 
 import ./bitmap { block_words, is_set }
 import ./heap { Address, ObjectHeap }
-import ./layout { Layout, goes_on, steps_over }
+import ./layout { Layout }
 import ./live_words { LiveWords }
 import ./region { Extent, data_in, links_in }
 import ./walk { Progress, Walk, leads_along_link }
