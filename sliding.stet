@@ -91,10 +91,16 @@ fn Slide.new(take regions: List<Region>, take schedule: Schedule) -> Slide {
 }
 
 fn Slide.next(edit self) -> Job? {
-  // A job gets just the regions that feed its destination, as they were, which is what `fill`
-  // needs.
+  // A job gets just the regions that the plan lists for it, as they were.
   claim if result is some(job) {
-    job.original == @buffers.original and every marks: List<u64> {
+    job.regions() == @schedule.plan.sources[job.destination]
+      and job.original == @buffers.original
+      and job.has_the_originals()
+  }
+
+  // That's what `fill` needs.
+  claim if result is some(job) {
+    every marks: List<u64> {
       if @schedule.plan.is_for(marks)
           and is_marked_heap(job.original, marks, @schedule.plan.region_words) {
         job.is_ready_for(marks, @schedule.plan.region_words)
