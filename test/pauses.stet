@@ -1,0 +1,83 @@
+// A pause has to stay in proportion to the heap, whatever its shape, its regions and its threads.
+// So this times awkward heaps against the plain compactor, and checks that the two agree.
+
+import compactor { Address, ObjectHeap, RegionWords, Threads }
+import cores
+import random
+import /bench/plain
+
+const heap_words = 1 << 22
+
+// A busy machine gets several tries.
+const tries = 5
+
+// A heap has `lists` linked lists of records, in no order. Each record also has `fan` links into
+// one long list that's in order.
+data Graph { lists: Size, fan: Size }
+
+fn main() {
+  // The jobs are the same as on many cores, but none has to wait for one.
+  cores.at_most(1)
+
+  // These are only just wide enough for marking to go on threads.
+  for graph in [Graph { lists: 520, fan: 0 }, Graph { lists: 1, fan: 600 }] {
+    for threads in [1, 256] {
+      check(graph, 64, threads)
+      check(graph, 1 << 16, threads)
+    }
+  }
+
+  Console.print("all pauses are in proportion")
+}
+
+fn check(graph: Graph, region_words: RegionWords, threads: Threads) {
+  // Each of these is about three times what the slowest heap needs.
+  most_times_slower = if region_words == 64 { 20 } else { 5 }
+  run = "{graph}, with regions of {region_words} words and {threads} threads"
+  for _ in 0..tries {
+    heap = build(graph, region_words)
+    var expected = heap.words(), roots = copy heap.roots
+
+    // Tiny regions take some time even if there's only one object to move.
+    var one_object = ObjectHeap.new(region_words)
+    _ = one_object.allocate(0, 0)
+    one_object.set_roots([one_object.allocate(0, u32(heap.size))])
+
+    start = Clock.monotonic()
+    plain.compact(edit expected, edit roots)
+    _ = compactor.compact(one_object, 1)
+    middle = Clock.monotonic()
+    packed = compactor.compact(heap, threads).heap
+    (usual, pause) = (middle - start, Clock.monotonic() - middle)
+
+    if packed.words() != expected or packed.roots != roots { panic("wrong heap: {run}") }
+    Console.print("{pause.ms()} ms against {usual.ms()}: {run}")
+    if pause <= usual * most_times_slower { return }
+  }
+
+  panic("too long a pause: {run}")
+}
+
+fn build(graph: Graph, region_words: RegionWords) -> ObjectHeap {
+  var heap = ObjectHeap.new(region_words), rng = random.new(1)
+  _ = heap.allocate(0, 0)
+  var nodes = List<Address>(), records = List<Address>()
+  while heap.size < heap_words {
+    if graph.fan > 0 and rng.chance(0.93) {
+      node = heap.allocate(1, 40)
+      heap.set_link(node, 0, nodes.last())
+      nodes.push(node)
+    } else {
+      records.push(heap.allocate(u32(graph.fan + 1), 0))
+    }
+  }
+
+  rng.shuffle(edit records)
+  for index, record in records {
+    for link in 0..graph.fan { heap.set_link(record, link, rng.choice(nodes)) }
+    heap.set_link(record, graph.fan, records.get(index + graph.lists))
+  }
+
+  heap.set_roots(records.first_items(graph.lists).list())
+  heap
+}
