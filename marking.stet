@@ -5,6 +5,7 @@
 // zones.
 
 import parallel
+import ./bins { Bins, has_letter }
 import ./heap { Address, ObjectHeap }
 import ./live_words { LiveWords }
 import ./scouting
@@ -27,6 +28,9 @@ pub data Pacing {
   lists: scouting.Pacing = scouting.Pacing {},
 }
 
+// Some letters for one zone.
+type Bundle { zone: Size, letters: List<Address> }
+
 // The letters for one zone, in the bundles that they were sent in.
 type Mail = List<List<Address>>
 
@@ -39,11 +43,14 @@ type Marking {
   next_zone: Size = 0,
   // This many words at the start of the heap are all marked.
   settled: Size = 0,
+  // Those that jobs have finished with. Making one can take far longer than the job itself.
+  sorters: List<Sorter> = [],
 }
   // A tracer passes over a link to a settled object, so it had better be marked.
   claim if @marks.first() is some(some(zone)) { are_settled(zone, @settled) }
   // `mark` only comes for the letters if it has counted some.
   claim @letter_count == @mail.sum(mail => letters_in(mail))
+  claim every sorter in @sorters { sorter.is_empty() }
 
 spec fn are_settled(first_zone: [Marks], settled: Size) -> Bool {
   every at in 0..settled { first_zone.first() is some(marks) and marks.has(at) }
@@ -55,24 +62,27 @@ spec fn letters_in(bundles: [List<Address>]) -> Int {
   bundles.sum(bundle => bundle.size)
 }
 
-spec fn has_letter(bundles: [List<Address>], letter: Address) -> Bool {
-  any bundle in bundles { bundle.has(letter) }
+spec fn is_bundled(bundles: [Bundle], letter: Address) -> Bool {
+  any bundle in bundles { bundle.letters.has(letter) }
 }
 
 spec fn Marking.has_letter(self, letter: Address) -> Bool {
   any mail in @mail { has_letter(mail, letter) }
 }
 
-type Job { zone: Size, marks: List<Marks>, mail: Mail, settled: Size }
+type Job { zone: Size, marks: List<Marks>, mail: Mail, settled: Size, sorter: Sorter? }
+  claim if @sorter is some(sorter) { sorter.is_empty() }
 
-// `bundles` has the letters that are yet to be delivered, by zone.
+// `bundles` has the letters that are yet to be delivered.
 type Done {
   zone: Size,
   marks: List<Marks>,
-  bundles: List<List<Address>>,
+  bundles: List<Bundle>,
+  sorter: Sorter,
   // All that the job's tracer sent.
   sent: ProofOnly<List<Address>>,
 }
+  claim @sorter.is_empty()
 
 // Whether a letter's object is marked in `zone`, whose first region is `first`.
 spec fn is_marked(zone: [Marks], first: Int, region_words: Int, letter: Address) -> Bool {
@@ -198,7 +208,7 @@ fn Marking.next(edit self, pacing: Pacing) -> Job? {
     if @mail[zone].is_empty() { continue }
     marks = @marks[zone].take() else continue
     @letter_count -= count_letters(@mail[zone])
-    return Job { zone, marks, mail: @mail[zone].take(), settled: @settled }
+    return Job { zone, marks, mail: @mail[zone].take(), settled: @settled, sorter: @sorters.pop() }
   }
 
   none
@@ -207,30 +217,30 @@ fn Marking.next(edit self, pacing: Pacing) -> Job? {
 fn Marking.finish(edit self, take done: Done, region_words: Size) {
   claim @marks == (old @marks).with_item_at(old done.zone, some(old done.marks))
   claim every letter: Address {
-    @has_letter(letter) == ((old self).has_letter(letter) or has_letter(old done.bundles, letter))
+    @has_letter(letter) == ((old self).has_letter(letter) or is_bundled(old done.bundles, letter))
   }
 
   if done.zone == 0 { @settled = count_settled(done.marks, region_words) }
   @marks[done.zone] = take done.marks
+  @sorters.push(take done.sorter)
   @post(take done.bundles)
 }
 
-fn Marking.post(edit self, take bundles: List<List<Address>>) {
+fn Marking.post(edit self, take bundles: List<Bundle>) {
   claim every letter: Address {
-    @has_letter(letter) == ((old self).has_letter(letter) or has_letter(old bundles, letter))
+    @has_letter(letter) == ((old self).has_letter(letter) or is_bundled(old bundles, letter))
   }
 
   claim @marks == old @marks
 
-  for zone, bundle in take bundles {
+  for index, bundle in take bundles {
     invariant every letter: Address {
       @has_letter(letter)
-        == ((old self).has_letter(letter) or has_letter((old bundles)[..zone], letter))
+        == ((old self).has_letter(letter) or is_bundled((old bundles)[..index], letter))
     }
 
-    if bundle.is_empty() { continue }
-    @letter_count += bundle.size
-    @mail[zone].push(bundle)
+    @letter_count += bundle.letters.size
+    @mail[bundle.zone].push(take bundle.letters)
   }
 }
 
@@ -265,13 +275,14 @@ fn work(take job: Job, heap: ObjectHeap, zone_shift: Int, pacing: Pacing) -> Don
   claim every letter: Address {
     if has_letter(old job.mail, letter) or result.sent.has(letter) {
       is_marked(result.marks, result.zone << zone_shift, heap.region_words, letter)
-        or has_letter(result.bundles, letter)
+        or is_bundled(result.bundles, letter)
     }
   }
 
   spec given = job
   var marks = take job.marks, tracer = Tracer(job.settled)
-  var sorter = Sorter(heap, job.zone, marks.size, zone_shift)
+  var sorter = (take job.sorter) else Sorter(heap, 1 << zone_shift, zone_shift)
+  sorter.first_region = job.zone << zone_shift
   most_sent = pacing.job_letters + 2 * count_letters(job.mail)
   for index, bundle in take job.mail {
     invariant sorter.is_sorted(heap.region_words)
@@ -283,10 +294,10 @@ fn work(take job: Job, heap: ObjectHeap, zone_shift: Int, pacing: Pacing) -> Don
     sorter.add(heap, bundle)
   }
 
-  sorter.busy.sort()
+  sorter.inboxes.put_in_order()
 
-  var visits: Size = 0, sent = 0, letters = List<Address>()
-  while sent <= most_sent and sorter.busy.get(visits) is some(index) {
+  var sent = 0, letters = List<Address>()
+  while sent <= most_sent {
     invariant sorter.is_sorted(heap.region_words)
       and sorter.first_region == given.zone << zone_shift
     invariant marks.size == given.marks.size
@@ -298,57 +309,47 @@ fn work(take job: Job, heap: ObjectHeap, zone_shift: Int, pacing: Pacing) -> Don
     }
 
     spec (unvisited, waiting) = (marks, sorter)
-    tracer.visit(heap, sorter.first_region + index, sorter.inboxes[index].take(), edit marks[index])
+    (index, inbox) = sorter.inboxes.take_next() else break
+    tracer.visit(heap, sorter.first_region + index, inbox, edit marks[index])
     prove every letter: Address {
       not (is_marked(unvisited, sorter.first_region, heap.region_words, letter)
-          or waiting.inboxes[index].has(letter))
+          or inbox.has(letter))
         or is_marked(marks, sorter.first_region, heap.region_words, letter)
     }
 
     prove every letter: Address {
-      not waiting.has_letter(letter)
-        or sorter.has_letter(letter)
-        or waiting.inboxes[index].has(letter)
+      not waiting.has_letter(letter) or sorter.has_letter(letter) or inbox.has(letter)
     }
 
-    visits += 1
     tracer.hand_over(edit letters)
     sent += letters.size
     sorter.add(heap, letters)
   }
 
-  Done { zone: job.zone, marks, bundles: sorter.into_bundles(job.zone), sent: tracer.handed_over }
+  bundles = sorter.take_bundles()
+  Done { zone: job.zone, marks, bundles, sorter, sent: tracer.handed_over }
 }
 
-// Sorts the letters for one zone by region, and all others by zone. `busy` lists an inbox each time
-// that it stops being empty.
-type Sorter {
-  zone_shift: Int,
-  first_region: Size,
-  inboxes: List<List<Address>>,
-  busy: List<Size> = [],
-  bundles: List<List<Address>>,
-}
+// Sorts the letters for one zone by region, and all others by zone.
+type Sorter { zone_shift: Int, first_region: Size = 0, inboxes: Bins, outboxes: Bins }
 
 spec fn Sorter.has_letter(self, letter: Address) -> Bool {
-  has_letter(@inboxes, letter) or has_letter(@bundles, letter)
+  @inboxes.has(letter) or @outboxes.has(letter)
 }
 
+spec fn Sorter.is_empty(self) -> Bool { @inboxes.is_empty() and @outboxes.is_empty() }
+
 spec fn Sorter.is_sorted(self, region_words: Int) -> Bool {
-  every index, inbox in @inboxes {
+  every index, inbox in @inboxes.letters {
     every letter in inbox {
       0 <= letter - 1 - (@first_region + index) * region_words < region_words
     }
   }
 }
 
-fn Sorter.new(heap: ObjectHeap, zone: Size, regions: Size, zone_shift: Int) -> Sorter {
-  Sorter {
-    zone_shift,
-    first_region: zone << zone_shift,
-    inboxes: List.filled(regions, List<Address>()),
-    bundles: List.filled((heap.region_of(heap.size) >> zone_shift) + 1, List<Address>()),
-  }
+fn Sorter.new(heap: ObjectHeap, regions: Size, zone_shift: Int) -> Sorter {
+  zones = (heap.region_of(heap.size) >> zone_shift) + 1
+  Sorter { zone_shift, inboxes: Bins(regions), outboxes: Bins(zones) }
 }
 
 fn Sorter.add(edit self, heap: ObjectHeap, letters: [Address]) {
@@ -362,33 +363,46 @@ fn Sorter.add(edit self, heap: ObjectHeap, letters: [Address]) {
   for letter in letters {
     region = heap.region_of(letter - 1)
     index = region - @first_region
-    if 0 <= index < @inboxes.size {
-      if @inboxes[index].is_empty() {
-        @busy.push(index)
-        heap.prefetch(letter - 1)
-      }
-
-      @inboxes[index].push(letter)
+    if 0 <= index < @inboxes.letters.size {
+      if @inboxes.letters[index].is_empty() { heap.prefetch(letter - 1) }
+      @inboxes.add(index, letter)
     } else {
-      @bundles[region >> @zone_shift].push(letter)
+      @outboxes.add(region >> @zone_shift, letter)
     }
   }
 }
 
 // The letters that are still in the inboxes go back to their zone.
-fn Sorter.into_bundles(take self, zone: Size) -> List<List<Address>> {
-  claim every letter: Address { has_letter(result, letter) == (old self).has_letter(letter) }
+fn Sorter.take_bundles(edit self) -> List<Bundle> {
+  claim every letter: Address { is_bundled(result, letter) == (old self).has_letter(letter) }
+  claim @is_empty()
 
-  @bundles[zone].append(@inboxes.flatten())
-  take @bundles
+  var bundles = List<Bundle>()
+  while @outboxes.take_next() is some((zone, letters)) {
+    invariant every letter: Address {
+      (is_bundled(bundles, letter) or @has_letter(letter)) == (old self).has_letter(letter)
+    }
+
+    bundles.push(Bundle { zone, letters })
+  }
+
+  while @inboxes.take_next() is some((_, letters)) {
+    invariant every letter: Address {
+      (is_bundled(bundles, letter) or @has_letter(letter)) == (old self).has_letter(letter)
+    }
+
+    bundles.push(Bundle { zone: @first_region >> @zone_shift, letters })
+  }
+
+  bundles
 }
 
-fn by_zone(heap: ObjectHeap, letters: [Address], zone_shift: Int) -> List<List<Address>> {
-  claim every letter: Address { has_letter(result, letter) == letters.has(letter) }
+fn by_zone(heap: ObjectHeap, letters: [Address], zone_shift: Int) -> List<Bundle> {
+  claim every letter: Address { is_bundled(result, letter) == letters.has(letter) }
 
-  var sorter = Sorter(heap, zone: 0, regions: 0, zone_shift)
+  var sorter = Sorter(heap, regions: 0, zone_shift)
   sorter.add(heap, letters)
-  take sorter.bundles
+  sorter.take_bundles()
 }
 
 fn count_letters(bundles: [List<Address>]) -> Int { bundles.sum(bundle => bundle.size) }
