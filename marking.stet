@@ -71,17 +71,20 @@ spec fn Marking.has_letter(self, letter: Address) -> Bool {
 }
 
 type Job { zone: Size, marks: List<Marks>, mail: Mail, settled: Size, sorter: Sorter? }
+  claim if @zone == 0 { are_settled(@marks, @settled) }
   claim if @sorter is some(sorter) { sorter.is_empty() }
 
 // `bundles` has the letters that are yet to be delivered.
 type Done {
   zone: Size,
   marks: List<Marks>,
+  settled: Size,
   bundles: List<Bundle>,
   sorter: Sorter,
   // All that the job's tracer sent.
   sent: ProofOnly<List<Address>>,
 }
+  claim if @zone == 0 { are_settled(@marks, @settled) }
   claim @sorter.is_empty()
 
 // Whether a letter's object is marked in `zone`, whose first region is `first`.
@@ -172,20 +175,14 @@ fn deliver_on_threads(
 ) -> Marking {
   zone_shift = marking.zone_shift
   first_zone = marking.marks[0] else panic("a job still has a zone")
-  marking.settled = count_settled(first_zone, heap.region_words)
+  marking.settled = first_zone[0].end_of_run(marking.settled)
   parallel.work_through(
     marking,
     at_once: threads,
     next: (edit state) => state.next(pacing),
     run: (take job) => work(job, heap, zone_shift, pacing),
-    finish: (edit state, take done) => state.finish(done, heap.region_words),
+    finish: (edit state, take done) => state.finish(done),
   )
-}
-
-fn count_settled(first_zone: [Marks], region_words: Size) -> Size {
-  claim are_settled(first_zone, result)
-
-  (copy first_zone[0]).into_live_words(region_words).find(false, 0, region_words)
 }
 
 // The zones take turns, so that each one's letters build up into batches.
@@ -214,13 +211,13 @@ fn Marking.next(edit self, pacing: Pacing) -> Job? {
   none
 }
 
-fn Marking.finish(edit self, take done: Done, region_words: Size) {
+fn Marking.finish(edit self, take done: Done) {
   claim @marks == (old @marks).with_item_at(old done.zone, some(old done.marks))
   claim every letter: Address {
     @has_letter(letter) == ((old self).has_letter(letter) or is_bundled(old done.bundles, letter))
   }
 
-  if done.zone == 0 { @settled = count_settled(done.marks, region_words) }
+  if done.zone == 0 { @settled = done.marks[0].end_of_run(done.settled) }
   @marks[done.zone] = take done.marks
   @sorters.push(take done.sorter)
   @post(take done.bundles)
@@ -327,7 +324,7 @@ fn work(take job: Job, heap: ObjectHeap, zone_shift: Int, pacing: Pacing) -> Don
   }
 
   bundles = sorter.take_bundles()
-  Done { zone: job.zone, marks, bundles, sorter, sent: tracer.handed_over }
+  Done { zone: job.zone, marks, settled: job.settled, bundles, sorter, sent: tracer.handed_over }
 }
 
 // Sorts the letters for one zone by region, and all others by zone.

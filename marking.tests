@@ -47,7 +47,7 @@ test "the marks are the same however the threads' steps interleave" (
       job = started.swap_remove(rng.below(started.size))
       done.push(work(job, heap, marking.zone_shift, pacing))
     } else {
-      marking.finish(done.swap_remove(rng.below(done.size)), 64)
+      marking.finish(done.swap_remove(rng.below(done.size)))
     }
   }
 

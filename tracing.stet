@@ -49,6 +49,21 @@ pub fn Marks.into_live_words(take self, region_words: Size) -> LiveWords {
   }
 }
 
+// Returns the first offset from `start` on whose word isn't marked, or else the region's size.
+pub fn Marks.end_of_run(self, start: Size) -> Size {
+  claim every at in start..result { @has(at) }
+
+  match self {
+    :blank => start
+    :packed(live, _) => live.find(false, start, live.size)
+    :open(bits) => {
+      var end = start
+      while end < block_words * bits.size and bitmap.has(bits, end) { end += 1 }
+      end
+    }
+  }
+}
+
 pub inline fn Marks.prefetch(self, offset: Size) {
   if self is :open(bits) { bits.prefetch(offset / block_words) }
 }
