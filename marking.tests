@@ -71,3 +71,17 @@ test "an array with more links than a job may send is followed to its end" {
   regions = mark(heap, each(1, 2), Pacing { job_letters: 100 })
   expect regions.sum(live => Int(live.count)) == heap.size
 }
+
+test "one thread doesn't pile up the letters of a huge array of links" {
+  set_time_limit(120s)
+  most = Pacing {}.job_letters
+  var heap = ObjectHeap.new(4096)
+  array = heap.allocate(u32(most + 3 * 4096), 0)
+  for index in 0..heap.link_count(array) { heap.set_link(array, index, heap.allocate(0, 0)) }
+
+  // These few letters are for the pieces of the array, one in each region.
+  letters = List.filled_by(most / 4096 + 3, region => Address(array + region * 4096))
+  var marking = Marking(heap.regions.size + 1, max_zones: 6), tracer = Tracer(0)
+  marking.deliver(heap, letters, edit tracer)
+  expect tracer.sent.size <= most + 4096
+}
