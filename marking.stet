@@ -97,7 +97,7 @@ pub fn mark(heap: ObjectHeap, threads: Int, pacing: Pacing = Pacing {}) -> List<
   require 1 <= threads <= 256, pacing.min_for_threads >= 1
 
   var marking = Marking(heap.size / heap.region_words + 1, threads * zones_per_thread)
-  var tracer = Tracer(0), letters = copy heap.roots, steps = 0
+  var tracer = Tracer(0, pacing.job_letters), letters = copy heap.roots, steps = 0
   while not letters.is_empty() {
     invariant marking.letter_count == 0
 
@@ -277,7 +277,7 @@ fn work(take job: Job, heap: ObjectHeap, zone_shift: Int, pacing: Pacing) -> Don
   }
 
   spec given = job
-  var marks = take job.marks, tracer = Tracer(job.settled)
+  var marks = take job.marks, tracer = Tracer(job.settled, pacing.job_letters)
   var sorter = (take job.sorter) else Sorter(heap, 1 << zone_shift, zone_shift)
   sorter.first_region = job.zone << zone_shift
   most_sent = pacing.job_letters + 2 * count_letters(job.mail)

@@ -81,7 +81,7 @@ test "one thread doesn't pile up the letters of a huge array of links" {
 
   // These few letters are for the pieces of the array, one in each region.
   letters = List.filled_by(most / 4096 + 3, region => Address(array + region * 4096))
-  var marking = Marking(heap.regions.size + 1, max_zones: 6), tracer = Tracer(0)
+  var marking = Marking(heap.regions.size + 1, max_zones: 6), tracer = Tracer(0, most)
   marking.deliver(heap, letters, edit tracer)
   expect tracer.sent.size <= most + 4096
 }

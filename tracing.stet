@@ -93,6 +93,8 @@ pub type Tracer {
   // Every object up to this address is marked, so a link that's no higher can be passed over. That
   // covers the empty links, and often the oldest objects, which tend to be the most shared.
   pub readonly settled: Address,
+  // With more letters than this in `sent`, it has to hand them over before its next visit.
+  pub readonly max_sent: Size,
   // Without this, each link to a popular object would be another letter.
   recent: Recent = Recent {},
   // The links that are being followed, and the objects that they were copied from.
@@ -109,10 +111,10 @@ pub type Tracer {
     not @recent.holds(address) or @handed_over.has(address) or @sent.has(address)
   }
 
-pub fn Tracer.new(settled: Address) -> Tracer {
+pub fn Tracer.new(settled: Address, max_sent: Size) -> Tracer {
   claim result.settled == settled and result.sent.is_empty() and result.handed_over.is_empty()
 
-  Tracer { settled }
+  Tracer { settled, max_sent }
 }
 
 // Replaces `letters` by those that have been sent since the last call.
@@ -162,6 +164,7 @@ pub fn Tracer.visit(
 ) {
   spec walk = (old self).walk(heap, region, letters, (old marks).bitmap(heap.region_words))
   spec is_sound = walk.is_sound() and walk.size() == heap.region_words
+  proved require @sent.size <= @max_sent
   claim every letter in letters {
     not (0 <= walk.offset_of(letter) < heap.region_words) or marks.has(walk.offset_of(letter))
   }
