@@ -23,7 +23,7 @@ pub data Pacing {
   // would otherwise take a job for each link.
   min_for_threads: Size = 512,
   // A job stops once it has sent this many letters beyond twice those that it got, which limits how
-  // fast they can pile up.
+  // fast they can pile up. When one thread delivers them, it stops at this many.
   job_letters: Size = 1 << 16,
   lists: scouting.Pacing = scouting.Pacing {},
 }
@@ -148,7 +148,8 @@ fn Marking.post_lists(
   }
 }
 
-// Delivers letters one by one, on this thread.
+// Delivers letters one by one, on this thread. A few can lead to millions, as those for a huge
+// array of links do, and then it posts the rest for the threads.
 fn Marking.deliver(edit self, heap: ObjectHeap, letters: [Address], edit tracer: Tracer) {
   for letter in letters {
     heap.prefetch(letter - 1)
@@ -156,6 +157,10 @@ fn Marking.deliver(edit self, heap: ObjectHeap, letters: [Address], edit tracer:
   }
 
   for index, letter in letters {
+    if tracer.sent.size > tracer.max_sent {
+      return @post(by_zone(heap, letters[index..], @zone_shift))
+    }
+
     region = heap.region_of(letter - 1)
     tracer.visit(heap, region, letters[index..=index], edit @marks_of(region))
   }

@@ -84,4 +84,7 @@ test "one thread doesn't pile up the letters of a huge array of links" {
   var marking = Marking(heap.regions.size + 1, max_zones: 6), tracer = Tracer(0, most)
   marking.deliver(heap, letters, edit tracer)
   expect tracer.sent.size <= most + 4096
+
+  // The first visit also writes to the other pieces, so 16 pass the limit, and the threads get 3.
+  expect marking.take_letters() == letters[16..]
 }
