@@ -88,3 +88,20 @@ test "one thread doesn't pile up the letters of a huge array of links" {
   // The first visit also writes to the other pieces, so 16 pass the limit, and the threads get 3.
   expect marking.take_letters() == letters[16..]
 }
+
+test "a list isn't scouted again for each link into it" {
+  var heap = ObjectHeap.new(64), nodes = List<Address>()
+  for _ in 0..500 {
+    node = heap.allocate(1, 40)
+    heap.set_link(node, 0, nodes.last())
+    nodes.push(node)
+  }
+
+  var marking = Marking(heap.regions.size + 1, max_zones: 6)
+  pacing = scouting.Pacing { stripe_words: 1000 }
+  for _ in 0..2 {
+    marking.post_lists(heap, nodes.last_items(max_lists), 2, pacing)
+  }
+
+  expect nodes.size - max_lists < marking.letter_count <= 2 * nodes.size
+}
