@@ -19,8 +19,14 @@ fn main() {
   // The jobs are the same as on many cores, but none has to wait for one.
   cores.at_most(1)
 
-  // These are only just wide enough for marking to go on threads.
-  for graph in [Graph { lists: 520, fan: 0 }, Graph { lists: 1, fan: 600 }] {
+  // Two are only just wide enough for marking to go on threads. The rest are near the width at
+  // which it looks for lists to scout.
+  var graphs: List<Graph> = [Graph { lists: 520, fan: 0 }, Graph { lists: 1, fan: 600 }]
+  for lists in [1, 4, 16] {
+    for fan in [1, 3, 14] { graphs.push(Graph { lists, fan }) }
+  }
+
+  for graph in graphs {
     for threads in [1, 256] {
       check(graph, 64, threads)
       check(graph, 1 << 16, threads)
