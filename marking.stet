@@ -17,6 +17,10 @@ const zones_per_thread = 24
 // With more letters than this in hand, their cache misses overlap without any scouting.
 const max_lists = 16
 
+// Scouts can't tell that they've been along a list before, or that it's garbage. So no more are
+// sent out once their work comes to one node for each this many words of the heap.
+const words_per_scouted_node = 32
+
 // Tests make these small, so that a small heap takes many jobs.
 pub data Pacing {
   // With fewer letters than this in hand, one thread delivers them. A graph that's long and thin
@@ -43,6 +47,8 @@ type Marking {
   next_zone: Size = 0,
   // This many words at the start of the heap are all marked.
   settled: Size = 0,
+  // The scouts' work so far, in nodes.
+  scouted: Size = 0,
   // Those that jobs have finished with. Making one can take far longer than the job itself.
   sorters: List<Sorter> = [],
 }
@@ -142,9 +148,13 @@ fn Marking.post_lists(
 ) {
   if heap.size <= pacing.stripe_words { return }
   for head in heads {
+    if @scouted > heap.size / words_per_scouted_node { return }
+
     // A letter to an overhang isn't an object's address.
     if not heap.has_object(head) { continue }
-    scouting.scout(heap, head, threads, pacing, nodes => @post(by_zone(heap, nodes, @zone_shift)))
+    scouted =
+      scouting.scout(heap, head, threads, pacing, nodes => @post(by_zone(heap, nodes, @zone_shift)))
+    @scouted += scouted
   }
 }
 

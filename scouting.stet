@@ -36,19 +36,34 @@ type Course { link: Size, direction: Int }
 type Scout { at: Address, limit: Int, trail: List<Address> = [] }
 
 // If a long list starts at `head`, calls `found` with objects along it. They're all reachable from
-// `head`, but needn't be all of the list.
-pub fn scout(heap: ObjectHeap, head: Address, threads: Int, pacing: Pacing, found: fn([Address])) {
+// `head`, but needn't be all of the list. Returns the number of nodes that were scouted, plus the
+// number that were found, as a measure of the work.
+pub fn scout(
+  heap: ObjectHeap,
+  head: Address,
+  threads: Int,
+  pacing: Pacing,
+  found: fn([Address]),
+) -> Size {
   require heap.has_object(head), threads >= 1
 
-  course = find_course(heap, head, pacing) else return
-  var at = head
+  course = find_course(heap, head, pacing) else return 0
+  var at = head, scouted: Size = 0
   while at != 0 {
     start = at
     parties = parallel.filled_by(threads, party => run_party(heap, course, start, party, pacing))
     for party in parties {
-      for ahead in party { at = catch_up(heap, course, at, ahead, pacing, found) }
+      for ahead in party {
+        scouted += ahead.trail.size
+        at = catch_up(heap, course, at, ahead, pacing, nodes => {
+          scouted += nodes.size
+          found(nodes)
+        })
+      }
     }
   }
+
+  scouted
 }
 
 fn find_course(heap: ObjectHeap, head: Address, pacing: Pacing) -> Course? {

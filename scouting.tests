@@ -2,7 +2,7 @@ import ./model
 
 fn scouted(heap: ObjectHeap, head: Address, threads: Int, pacing: Pacing) -> List<Address> {
   var all = List<Address>()
-  scout(heap, head, threads, pacing, nodes => all.extend(nodes))
+  _ = scout(heap, head, threads, pacing, nodes => all.extend(nodes))
   all.sorted()
 }
 
@@ -37,4 +37,17 @@ test "a whole list is found, in either direction, beside a dead one that looks t
   pacing = Pacing { stripe_words: each(3, 50, 5000), min_nodes: 10, min_gap: 0 }
   expect scouted(heap, live[0], each(1, 3), pacing) == live.sorted()
   expect scouted(heap, live[195], 1, pacing).is_empty()
+}
+
+test "the work counts the trails along a dead list, though none of it is found" {
+  var heap = ObjectHeap.new(64), nodes = List<Address>()
+  for index in 0..220 {
+    nodes.push(heap.allocate(1, 1))
+    if index != 0 and index != 20 { heap.set_link(nodes[index - 1], 0, nodes[index]) }
+  }
+
+  var found = List<Address>()
+  pacing = Pacing { stripe_words: 30, min_nodes: 10, min_gap: 0 }
+  work = scout(heap, nodes[0], 1, pacing, some_nodes => found.extend(some_nodes))
+  expect found == nodes[..20] and work == nodes.size + 20
 }

@@ -37,7 +37,7 @@ fn main() {
 }
 
 fn check(graph: Graph, region_words: RegionWords, threads: Threads) {
-  // Each of these is about three times what the slowest heap needs.
+  // Each of these is two or three times what the slowest heap needs.
   most_times_slower = if region_words == 64 { 20 } else { 5 }
   run = "{graph}, with regions of {region_words} words and {threads} threads"
   for _ in 0..tries {
