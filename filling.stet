@@ -9,7 +9,7 @@ import ./bitmap { is_set, set_before }
 import ./forwarding { Forwarding, Stretch }
 import ./layout { Layout }
 import ./plan
-import ./region { Extent, Region, are_cards_of, layout_of, note_header }
+import ./region { Extent, Region, are_cards_of, layout_of, misses_no_header, note_header }
 
 // Words are moved and corrected this many at a time, so that they're still in the nearest cache,
 // and the next ones can be fetched meanwhile.
@@ -75,6 +75,7 @@ type Filler {
   claim @stretch.is_right_for(@marks)
   claim @moved.overhang == @region.overhang and @moved.is_inside(@latest, @corrected)
   claim are_cards_of(@moved, @region.first_headers)
+  claim misses_no_header(@moved, @region.first_headers, @corrected)
 
 // What a word should be once the live words in `marks` have been packed.
 pub spec fn corrected_word(layout: Layout, marks: [u64], at: Int) -> Int {
@@ -108,6 +109,11 @@ pub spec fn Share.is_in(self, region: Region) -> Bool {
       offset < min(@offset_of(64 * @marks.size), @size) or word == 0
     })
     and are_cards_of(region.layout(), region.first_headers)
+    and misses_no_header(
+      region.layout(),
+      region.first_headers,
+      min(@offset_of(64 * @marks.size), @size),
+    )
 }
 
 // The job's sources are let go when this returns.
@@ -189,6 +195,7 @@ fn Filler.finish(take self, forwarding: Forwarding) -> Region {
   }
 
   claim are_cards_of(moved, result.first_headers)
+  claim misses_no_header(moved, result.first_headers, moved.words.size)
 
   @correct(forwarding.first_dead)
   @look_up(forwarding)
@@ -313,6 +320,7 @@ fn Filler.correct(edit self, first_dead: Size) {
     invariant at <= words.size and words.size == @filled and moved.is_inside(extent, at)
     invariant is_corrected(words, moved, marks, at, @far_links)
       and are_cards_of(moved, first_headers)
+    invariant misses_no_header(moved, first_headers, at)
 
     proof layout.goes_on(moved, extent, at)
     for index in at..min(extent.links_end, words.size) {

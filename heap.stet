@@ -9,7 +9,8 @@ part proofs/heap
 import ./bitmap
 import ./layout { Layout, same_headers, steps_over }
 import ./region {
-  Extent, Region, are_cards_of, data_in, fit_together, layout_of, links_in, note_header,
+  Extent, Region, are_cards_of, data_in, fit_together, layout_of, links_in, misses_no_header,
+  note_header,
 }
 
 // An object's address is the position of the word after its header. So no object has the address
@@ -72,6 +73,9 @@ spec fn ObjectHeap.is_laid_out(self) -> Bool {
     and @layout().is_header(@size)
     and (every at, word in @layout().words { at < @size or word == 0 })
     and (every index, one in @regions { one.has_cards_below(@size - index * @region_words) })
+    and (every index, one in @regions {
+      misses_no_header(one.layout(), one.first_headers, @size - index * @region_words)
+    })
     and (@newest == 0 or @is_object(@newest))
 }
 
@@ -210,7 +214,7 @@ pub fn ObjectHeap.allocate(edit self, link_count: u32, data_count: u32) -> Addre
 }
 
 pub fn ObjectHeap.has_object(self, address: Int) -> Bool {
-  claim if result and @is_laid_out() { @is_object(address) }
+  claim if @is_laid_out() { result == @is_object(address) }
 
   proof if @is_laid_out() and 1 <= address <= @size { locates(self, address - 1) }
   1 <= address <= @size

@@ -55,6 +55,13 @@ pub spec fn are_cards_of(layout: Layout, first_headers: [u8]) -> Bool {
   }
 }
 
+// Whether each header before `end` can be found, since its card names it or an earlier one.
+pub spec fn misses_no_header(layout: Layout, first_headers: [u8], end: Int) -> Bool {
+  every at in 0..min(end, layout.words.size) {
+    not layout.is_header(at) or (at / 64 < first_headers.size and first_headers[at / 64] <= at % 64)
+  }
+}
+
 pub spec fn Region.has_cards_below(self, end: Int) -> Bool {
   every card, first in @first_headers { first == no_header or 64 * card + first < end }
 }
@@ -102,10 +109,17 @@ pub inline fn note_header(edit first_headers: [u8], offset: Size) {
 // `offset` has to be in use, since the zeros past a heap's end look like headers.
 pub inline fn Region.has_header(self, offset: Size) -> Bool {
   spec is_sound = are_cards_of(@layout(), @first_headers)
+  spec is_findable = is_sound
+    and offset < @words.size
+    and misses_no_header(@layout(), @first_headers, offset + 1)
+    and @layout().is_header(offset)
   claim if is_sound and result { @layout().is_header(offset) }
+  claim if is_findable { result }
 
   var at = @first_header(offset / card_words)
   while at < offset {
+    invariant if is_findable { at <= offset }
+
     extent = @extent(at)
     proof if is_sound { steps_over(@layout(), at, extent) }
     at = extent.end

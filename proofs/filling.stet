@@ -212,6 +212,7 @@ proof fn is_all_in(share: Share, moved: Layout, contents: Region) {
   require share.is_moved(moved.words, 64 * share.marks.size),
     moved.words.size <= contents.words.size
   require contents.overhang == moved.overhang, are_cards_of(moved, contents.first_headers)
+  require misses_no_header(moved, contents.first_headers, moved.words.size)
   require every at, word in contents.words {
     Int(word) == if at < moved.words.size { corrected_word(moved, share.marks, at) } else { 0 }
   }

@@ -124,17 +124,22 @@ spec fn has_grown(regions: [Region], before: ObjectHeap, extent: Extent) -> Bool
 
 // Whether `after` is `stored`, with a card that has been told of the header at `at`.
 spec fn has_noted(after: ObjectHeap, stored: [Region], at: Size) -> Bool {
-  after.regions.size == stored.size and every index, was in stored {
-    after.regions[index].words == was.words
-      and after.regions[index].overhang == was.overhang
-      and after.regions[index].first_headers.size == was.first_headers.size
-      and every card, first in after.regions[index].first_headers {
-        first == was.first_headers[card]
-          or (first < 64
-            and index == after.region_of(at)
-            and 64 * card + first == after.offset_of(at))
-      }
-  }
+  after.regions.size == stored.size
+    and stored.get(after.region_of(at)) is some(noted)
+    and after.offset_of(at) / 64 < noted.first_headers.size
+    and every index, was in stored {
+      after.regions[index].words == was.words
+        and after.regions[index].overhang == was.overhang
+        and after.regions[index].first_headers.size == was.first_headers.size
+        and every card, first in after.regions[index].first_headers {
+          Int(first)
+            == if index == after.region_of(at) and card == after.offset_of(at) / 64 {
+              min(Int(was.first_headers[card]), after.offset_of(at) % 64)
+            } else {
+              Int(was.first_headers[card])
+            }
+        }
+    }
 }
 
 proof fn adds_object(
@@ -194,6 +199,12 @@ proof fn adds_object(
 
   prove every index, one in after.regions {
     are_cards_of(one.layout(), one.first_headers) and one.has_cards_below(header + 1 - index * size)
+  } by {
+    if index < before.regions.size { region.is_part(before.regions, size, index) }
+  }
+
+  prove every index, one in after.regions {
+    misses_no_header(one.layout(), one.first_headers, after.size - index * size)
   } by {
     if index < before.regions.size { region.is_part(before.regions, size, index) }
   }
