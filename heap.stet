@@ -86,6 +86,17 @@ internal spec fn ObjectHeap.has_the_graph_of(self, other: ObjectHeap) -> Bool {
   }
 }
 
+spec fn ObjectHeap.data_start(self, object: Address) -> Int {
+  object + @layout().rest_at(object).links_end
+}
+
+// Whether this is `before`, but for the one word at `at`.
+spec fn ObjectHeap.has_only_changed(self, before: ObjectHeap, at: Int, word: u64) -> Bool {
+  @size == before.size and @roots == before.roots and at < @size and every other in 0..@size {
+    @layout().word(other) == if other == at { word } else { before.layout().word(other) }
+  }
+}
+
 // These hold the object's address, the link's position in the words, and the root's index.
 pub type BadImage = cut_off(Address) | bad_link(Size) | bad_root(Size)
 
@@ -224,6 +235,8 @@ pub fn ObjectHeap.has_object(self, address: Int) -> Bool {
 
 // Replaces the roots. They and whatever they lead to are what a compaction keeps.
 pub fn ObjectHeap.set_roots(edit self, take roots: List<Address>) {
+  claim @roots == old roots and @size == old @size and @regions == old @regions
+
   if not roots.all(root => @has_object(root)) { panic("a root isn't an object's address") }
   if roots != @roots { @may_have_garbage = true }
   @roots = roots
@@ -232,6 +245,7 @@ pub fn ObjectHeap.set_roots(edit self, take roots: List<Address>) {
 // allow(slow-guard): has_object searches one card at most.
 pub fn ObjectHeap.link_count(self, object: Address) -> u32 {
   require @has_object(object)
+  claim if @is_laid_out() { Int(result) == @layout().rest_at(object).links_end }
 
   links_in(@load(object - 1))
 }
@@ -239,6 +253,9 @@ pub fn ObjectHeap.link_count(self, object: Address) -> u32 {
 // allow(slow-guard): has_object searches one card at most.
 pub fn ObjectHeap.data_count(self, object: Address) -> u32 {
   require @has_object(object)
+  claim if @is_laid_out() {
+    Int(result) == @layout().rest_at(object).end - @layout().rest_at(object).links_end
+  }
 
   data_in(@load(object - 1))
 }
@@ -246,6 +263,9 @@ pub fn ObjectHeap.data_count(self, object: Address) -> u32 {
 // allow(slow-guard): has_object searches one card at most.
 pub fn ObjectHeap.link(self, object: Address, index: Size) -> Address? {
   require @has_object(object), index < @link_count(object)
+  claim if @is_laid_out() {
+    (result else 0) == Int(@layout().word(object + index)) and result != 0
+  }
 
   target = @load(object + index)
   if target == 0 { none } else { Address(target) }
@@ -255,6 +275,9 @@ pub fn ObjectHeap.link(self, object: Address, index: Size) -> Address? {
 pub fn ObjectHeap.set_link(edit self, object: Address, index: Size, target: Address?) {
   require @has_object(object), index < @link_count(object)
   require if target is some(address) { @has_object(address) }
+  claim if (old self).is_sound() {
+    @has_only_changed(old self, object + index, u64(target else 0))
+  }
 
   @may_have_garbage = true
   @store(object + index, u64(target else 0))
@@ -267,6 +290,7 @@ pub fn ObjectHeap.set_link(edit self, object: Address, index: Size, target: Addr
 // allow(slow-guard): has_object searches one card at most.
 pub fn ObjectHeap.data(self, object: Address, index: Size) -> u64 {
   require @has_object(object), index < @data_count(object)
+  claim if @is_laid_out() { result == @layout().word(@data_start(object) + index) }
 
   @load(object + @link_count(object) + index)
 }
@@ -274,6 +298,9 @@ pub fn ObjectHeap.data(self, object: Address, index: Size) -> u64 {
 // allow(slow-guard): has_object searches one card at most.
 pub fn ObjectHeap.set_data(edit self, object: Address, index: Size, value: u64) {
   require @has_object(object), index < @data_count(object)
+  claim if (old self).is_sound() {
+    @has_only_changed(old self, (old self).data_start(object) + index, value)
+  }
 
   at = object + @link_count(object) + index
   @store(at, value)
