@@ -46,8 +46,9 @@ pub fn compact(take old_heap: ObjectHeap, threads: Threads, spares: Size? = none
     identical(result.heap, given)
   }
 
-  claim before sliding.slide(_, schedule, _, _) {
-    schedule.max_spares == (spares else (2 * threads))
+  claim before marking.mark(_, markers, _) { markers == threads }
+  claim before sliding.slide(_, schedule, _, sliders) {
+    sliders == threads and schedule.max_spares == (spares else (2 * threads))
   }
 
   // Each root is corrected once, and keeps its place among the roots.

@@ -2,6 +2,7 @@
 // heap with the plain compactor's.
 
 import compactor
+import cores
 import random
 import /bench/editor
 import /bench/plain
@@ -13,6 +14,9 @@ fn main() {
     // Tiny regions make for many waits and split objects, and large ones for long jobs.
     spares_used += check(shape, 1 << 18, 64) + check(shape, 1 << 21, 1 << 14)
   }
+
+  // Only a second thread ever needs a spare. Timing decides which runs do, but the chains are long.
+  if cores.count() > 1 and spares_used == 0 { panic("no two destinations were filled at once") }
 
   for threads in [1, 4] {
     check_day(1000, 256, threads)
@@ -29,11 +33,12 @@ fn check(shape: Shape, words: Size, region_words: compactor.RegionWords) -> Int 
 
   var chain: List<compactor.Wait>? = none
   var spares_used = 0
-  for (threads, spares) in [(1, 0), (2, 1), (3, 8), (4, 0), (4, 4), (256, 3)] {
+  for (threads, spares) in [(1, 0), (1, 8), (2, 1), (3, 8), (4, 0), (4, 4), (256, 3)] {
     run = "{shape.name}, with {threads} threads and {spares} spares"
     packed = compactor.compact(shapes.build(shape, words, region_words), threads, spares)
     if packed.heap.words() != expected or packed.heap.roots != roots { panic("wrong heap: {run}") }
     if packed.spares_used > spares { panic("too many spares: {run}") }
+    if threads == 1 and packed.spares_used > 0 { panic("a needless spare: {run}") }
     if chain is some(earlier) and earlier != packed.longest_chain { panic("another chain: {run}") }
     chain = packed.longest_chain
     spares_used += packed.spares_used
