@@ -6,6 +6,13 @@
   depends on how the threads happen to be timed.
 - **What does an object look like?** SPEC.md doesn't say. Here it's a header word, then its links,
   then its data, and a link always refers to a whole object.
+- **Should marking have a memory limit?** SPEC.md only limits the spare buffers. Here the marker's
+  work lists grow as they need to, which README.md has figures for. With a limit, marking would have
+  to search the heap again for the work that it dropped, and those heaps would pause for longer.
+- **Should an address from before a compaction always be refused?** Here it's refused only if no
+  object has it now, and otherwise it quietly names another object, so keep any that you need as
+  roots. To refuse them all, an address would have to say which compaction it's from, and would no
+  longer be a plain position.
 
 ## Rules that must always hold
 1. Every object that I can reach from a root survives with its data unchanged, and no other does.
@@ -22,9 +29,8 @@
   ends at the lowest region is returned.
 - `spares_used` is the only part of a result that can differ from run to run. It's 0 on one thread.
 - `threads` is from 1 to 256, and is an upper limit. No more run at once than there are cores.
-- The regions that a compaction empties are freed. Until it ends, their buffers may be used for other
-  destinations. `spares_used` counts only the buffers that had to be allocated beyond those.
-- An address from before a compaction is refused only if no object has it now. Keep any that you
-  need as roots.
+- The regions that a compaction empties are freed for the program to use again, though its size in
+  memory may not fall. Until the compaction ends, their buffers may be used for other destinations.
+  `spares_used` counts only the buffers that had to be allocated beyond those.
 - In a server's request or an isolated task, Stet runs the work on one thread, and copies each
   region as it's shared. The result is the same.
