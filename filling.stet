@@ -327,7 +327,6 @@ fn Filler.correct(edit self, first_dead: Size) {
       invariant words.size == @filled
         and is_corrected(words, moved, marks, max(at, index), @far_links)
 
-      prove moved.is_inside(extent, index)
       link = words[index]
       if link <= u64(first_dead) { continue }
 
@@ -356,8 +355,6 @@ fn Filler.look_up(edit self, forwarding: Forwarding) {
   edit words = @region.words[..@filled]
   var done: Size = 0
   while done < @far_links.size {
-    invariant done <= @far_links.size and words.size == @filled
-
     // A link stops waiting as it's looked up, so none is looked up twice.
     invariant is_corrected(words, @moved, @marks, @corrected, @far_links[done..])
 

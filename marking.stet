@@ -312,8 +312,6 @@ fn work(take job: Job, heap: ObjectHeap, zone_shift: Int, pacing: Pacing) -> Don
   while sent <= most_sent {
     invariant sorter.is_sorted(heap.region_words)
       and sorter.first_region == given.zone << zone_shift
-    invariant marks.size == given.marks.size
-      and every i, one in marks { one.has_all_of(given.marks[i]) }
     invariant every letter: Address {
       not (has_letter(given.mail, letter) or tracer.handed_over.has(letter))
         or is_marked(marks, sorter.first_region, heap.region_words, letter)
@@ -390,13 +388,7 @@ fn Sorter.take_bundles(edit self) -> List<Bundle> {
   claim @is_empty()
 
   var bundles = List<Bundle>()
-  while @outboxes.take_next() is some((zone, letters)) {
-    invariant every letter: Address {
-      (is_bundled(bundles, letter) or @has_letter(letter)) == (old self).has_letter(letter)
-    }
-
-    bundles.push(Bundle { zone, letters })
-  }
+  while @outboxes.take_next() is some((zone, letters)) { bundles.push(Bundle { zone, letters }) }
 
   while @inboxes.take_next() is some((_, letters)) {
     invariant every letter: Address {

@@ -118,8 +118,6 @@ pub inline fn Region.has_header(self, offset: Size) -> Bool {
 
   var at = @first_header(offset / card_words)
   while at < offset {
-    invariant if is_findable { at <= offset }
-
     extent = @extent(at)
     proof if is_sound { steps_over(@layout(), at, extent) }
     at = extent.end

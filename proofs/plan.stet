@@ -31,9 +31,7 @@ proof fn counts_show_feeding(
     destination * region_words,
     (destination + 1) * region_words,
   )
-  if region < live_counts.size {
-    prove live_counts[..region + 1].sum() == set_before(marks, end)
-  } else {
+  if region >= live_counts.size {
     prove live_counts[..live_counts.size].sum()
       == set_before(marks, live_counts.size * region_words)
   }
