@@ -1,19 +1,5 @@
 # Notes
 
-## Open questions
-- **Is the longest chain of waits measured before or after the spares break it up?** Here it's
-  before. That chain depends only on the heap, so it's the same on every run. Where a spare cuts it
-  depends on how the threads happen to be timed.
-- **What does an object look like?** SPEC.md doesn't say. Here it's a header word, then its links,
-  then its data, and a link always refers to a whole object.
-- **Should marking have a memory limit?** SPEC.md only limits the spare buffers. Here the marker's
-  work lists grow as they need to, which README.md has figures for. With a limit, marking would have
-  to search the heap again for the work that it dropped, and those heaps would pause for longer.
-- **Should an address from before a compaction always be refused?** Here it's refused only if no
-  object has it now, and otherwise it quietly names another object, so keep any that you need as
-  roots. To refuse them all, an address would have to say which compaction it's from, and would no
-  longer be a plain position.
-
 ## Rules that must always hold
 1. Every object that I can reach from a root survives with its data unchanged, and no other does.
 2. Survivors keep their order, with no gaps between them.
@@ -23,8 +9,17 @@
 5. No region is overwritten while its old contents are still needed.
 6. A compaction never uses more spare region buffers than I allowed.
 7. A compaction always finishes, even with no spares.
+8. Allowing more threads never makes the pause several times longer.
+9. A compaction never works on more threads at once than I allowed.
 
 ## Other rules
+- The longest chain of waits is measured before spares cut it, so it's the same on every run.
+- An object is a header word, then its links, then its data. A link always refers to a whole object.
+- Marking has no fixed memory limit, and README.md gives the figures.
+- An address is a plain position. One from before a compaction is refused only if no object has it
+  now, and otherwise it names that object.
+- From 500 to 20,000 scattered lists, on any number of threads, pause for at most about twice as
+  long as the same nodes in 500 lists do on one thread.
 - A heap in which no region has to wait has an empty chain. Of several longest chains, the one that
   ends at the lowest region is returned.
 - `spares_used` is the only part of a result that can differ from run to run. It's 0 on one thread.

@@ -85,6 +85,19 @@ test "a packed heap can be added to and packed again" (seed: u64) {
   expect again.longest_chain.is_empty()
 }
 
+test "an old address names whichever object is there now" {
+  var objects = ObjectHeap.new()
+  addresses = List.filled_by(3, _ => objects.allocate(0, 1))
+  expect addresses == [1, 3, 5]
+  for index, address in addresses { objects.set_data(address, 0, u64(10 + index)) }
+  objects.set_roots([3, 5])
+
+  packed = compact(objects, 4).heap
+  expect packed.size == 4 and packed.roots == [1, 3]
+  expect packed.has_object(3) and packed.data(3, 0) == 12
+  expect not packed.has_object(5)
+}
+
 type Edit = nothing | allocate | set_link | set_data | drop_root | same_roots
 
 test "each edit between compactions is noticed" (seed: u64, edits: [Edit; 4]) {
