@@ -14,6 +14,10 @@ import ./tracing { Marks, Tracer }
 // There are many more zones than threads, so that no thread is left with much to do at the end.
 const zones_per_thread = 24
 
+// But a job gets one zone's share of the letters, and may write to every other zone. So the cost of
+// the mail grows with the square of the zones, whether or not there are cores for them.
+const most_zones = 96
+
 // With more letters than this in hand, their cache misses overlap without any scouting.
 const max_lists = 16
 
@@ -102,7 +106,8 @@ spec fn is_marked(zone: [Marks], first: Int, region_words: Int, letter: Address)
 pub fn mark(heap: ObjectHeap, threads: Int, pacing: Pacing = Pacing {}) -> List<LiveWords> {
   require 1 <= threads <= 256, pacing.min_for_threads >= 1
 
-  var marking = Marking(heap.size / heap.region_words + 1, threads * zones_per_thread)
+  max_zones = min(threads * zones_per_thread, most_zones)
+  var marking = Marking(heap.size / heap.region_words + 1, max_zones)
   var tracer = Tracer(0, pacing.job_letters), letters = copy heap.roots, steps = 0
   while not letters.is_empty() {
     invariant marking.letter_count == 0
