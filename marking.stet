@@ -6,6 +6,7 @@
 
 import parallel
 import ./bins { Bins, has_letter }
+import ./effort { Forecast }
 import ./heap { Address, ObjectHeap }
 import ./live_words { LiveWords }
 import ./scouting
@@ -17,6 +18,9 @@ const zones_per_thread = 24
 // But a job gets one zone's share of the letters, and may write to every other zone. So the cost of
 // the mail grows with the square of the zones, whether or not there are cores for them.
 const most_zones = 96
+
+// One thread fetches this many letters' objects at a time. Many more wouldn't stay in its cache.
+const prefetch_letters = 64
 
 // With more letters than this in hand, their cache misses overlap without any scouting.
 const max_lists = 16
@@ -30,6 +34,8 @@ pub data Pacing {
   // With fewer letters than this in hand, one thread delivers them. A graph that's long and thin
   // would otherwise take a job for each link.
   min_for_threads: Size = 512,
+  // It also delivers any that are expected to take less effort than this in all.
+  min_effort: Size = effort.worth_threads,
   // A job stops once it has sent this many letters beyond twice those that it got, which limits how
   // fast they can pile up. When one thread delivers them, it stops at this many.
   job_letters: Size = 1 << 16,
@@ -53,6 +59,7 @@ type Marking {
   settled: Size = 0,
   // The scouts' work so far, in nodes.
   scouted: Size = 0,
+  forecast: Forecast = Forecast.new(),
   // Those that jobs have finished with. Making one can take far longer than the job itself.
   sorters: List<Sorter> = [],
 }
@@ -91,6 +98,9 @@ type Done {
   settled: Size,
   bundles: List<Bundle>,
   sorter: Sorter,
+  // The number of letters that were delivered, and the effort that they took.
+  delivered: Size,
+  effort: Size,
   // All that the job's tracer sent.
   sent: ProofOnly<List<Address>>,
 }
@@ -118,12 +128,12 @@ pub fn mark(heap: ObjectHeap, threads: Int, pacing: Pacing = Pacing {}) -> List<
       marking.post_lists(heap, letters, threads, pacing.lists)
     }
 
-    if letters.size < pacing.min_for_threads {
-      marking.deliver(heap, letters, edit tracer)
+    if not marking.is_worth_threads(letters.size, pacing) {
+      marking.deliver(heap, letters, edit tracer, pacing)
       tracer.hand_over(edit letters)
     }
 
-    if marking.letter_count > 0 or letters.size >= pacing.min_for_threads {
+    if marking.letter_count > 0 or marking.is_worth_threads(letters.size, pacing) {
       marking.post(by_zone(heap, letters.take(), marking.zone_shift))
       marking = deliver_on_threads(marking, heap, threads, pacing)
       letters = marking.take_letters()
@@ -163,22 +173,40 @@ fn Marking.post_lists(
   }
 }
 
-// Delivers letters one by one, on this thread. A few can lead to millions, as those for a huge
-// array of links do, and then it posts the rest for the threads.
-fn Marking.deliver(edit self, heap: ObjectHeap, letters: [Address], edit tracer: Tracer) {
-  for letter in letters {
-    heap.prefetch(letter - 1)
-    @marks_of(heap.region_of(letter - 1)).prefetch(heap.offset_of(letter - 1))
-  }
+fn Marking.is_worth_threads(self, letters: Size, pacing: Pacing) -> Bool {
+  letters >= pacing.min_for_threads and @forecast.effort_for(letters) >= pacing.min_effort
+}
 
+// Delivers letters one by one, on this thread. A few can lead to millions, as those for a huge
+// array of links do, or be far more work than was expected. Then it posts the rest for the threads.
+fn Marking.deliver(
+  edit self,
+  heap: ObjectHeap,
+  letters: [Address],
+  edit tracer: Tracer,
+  pacing: Pacing,
+) {
+  effort_before = tracer.effort
   for index, letter in letters {
-    if tracer.sent.size > tracer.max_sent {
+    spent = tracer.effort - effort_before
+    if tracer.sent.size > tracer.max_sent
+        or (spent > pacing.min_effort and letters.size - index >= pacing.min_for_threads) {
+      @forecast.learn(index, spent)
       return @post(by_zone(heap, letters[index..], @zone_shift))
+    }
+
+    if index % prefetch_letters == 0 {
+      for later in letters[index..].first_items(prefetch_letters) {
+        heap.prefetch(later - 1)
+        @marks_of(heap.region_of(later - 1)).prefetch(heap.offset_of(later - 1))
+      }
     }
 
     region = heap.region_of(letter - 1)
     tracer.visit(heap, region, letters[index..=index], edit @marks_of(region))
   }
+
+  @forecast.learn(letters.size, tracer.effort - effort_before)
 }
 
 inline fn Marking.marks_of(self, region: Size) -> edit Marks {
@@ -186,7 +214,7 @@ inline fn Marking.marks_of(self, region: Size) -> edit Marks {
   zone[region & ((1 << @zone_shift) - 1)]
 }
 
-// Goes on until there are too few letters in hand.
+// Goes on until the letters in hand aren't worth it.
 fn deliver_on_threads(
   take marking: Marking,
   heap: ObjectHeap,
@@ -216,7 +244,7 @@ fn Marking.next(edit self, pacing: Pacing) -> Job? {
     @mail == old @mail
   }
 
-  if @letter_count < pacing.min_for_threads { return none }
+  if not @is_worth_threads(@letter_count, pacing) { return none }
   for _ in 0..@mail.size {
     invariant @marks == old @marks and @mail == old @mail
 
@@ -239,6 +267,7 @@ fn Marking.finish(edit self, take done: Done) {
 
   if done.zone == 0 { @settled = done.marks[0].end_of_run(done.settled) }
   @marks[done.zone] = take done.marks
+  @forecast.learn(done.delivered, done.effort)
   @sorters.push(take done.sorter)
   @post(take done.bundles)
 }
@@ -313,7 +342,7 @@ fn work(take job: Job, heap: ObjectHeap, zone_shift: Int, pacing: Pacing) -> Don
 
   sorter.inboxes.put_in_order()
 
-  var sent = 0, letters = List<Address>()
+  var sent = 0, delivered = 0, letters = List<Address>()
   while sent <= most_sent {
     invariant sorter.is_sorted(heap.region_words)
       and sorter.first_region == given.zone << zone_shift
@@ -337,12 +366,22 @@ fn work(take job: Job, heap: ObjectHeap, zone_shift: Int, pacing: Pacing) -> Don
     }
 
     tracer.hand_over(edit letters)
+    delivered += inbox.size
     sent += letters.size
     sorter.add(heap, letters)
   }
 
   bundles = sorter.take_bundles()
-  Done { zone: job.zone, marks, settled: job.settled, bundles, sorter, sent: tracer.handed_over }
+  Done {
+    zone: job.zone,
+    marks,
+    settled: job.settled,
+    bundles,
+    sorter,
+    delivered,
+    effort: tracer.effort,
+    sent: tracer.handed_over,
+  }
 }
 
 // Sorts the letters for one zone by region, and all others by zone.

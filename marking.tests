@@ -16,9 +16,9 @@ test "just the reachable objects are marked, with any number of threads" (seed: 
   heap = ObjectHeap.from_words(scene.words(), scene.root_addresses(), each(64, 512))
   expected = scene.live_words()
   for threads in [1, 2, 3, 16] {
-    for min_for_threads in [1, 4] {
-      expect marked_words(heap, threads, Pacing { min_for_threads, job_letters: 0, lists })
-        == expected
+    for (min_for_threads, min_effort) in [(1, 0), (4, 0), (1, 1000)] {
+      pacing = Pacing { min_for_threads, min_effort, job_letters: 0, lists }
+      expect marked_words(heap, threads, pacing) == expected
     }
   }
 }
@@ -34,7 +34,7 @@ test "the marks are the same however the threads' steps interleave" (
 ) {
   scene = model.random_scenes(seed)[each(0..3)]
   heap = ObjectHeap.from_words(scene.words(), scene.root_addresses(), 64)
-  pacing = Pacing { min_for_threads: 1, job_letters: 0 }
+  pacing = Pacing { min_for_threads: 1, min_effort: 0, job_letters: 0 }
   var marking = Marking(heap.size / 64 + 1, max_zones: 6), rng = random.new(order)
   marking.post(by_zone(heap, heap.roots, marking.zone_shift))
 
@@ -82,11 +82,40 @@ test "one thread doesn't pile up the letters of a huge array of links" {
   // These few letters are for the pieces of the array, one in each region.
   letters = List.filled_by(most / 4096 + 3, region => Address(array + region * 4096))
   var marking = Marking(heap.regions.size + 1, max_zones: 6), tracer = Tracer(0, most)
-  marking.deliver(heap, letters, edit tracer)
+  marking.deliver(heap, letters, edit tracer, Pacing {})
   expect tracer.sent.size <= most + 4096
 
   // The first visit also writes to the other pieces, so 16 pass the limit, and the threads get 3.
   expect marking.take_letters() == letters[16..]
+}
+
+// Adds 600 objects that each have an empty link, and a dense list of `nodes` more behind them.
+fn add_heads(edit heap: ObjectHeap, nodes: Size) -> List<Address> {
+  List.filled_by(600, _ => {
+    var head = heap.allocate(1, 0)
+    for _ in 0..nodes {
+      next = head
+      head = heap.allocate(1, 0)
+      heap.set_link(head, 0, next)
+    }
+
+    head
+  })
+}
+
+test "one thread keeps letters that lead to little, and passes on those that lead to much" {
+  var heap = ObjectHeap.new(4096)
+  (light, heavy) = (add_heads(edit heap, 0), add_heads(edit heap, 20))
+  pacing = Pacing {}
+  var marking = Marking(heap.regions.size + 1, max_zones: 6), tracer = Tracer(0, pacing.job_letters)
+  expect marking.is_worth_threads(600, pacing)
+
+  marking.deliver(heap, light, edit tracer, pacing)
+  expect marking.letter_count == 0
+  expect not marking.is_worth_threads(600, pacing) and marking.is_worth_threads(20_000, pacing)
+
+  marking.deliver(heap, heavy, edit tracer, pacing)
+  expect marking.letter_count > 512 and marking.is_worth_threads(marking.letter_count, pacing)
 }
 
 test "a list isn't scouted again for each link into it" {

@@ -6,6 +6,7 @@
 part proofs/tracing
 
 import ./bitmap { block_words, is_set }
+import ./effort
 import ./heap { Address, ObjectHeap }
 import ./layout { Layout }
 import ./live_words { LiveWords }
@@ -95,6 +96,8 @@ pub type Tracer {
   pub readonly settled: Address,
   // With more letters than this in `sent`, it has to hand them over before its next visit.
   pub readonly max_sent: Size,
+  // The work that its visits have done, as effort.stet counts it.
+  pub readonly effort: Size = 0,
   // Without this, each link to a popular object would be another letter.
   recent: Recent = Recent {},
   // The links that are being followed, and the objects that they were copied from.
@@ -198,6 +201,7 @@ pub fn Tracer.visit(
     bits = blank_bits(heap.region_words)
   }
 
+  @effort += bits.size
   @trace(heap, region, letters, edit bits)
   marks = if packings < max_packings { :packed(LiveWords(bits), packings + 1) } else { :open(bits) }
 }
@@ -276,6 +280,7 @@ inline fn Tracer.follow_parents(edit self, view: View, edit bits: [u64]) {
     @links.extend(view.words[parent.start..parent.end])
   }
 
+  @effort += @links.size
   spec links = @links
   var start: Size = 0
   for index in 0..@parents.size {
@@ -344,6 +349,7 @@ inline fn Tracer.follow(
 
     offset = Size(view.offset_of(link))
     if bitmap.has(bits, offset) { continue }
+    @effort += effort.for_finding
     (count, leaves_end) = @pass_leaves(view, parent, @links[next - 1..], end - next + 1)
     if count == 0 {
       @mark_object(view, offset, edit bits)

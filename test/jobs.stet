@@ -7,7 +7,7 @@ import /heap { Address, ObjectHeap, RegionWords }
 import /marking { Pacing }
 
 const node_count = 100_000
-const all_in_jobs = Pacing { min_for_threads: 1 }
+const all_in_jobs = Pacing { min_for_threads: 1, min_effort: 0 }
 const none_in_jobs = Pacing { min_for_threads: 1 << 30 }
 
 // No heap needs a quarter of this. A busy machine also gets several tries.
