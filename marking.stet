@@ -19,6 +19,10 @@ const zones_per_thread = 24
 // the mail grows with the square of the zones, whether or not there are cores for them.
 const most_zones = 96
 
+// The more jobs are out, the fewer letters build up for the next. So for each this many, the mail
+// has to hold another `min_effort` of work.
+const jobs_per_min_effort = 4
+
 // One thread fetches this many letters' objects at a time. Many more wouldn't stay in its cache.
 const prefetch_letters = 64
 
@@ -55,6 +59,8 @@ type Marking {
   mail: List<Mail>,
   letter_count: Int = 0,
   next_zone: Size = 0,
+  // The jobs that have been handed out, and not yet finished.
+  jobs: Size = 0,
   // This many words at the start of the heap are all marked.
   settled: Size = 0,
   // The scouts' work so far, in nodes.
@@ -174,7 +180,8 @@ fn Marking.post_lists(
 }
 
 fn Marking.is_worth_threads(self, letters: Size, pacing: Pacing) -> Bool {
-  letters >= pacing.min_for_threads and @forecast.effort_for(letters) >= pacing.min_effort
+  min_effort = pacing.min_effort * (1 + @jobs / jobs_per_min_effort)
+  letters >= pacing.min_for_threads and @forecast.effort_for(letters) >= min_effort
 }
 
 // Delivers letters one by one, on this thread. A few can lead to millions, as those for a huge
@@ -253,6 +260,7 @@ fn Marking.next(edit self, pacing: Pacing) -> Job? {
     if @mail[zone].is_empty() { continue }
     marks = @marks[zone].take() else continue
     @letter_count -= count_letters(@mail[zone])
+    @jobs += 1
     return Job { zone, marks, mail: @mail[zone].take(), settled: @settled, sorter: @sorters.pop() }
   }
 
@@ -268,6 +276,7 @@ fn Marking.finish(edit self, take done: Done) {
   if done.zone == 0 { @settled = done.marks[0].end_of_run(done.settled) }
   @marks[done.zone] = take done.marks
   @forecast.learn(done.delivered, done.effort)
+  @jobs -= 1
   @sorters.push(take done.sorter)
   @post(take done.bundles)
 }

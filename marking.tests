@@ -118,6 +118,19 @@ test "one thread keeps letters that lead to little, and passes on those that lea
   expect marking.letter_count > 512 and marking.is_worth_threads(marking.letter_count, pacing)
 }
 
+test "the more work there is in the mail, the more jobs may be out at once" {
+  var heap = ObjectHeap.new(64)
+  objects = List.filled_by(6400, _ => heap.allocate(0, 0))
+
+  // Until it knows better, it takes 492 letters for one `min_effort`. Each job gets a hundredth.
+  (letters, most_jobs) = each((500, 0), (1000, 4), (2000, 12), (6400, 32))
+  var marking = Marking(heap.regions.size + 1, max_zones: 128), jobs = 0
+  spread = List.filled_by(letters, index => objects[index * objects.size / letters])
+  marking.post(by_zone(heap, spread, marking.zone_shift))
+  while marking.next(Pacing {}) is not none { jobs += 1 }
+  expect jobs == most_jobs
+}
+
 test "a list isn't scouted again for each link into it" {
   var heap = ObjectHeap.new(64), nodes = List<Address>()
   for _ in 0..500 {
