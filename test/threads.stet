@@ -18,6 +18,8 @@ fn main() {
   // Only a second thread ever needs a spare. Timing decides which runs do, but the chains are long.
   if cores.count() > 1 and spares_used == 0 { panic("no two destinations were filled at once") }
 
+  for shape in Shape.all { check_spares(shape) }
+
   for threads in [1, 4] {
     check_day(1000, 256, threads)
     check_day(8000, 1 << 16, threads)
@@ -45,6 +47,13 @@ fn check(shape: Shape, words: Size, region_words: compactor.RegionWords) -> Int 
   }
 
   spares_used
+}
+
+// A spare takes longer to allocate than to fill, so many of them would make a small heap slow.
+fn check_spares(shape: Shape) {
+  regions = 256
+  packed = compactor.compact(shapes.build(shape, regions << 14, 1 << 14), 256)
+  if packed.spares_used > regions / 16 { panic("the spares rival the heap: {shape.name}") }
 }
 
 // The same heap is packed again and again, and its undo list is long enough to be scouted.
