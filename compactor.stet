@@ -51,6 +51,11 @@ pub fn compact(take old_heap: ObjectHeap, threads: Threads, spares: Size? = none
     sliders == threads and schedule.max_spares == (spares else (2 * threads))
   }
 
+  // However many threads and spares are allowed, the spares stay a small part of a large heap.
+  claim before sliding.slide(_, schedule, _, _) {
+    schedule.max_spares <= 8 or 32 * schedule.max_spares <= schedule.plan.sources.size
+  }
+
   // Each root is corrected once, and keeps its place among the roots.
   claim every Forwarding.new(_, _) returned made {
     result.heap.size == made.live_words
