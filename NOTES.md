@@ -23,6 +23,8 @@
 - A heap in which no region has to wait has an empty chain. Of several longest chains, the one that
   ends at the lowest region is returned.
 - `spares_used` is the only part of a result that can differ from run to run. It's 0 on one thread.
+- `spares` is an upper limit too. No more than eight are used, or one for each 32 regions of the
+  packed heap if that's more.
 - `threads` is from 1 to 256, and is an upper limit. No more run at once than there are cores.
 - The regions that a compaction empties are freed for the program to use again, though its size in
   memory may not fall. Until the compaction ends, their buffers may be used for other destinations.

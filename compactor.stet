@@ -20,6 +20,11 @@ pub type Wait = plan.Wait
 // Stet runs a program on at most 256 cores.
 pub type Threads = Int where 1 <= it <= 256
 
+// Spares are allocated one at a time, and each takes longer than filling a region does. So beyond a
+// few, there's only one for each `regions_per_spare` regions of the packed heap.
+const few_spares = 8
+const regions_per_spare = 32
+
 pub data Compacted {
   heap: ObjectHeap,
   // The most waits that follow one from another, before spares cut it. It depends only on the heap.
@@ -34,7 +39,8 @@ pub data Compacted {
 //
 // A thread that would have to wait may use one of `spares` extra buffers, each the size of a
 // region. By default there are two for each thread, since a filled one is held until the chain
-// catches up with it. They're only allocated as they're needed.
+// catches up with it. They're only allocated as they're needed, and a small heap gets eight at
+// most.
 pub fn compact(take old_heap: ObjectHeap, threads: Threads, spares: Size? = none) -> Compacted
     uses parallel.AgendaSlots {
   spec given = old old_heap
@@ -48,7 +54,9 @@ pub fn compact(take old_heap: ObjectHeap, threads: Threads, spares: Size? = none
 
   claim before marking.mark(_, markers, _) { markers == threads }
   claim before sliding.slide(_, schedule, _, sliders) {
-    sliders == threads and schedule.max_spares == (spares else (2 * threads))
+    sliders == threads
+      and schedule.max_spares
+        == min(spares else (2 * threads), max(8, schedule.plan.sources.size / 32))
   }
 
   // However many threads and spares are allowed, the spares stay a small part of a large heap.
@@ -75,9 +83,10 @@ pub fn compact(take old_heap: ObjectHeap, threads: Threads, spares: Size? = none
 
   moves = Plan.of(forwarding, old_heap.regions.size)
   longest_chain = moves.longest_chain()
+  useful_spares = max(few_spares, moves.sources.size / regions_per_spare)
   (regions, spares_used) = sliding.slide(
     old_heap.into_regions(),
-    Schedule(moves, spares else (2 * threads)),
+    Schedule(moves, min(spares else (2 * threads), useful_spares)),
     forwarding,
     threads,
   )
