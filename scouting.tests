@@ -51,3 +51,21 @@ test "the work counts the trails along a dead list, though none of it is found" 
   work = scout(heap, nodes[0], 1, pacing, some_nodes => found.extend(some_nodes))
   expect found == nodes[..20] and work == nodes.size + 20
 }
+
+// The rest of the heap is a dead list that looks the same, as when an undo history has been cut.
+test "more threads don't multiply the work that's wasted beyond a list's end" (
+  length: u8,
+  more_threads: u8,
+) {
+  var heap = ObjectHeap.new(64)
+  nodes = List.filled_by(2000, _ => heap.allocate(1, 0))
+  live = 3 + Int(length) * 2
+  for index in 1..nodes.size {
+    if index != live { heap.set_link(nodes[index - 1], 0, nodes[index]) }
+  }
+
+  pacing = Pacing { stripe_words: 2, min_nodes: 2, min_gap: 0 }
+  work_of_four = scout(heap, nodes[0], 4, pacing, _ => {})
+  threads = each(256, 1 + Int(more_threads))
+  expect scout(heap, nodes[0], threads, pacing, _ => {}) <= 2 * work_of_four
+}
