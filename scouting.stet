@@ -16,6 +16,10 @@ const links_to_try = 4
 const scouts_per_party = 24
 const objects_to_search = 1000
 
+// Scouts beyond a list's end are wasted. So no more parties than this set out at first, and their
+// number doubles each time that the list goes on past them all.
+const first_parties = 4
+
 // Tests make these small, so that a small heap has lists to scout.
 pub data Pacing {
   stripe_words: Size where it >= 1 = 1 << 20,
@@ -48,10 +52,12 @@ pub fn scout(
   require heap.has_object(head), threads >= 1
 
   course = find_course(heap, head, pacing) else return 0
-  var at = head, scouted: Size = 0
+  var at = head, scouted: Size = 0, party_count = min(threads, first_parties)
   while at != 0 {
     start = at
-    parties = parallel.filled_by(threads, party => run_party(heap, course, start, party, pacing))
+    parties =
+      parallel.filled_by(party_count, party => run_party(heap, course, start, party, pacing))
+    party_count = min(threads, 2 * party_count)
     for party in parties {
       for ahead in party {
         scouted += ahead.trail.size
