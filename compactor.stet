@@ -4,6 +4,7 @@ pub module
 
 import parallel
 import ./bitmap { set_before }
+import ./crew
 import ./forwarding { Forwarding }
 import ./heap
 import ./marking
@@ -51,6 +52,12 @@ pub fn compact(take old_heap: ObjectHeap, threads: Threads, spares: Size? = none
   } else {
     identical(result.heap, given)
   }
+
+  // Marking's and sliding's jobs are offered all the threads that the caller allows. Neither they
+  // nor the scouts get more.
+  claim before crew.work_through(_, at_once) { at_once == threads }
+  claim before crew.filled_by(count, _) { count <= threads }
+  claim never uses parallel.AgendaSlots except [crew.work_through]
 
   claim before marking.mark(_, markers, _) { markers == threads }
   claim before sliding.slide(_, schedule, _, sliders) {

@@ -4,8 +4,8 @@
 // its marks, so those need no locks. It gives them back with the letters that it has for other
 // zones.
 
-import parallel
 import ./bins { Bins, has_letter }
+import ./crew
 import ./effort { Forecast }
 import ./heap { Address, ObjectHeap }
 import ./live_words { LiveWords }
@@ -231,7 +231,7 @@ fn deliver_on_threads(
   zone_shift = marking.zone_shift
   first_zone = marking.marks[0] else panic("a job still has a zone")
   marking.settled = first_zone[0].end_of_run(marking.settled)
-  parallel.work_through(
+  crew.work_through(
     marking,
     at_once: threads,
     next: (edit state) => state.next(pacing),

@@ -5,7 +5,7 @@
 // each a scout guesses at a node, by its header, and follows the links from there. A scout's trail
 // is only believed from where the real list runs into it, so a wrong guess just wastes time.
 
-import parallel
+import ./crew
 import ./heap { Address, ObjectHeap }
 import ./region { Extent, links_in }
 
@@ -55,8 +55,7 @@ pub fn scout(
   var at = head, scouted: Size = 0, party_count = min(threads, first_parties)
   while at != 0 {
     start = at
-    parties =
-      parallel.filled_by(party_count, party => run_party(heap, course, start, party, pacing))
+    parties = crew.filled_by(party_count, party => run_party(heap, course, start, party, pacing))
     party_count = min(threads, 2 * party_count)
     for party in parties {
       for ahead in party {

@@ -8,7 +8,7 @@
 
 part proofs/sliding
 
-import parallel
+import ./crew
 import ./filling { Filled, Job, Source }
 import ./forwarding { Forwarding }
 import ./plan { lists }
@@ -53,7 +53,7 @@ pub fn slide(
   proved require schedule.is_new(), schedule.plan.is_for(forwarding.marks)
   proved require schedule.plan.region_words == forwarding.region_words
 
-  finished = parallel.work_through(
+  finished = crew.work_through(
     Slide(regions, schedule),
     at_once: threads,
     next: (edit state) => state.next(),
