@@ -334,6 +334,11 @@ fn work(take job: Job, heap: ObjectHeap, zone_shift: Int, pacing: Pacing) -> Don
     }
   }
 
+  // It starts no visit once it has sent its limit, so its letters can't pile up.
+  claim before Tracer.visit(visitor) {
+    visitor.handed_over.size + visitor.sent.size <= pacing.job_letters + 2 * letters_in(job.mail)
+  }
+
   spec given = job
   var marks = take job.marks, tracer = Tracer(job.settled, pacing.job_letters)
   var sorter = (take job.sorter) else Sorter(heap, 1 << zone_shift, zone_shift)

@@ -89,6 +89,23 @@ test "one thread doesn't pile up the letters of a huge array of links" {
   expect marking.take_letters() == letters[16..]
 }
 
+test "a job stops at the first visit that takes it past its limit of letters" {
+  var heap = ObjectHeap.new(64)
+  array = heap.allocate(20 * 64 - 1, 0)
+  for index in 0..heap.link_count(array) { heap.set_link(array, index, heap.allocate(0, 0)) }
+
+  // These are for the array's later pieces, each of which has 64 links.
+  letters = List.filled_by(19, piece => Address(array + (piece + 1) * 64))
+  pacing = Pacing { min_for_threads: 1, min_effort: 0, job_letters: 200 }
+  var marking = Marking(heap.regions.size + 1, max_zones: 1)
+  marking.post(by_zone(heap, letters, marking.zone_shift))
+  job = marking.next(pacing) else panic("there's mail")
+  marking.finish(work(job, heap, marking.zone_shift, pacing))
+
+  // Its limit is 200 + 2 * 19, which four pieces pass. The other 15 go back in the mail.
+  expect marking.letter_count == 4 * 64 + 15
+}
+
 // Adds 600 objects that each have an empty link, and a dense list of `nodes` more behind them.
 fn add_heads(edit heap: ObjectHeap, nodes: Size) -> List<Address> {
   List.filled_by(600, _ => {

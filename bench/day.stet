@@ -2,9 +2,9 @@
 // of which 115,000 make about 4 GiB, and the number of threads.
 
 import compactor { ObjectHeap, Threads }
-import io
 import random
 import ./editor
+import ./process
 
 fn main() -> u8 {
   [some(groups), some(threads)] = Env.args().map(arg => arg.to_int()) else {
@@ -31,7 +31,7 @@ fn main() -> u8 {
   }
 
   Console.print("{total.ms()} ms in all, and the checksum is {checksum(heap).hex(16)}")
-  if peak_kibibytes() is some(peak) {
+  if process.peak_kibibytes() is some(peak) {
     Console.print("{(peak >> 10) - (most_words >> 17)} MiB beyond a heap of {most_words >> 17} MiB")
   }
 
@@ -49,12 +49,4 @@ fn checksum(heap: ObjectHeap) -> u64 {
   }
 
   sum
-}
-
-// Only Linux has this file.
-fn peak_kibibytes() -> Int? {
-  status = io.read("/proc/self/status") catch _ { return none }
-  text = status.utf8_lossy()
-  line = try text.lines().first_where(line => line.starts_with("VmHWM:"))
-  (try line.words().get(1)).to_int()
 }
