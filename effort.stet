@@ -24,6 +24,6 @@ pub fn Forecast.learn(edit self, letters: Size, effort: Size) {
   @recent = (@recent + effort) * remembered_letters / (remembered_letters + letters)
 }
 
-pub fn Forecast.effort_for(self, letters: Size) -> Int {
-  letters * for_letter + letters * @recent / remembered_letters
+pub fn Forecast.effort_for(self, letters: Size) -> i128 {
+  i128(letters) * (for_letter * remembered_letters + @recent) / remembered_letters
 }

@@ -12,3 +12,10 @@ test "the forecast comes to follow the latest letters, whatever came before" (
   expected = 1000 * (for_letter + per_letter)
   expect expected - 1000 < forecast.effort_for(1000) <= expected + 1
 }
+
+// One visit to a huge region can find a billion objects, and send as many letters.
+test "the largest heaps don't overflow the forecast" {
+  var forecast = Forecast.new()
+  forecast.learn(1, for_finding << 32)
+  expect forecast.effort_for(1 << 32) > worth_threads
+}
