@@ -26,6 +26,7 @@
 - `spares` is an upper limit too. No more than eight are used, or one for each 32 regions of the
   packed heap if that's more.
 - `threads` is from 1 to 256, and is an upper limit. No more run at once than there are cores.
+  Marking uses 96 at most, and fewer when there's too little work in hand to share among them.
 - The regions that a compaction empties are freed for the program to use again, though its size in
   memory may not fall. Until the compaction ends, their buffers may be used for other destinations.
   `spares_used` counts only the buffers that had to be allocated beyond those.
