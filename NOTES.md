@@ -1,16 +1,25 @@
 # Notes
 
+## Open questions
+- May `Compacted` get new fields? A caller that takes one apart has to name every field, so it would
+  need editing. For now the reports come from `compact_and_report`, and `compact` drops them.
+
 ## Rules that must always hold
-1. Every object that I can reach from a root survives with its data unchanged, and no other does.
+1. Every object that strong links lead to from a root survives with its data unchanged, and no other
+   does. So neither a handle nor a weak link keeps an object alive.
 2. Survivors keep their order, with no gaps between them.
-3. Every link and root still leads to the same object. Each is corrected exactly once, even in an
-   object that's split between regions.
-4. The final heap is byte for byte the same with any number of threads or spares.
+3. Every strong link and root still leads to the same object, and so does a weak link to a survivor.
+   Each is corrected exactly once, even in an object that's split between regions.
+4. The final heap is byte for byte the same with any number of threads or spares. So are its handles
+   and both reports.
 5. No region is overwritten while its old contents are still needed.
 6. A compaction never uses more spare region buffers than I allowed.
 7. A compaction always finishes, even with no spares.
 8. Allowing more threads never makes the pause several times longer.
 9. A compaction never works on more threads at once than I allowed.
+10. A handle or a weak link leads to the object that it was made for, or to nothing. It never leads
+    to another, and no compaction takes it from a survivor.
+11. A heap never gives a handle's number twice.
 
 ## Other rules
 - The longest chain of waits is measured before spares cut it, so it's the same on every run.
@@ -18,6 +27,14 @@
 - Marking has no fixed memory limit, and README.md gives the figures.
 - An address is a plain position. One from before a compaction is refused only if no object has it
   now, and otherwise it names that object.
+- A handle works until a compaction removes its object or I release it, even if the object is
+  unreachable. Then it gives nothing, for good, and costs no lasting memory or time.
+- A heap whose next handle would be the largest Int, 2^63 - 1, panics when it's asked for one.
+- An image's words are checked first, then its roots, and then its handles: the next number, their
+  order and their addresses. Only the first damage is reported.
+- Setting a link counts as a change, weak or strong, even if it was the same before.
+- With a million handles, and every node's link back to its group weak, the working day's pauses are
+  at most about twice as long as without.
 - From 500 to 20,000 scattered lists, on any number of threads, pause for at most about twice as
   long as the same nodes in 500 lists do on one thread.
 - A heap in which no region has to wait has an empty chain. Of several longest chains, the one that
