@@ -6,7 +6,7 @@ fn load(scene: model.Scene, region_words: RegionWords = 64) -> ObjectHeap {
 }
 
 test "the packed heap is the survivors, in order" (seed: u64, threads: Threads, spares: Size?) {
-  scene = model.random_scenes(seed)[each(0..3)]
+  scene = model.random_scenes(seed)[each(0..model.scene_kinds)]
   expected = scene.survivors()
   for region_words in [64, 256] {
     packed = compact(load(scene, region_words), threads, spares).heap
@@ -98,7 +98,7 @@ test "an old address names whichever object is there now" {
   expect not packed.has_object(5)
 }
 
-type Edit = nothing | allocate | set_link | set_data | drop_root | same_roots
+type Edit = nothing | allocate | set_link | weaken | set_data | drop_root | same_roots
 
 test "each edit between compactions is noticed" (seed: u64, edits: [Edit; 4]) {
   var scene = model.random_scene(seed).survivors(), rng = random.new(seed)
@@ -117,6 +117,13 @@ test "each edit between compactions is noticed" (seed: u64, edits: [Edit; 4]) {
         for link in 0..packed.link_count(address) {
           packed.set_link(address, link, address)
           scene.objects[index].links[link] = index
+          scene.objects[index].weak.swap_remove(link)
+        }
+      }
+      :weaken => {
+        for link in 0..packed.link_count(address) {
+          packed.set_weak_link(address, link, packed.link(address, link))
+          scene.objects[index].weak.add(link)
         }
       }
       :set_data => {
@@ -129,9 +136,32 @@ test "each edit between compactions is noticed" (seed: u64, edits: [Edit; 4]) {
       }
     }
 
-    expect not packed.may_have_garbage or change is :allocate | :set_link | :drop_root
+    expect not packed.may_have_garbage or change is :allocate | :set_link | :weaken | :drop_root
     scene = scene.survivors()
     packed = compact(packed, 2).heap
     expect packed.words() == scene.words() and packed.roots == scene.root_addresses()
   }
+}
+
+// A long run's links are corrected by a subtraction. The dead object just before the run is empty,
+// so its address is the position of the run's first word, and that's live.
+test "weak links to both ends of a live run are kept, and those just beyond it are emptied" {
+  var objects = ObjectHeap.new(each(64, 4096))
+  prefix = objects.allocate(0, each(0, 61, 200))
+  before = objects.allocate(0, 0)
+  first = objects.allocate(0, 0)
+  cache = objects.allocate(5, 300)
+  last = objects.allocate(0, 0)
+  after = objects.allocate(0, 0)
+  for index, target in [prefix, before, first, last, after] {
+    objects.set_weak_link(cache, index, target)
+  }
+
+  objects.set_roots([prefix, first, cache, last])
+
+  packed = compact(objects, 4).heap
+  links = List.filled_by(5, index => packed.link(cache - 1, index))
+  expect links == [prefix, none, first - 1, last - 1, none]
+  expect List.filled_by(5, index => packed.is_weak_link(cache - 1, index))
+    == [true, false, true, true, false]
 }

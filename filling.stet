@@ -1,4 +1,5 @@
-// Fills one destination: gathers its live words, and corrects the links among them.
+// Fills one destination: gathers its live words, and corrects the links among them. A weak link to
+// an object that has been removed is emptied instead.
 //
 // Each word lands in just one destination, and only that one's job corrects it. A region's overhang
 // says which of its first words are links, so the pieces of a split object don't need each other.
@@ -7,9 +8,12 @@ part proofs/filling
 
 import ./bitmap { is_set, set_before }
 import ./forwarding { Forwarding, Stretch }
-import ./layout { Layout }
+import ./layout { Layout, weak_offset }
 import ./plan
-import ./region { Extent, Region, are_cards_of, layout_of, misses_no_header, note_header }
+import ./region {
+  Extent, Region, are_cards_of, layout_of, misses_no_header, note_header, is_weak, target_of,
+  weak_bit,
+}
 
 // Words are moved and corrected this many at a time, so that they're still in the nearest cache,
 // and the next ones can be fetched meanwhile.
@@ -79,7 +83,21 @@ type Filler {
 
 // What a word should be once the live words in `marks` have been packed.
 pub spec fn corrected_word(layout: Layout, marks: [u64], at: Int) -> Int {
-  if layout.is_link(at) { set_before(marks, Int(layout.word(at))) } else { Int(layout.word(at)) }
+  if layout.is_link(at) { corrected_link(marks, layout.word(at)) } else { Int(layout.word(at)) }
+}
+
+pub spec fn corrected_link(marks: [u64], link: u64) -> Int {
+  if Int(link) < weak_offset() { return set_before(marks, Int(link)) }
+  if is_lost(marks, link) {
+    0
+  } else {
+    weak_offset() + set_before(marks, Int(link) - weak_offset())
+  }
+}
+
+// Whether a link is weak, and its object's header isn't live.
+pub spec fn is_lost(marks: [u64], link: u64) -> Bool {
+  Int(link) >= weak_offset() and not is_set(marks, Int(link) - weak_offset() - 1)
 }
 
 // A destination's share of the packed heap: the `size` words from the position `start`.
@@ -316,6 +334,9 @@ fn Filler.correct(edit self, first_dead: Size) {
   edit first_headers = @region.first_headers[..]
   var at = @corrected, extent = @latest
   (start, size, distance) = (u64(@stretch.start), u64(@stretch.size), u64(@stretch.distance))
+
+  // The object at `start` has its header before the stretch, and so may be dead.
+  weak_start = weak_bit + start + 1
   loop {
     invariant at <= words.size and words.size == @filled and moved.is_inside(extent, at)
     invariant is_corrected(words, moved, marks, at, @far_links)
@@ -331,7 +352,11 @@ fn Filler.correct(edit self, first_dead: Size) {
       if link <= u64(first_dead) { continue }
 
       // A link below `start` wraps around, and so fails the test too.
-      if link -% start <= size { words[index] = link - distance } else { @far_links.push(index) }
+      if link -% start <= size or link -% weak_start < size {
+        words[index] = link - distance
+      } else {
+        @far_links.push(index)
+      }
     }
 
     prove is_corrected(words, moved, marks, min(extent.end, words.size), @far_links)
@@ -377,25 +402,31 @@ inline fn look_up_batch(
 ) {
   proved require is_rising(batch), addresses.size == batch.size
   claim words.size == old words.size and every at, word in old words {
-    Int(words[at])
-      == if batch.has(at) { set_before(forwarding.marks, Int(word)) } else { Int(word) }
+    Int(words[at]) == if batch.has(at) { corrected_link(forwarding.marks, word) } else { Int(word) }
   }
 
   for index, at in batch {
     invariant every i in 0..index {
-      batch[i] < words.size and addresses[i] == Int(words[batch[i]])
+      batch[i] < words.size and addresses[i] == Int(words[batch[i]]) % weak_offset()
     }
 
-    addresses[index] = Size(words[at])
+    addresses[index] = Size(target_of(words[at]))
   }
 
   forwarding.forward_all(edit addresses)
   for index, at in batch {
     invariant words.size == old words.size and every i, word in old words {
       Int(words[i])
-        == if batch[..index].has(i) { set_before(forwarding.marks, Int(word)) } else { Int(word) }
+        == if batch[..index].has(i) { corrected_link(forwarding.marks, word) } else { Int(word) }
     }
 
-    words[at] = u64(addresses[index])
+    link = words[at]
+    if not is_weak(link) {
+      words[at] = u64(addresses[index])
+    } else if forwarding.keeps(target_of(link)) {
+      words[at] = weak_bit + u64(addresses[index])
+    } else {
+      words[at] = 0
+    }
   }
 }

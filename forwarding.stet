@@ -87,6 +87,17 @@ pub inline fn Forwarding.new_position(self, at: Size) -> Size {
   source.live_before + source.live.count_before(@offset_of(at))
 }
 
+// Whether the object at `address` survives. It goes by the header, since the word at an address
+// belongs to the next object if this one is empty.
+pub inline fn Forwarding.keeps(self, address: Size) -> Bool {
+  require address >= 1
+  claim result == is_set(@marks, address - 1)
+
+  header = address - 1
+  proof splits(header, @region_words)
+  @source_of(header).live.has(@offset_of(header))
+}
+
 // Replaces each address by its new one. It takes three passes, so that the cache misses overlap.
 pub simd fn Forwarding.forward_all(self, edit addresses: [Size]) {
   claim addresses.size == old addresses.size

@@ -2,7 +2,7 @@
 //
 // Objects lie end to end, and pay no attention to the regions' edges. Each is a header, then its
 // links, then its data. A header has the number of links in its low half, and the number of data
-// words in its high half.
+// words in its high half. A link is strong or weak, and only a strong one keeps its object alive.
 
 part proofs/heap
 
@@ -10,7 +10,7 @@ import ./bitmap
 import ./layout { Layout, same_headers, steps_over }
 import ./region {
   Extent, Region, are_cards_of, data_in, fit_together, layout_of, links_in, misses_no_header,
-  note_header,
+  note_header, target_of, weak_bit,
 }
 
 // An object's address is the position of the word after its header. So no object has the address
@@ -59,7 +59,7 @@ internal spec fn ObjectHeap.is_sound(self) -> Bool {
 
 spec fn ObjectHeap.has_sound_links(self, end: Int) -> Bool {
   every at in 0..end {
-    not @layout().is_link(at) or @layout().word(at) == 0 or @is_object(Int(@layout().word(at)))
+    not @layout().is_link(at) or @layout().word(at) == 0 or @is_object(@layout().target(at))
   }
 }
 
@@ -161,9 +161,7 @@ pub fn ObjectHeap.from_words(
     for at in header_at + 1..extent.links_end {
       invariant heap.has_sound_links(min(at, heap.size))
 
-      if words[at] != 0 and not (Int.of(words[at]) is some(target) and heap.has_object(target)) {
-        fail BadImage.bad_link(at)
-      }
+      if words[at] != 0 and not heap.has_object(target_of(words[at])) { fail BadImage.bad_link(at) }
     }
 
     header_at = extent.end
@@ -233,7 +231,7 @@ pub fn ObjectHeap.has_object(self, address: Int) -> Bool {
       or @regions[@region_of(address - 1)].has_header(@offset_of(address - 1)))
 }
 
-// Replaces the roots. They and whatever they lead to are what a compaction keeps.
+// Replaces the roots. They and whatever strong links lead to from them are what a compaction keeps.
 pub fn ObjectHeap.set_roots(edit self, take roots: List<Address>) {
   claim @roots == old roots and @size == old @size and @regions == old @regions
 
@@ -264,13 +262,26 @@ pub fn ObjectHeap.data_count(self, object: Address) -> u32 {
 pub fn ObjectHeap.link(self, object: Address, index: Size) -> Address? {
   require @has_object(object), index < @link_count(object)
   claim if @is_laid_out() {
-    (result else 0) == Int(@layout().word(object + index)) and result != 0
+    (result else 0) == @layout().target(object + index) and result != 0
   }
 
-  target = @load(object + index)
+  target = target_of(@load(object + index))
   if target == 0 { none } else { Address(target) }
 }
 
+// allow(slow-guard): has_object searches one card at most.
+pub fn ObjectHeap.is_weak_link(self, object: Address, index: Size) -> Bool {
+  require @has_object(object), index < @link_count(object)
+  claim if @is_laid_out() { result == @layout().is_weak(object + index) }
+
+  // An empty link is never weak.
+  claim if @is_sound() and result { @is_object(@layout().target(object + index)) }
+
+  proof if @is_sound() { reads_object(self, object) }
+  region.is_weak(@load(object + index))
+}
+
+// Makes the link strong, whatever it was.
 // allow(slow-guard): has_object searches one card at most.
 pub fn ObjectHeap.set_link(edit self, object: Address, index: Size, target: Address?) {
   require @has_object(object), index < @link_count(object)
@@ -284,6 +295,26 @@ pub fn ObjectHeap.set_link(edit self, object: Address, index: Size, target: Addr
   proof if (old self).is_sound() {
     reads_object(old self, object)
     stores_inside(old self, self, object + index, u64(target else 0))
+  }
+}
+
+// Sets a link that doesn't keep `target` alive. The compaction that removes it empties the link.
+// allow(slow-guard): has_object searches one card at most.
+pub fn ObjectHeap.set_weak_link(edit self, object: Address, index: Size, target: Address?) {
+  require @has_object(object), index < @link_count(object)
+  require if target is some(address) { @has_object(address) }
+  claim if (old self).is_sound() {
+    @has_only_changed(old self, object + index, @layout().word(object + index))
+      and @layout().target(object + index) == (target else 0)
+      and @layout().is_weak(object + index) == (target is not none)
+  }
+
+  link = if target is some(address) { weak_bit + u64(address) } else { 0 }
+  @may_have_garbage = true
+  @store(object + index, link)
+  proof if (old self).is_sound() {
+    reads_object(old self, object)
+    stores_inside(old self, self, object + index, link)
   }
 }
 

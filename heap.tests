@@ -31,6 +31,29 @@ test "a link can be emptied again" {
   expect heap.link(object, 0) is none
 }
 
+const weak: u64 = 1 << 63
+
+test "a weak link is read like any other, until it's set the usual way or emptied" {
+  var heap = ObjectHeap.new()
+  object = heap.allocate(1, 0)
+  expect not heap.is_weak_link(object, 0)
+
+  heap.set_weak_link(object, 0, object)
+  expect heap.link(object, 0) == object and heap.is_weak_link(object, 0)
+  expect heap.words() == [1, weak + 1]
+
+  heap.set_link(object, 0, object)
+  expect heap.words() == [1, 1] and not heap.is_weak_link(object, 0)
+
+  heap.set_weak_link(object, 0, none)
+  expect heap.words() == [1, 0] and not heap.is_weak_link(object, 0)
+}
+
+test "a weak link is loaded only if it leads to an object" {
+  expect ObjectHeap.from_words([1, weak + 1], [1]).is_weak_link(1, 0)
+  expect ObjectHeap.from_words([1, weak + each(0, 2)], [1]) fails :bad_link(1)
+}
+
 test "a heap is loaded from its words" {
   heap = ObjectHeap.from_words([0x1_0000_0002, 0, 5, 77, 0], [5, 1])
   expect heap.link(1, 1) == 5 and heap.data(1, 0) == 77

@@ -28,6 +28,20 @@ pub spec fn Layout.is_link(self, at: Int) -> Bool { @rest_at(at).links_end > 0 }
 
 pub spec fn Layout.is_data(self, at: Int) -> Bool { not @is_header(at) and not @is_link(at) }
 
+// A weak link is its target's address plus this. Any other is just the address, or 0 if it's empty.
+pub spec fn weak_offset() -> Int { 1 << 63 }
+
+pub spec fn Layout.is_weak(self, at: Int) -> Bool { Int(@word(at)) >= weak_offset() }
+
+pub spec fn Layout.target(self, at: Int) -> Int {
+  Int(@word(at)) - if @is_weak(at) { weak_offset() } else { 0 }
+}
+
+// What a link keeps alive, which is nothing if it's weak.
+pub spec fn kept_by(link: u64) -> Int {
+  if Int(link) >= weak_offset() { 0 } else { Int(link) }
+}
+
 // Whether `marks` has either all of each object's words or none.
 pub spec fn Layout.is_marked_whole(self, marks: [u64]) -> Bool {
   every at in 1..64 * marks.size { @is_header(at) or is_set(marks, at) == is_set(marks, at - 1) }

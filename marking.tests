@@ -11,7 +11,7 @@ fn marked_words(heap: ObjectHeap, threads: Int, pacing: Pacing = Pacing {}) -> L
 }
 
 test "just the reachable objects are marked, with any number of threads" (seed: u64) {
-  scene = model.random_scenes(seed)[each(0..3)]
+  scene = model.random_scenes(seed)[each(0..model.scene_kinds)]
   lists = each(scouting.Pacing {}, scouting.Pacing { stripe_words: 40, min_nodes: 2, min_gap: 6 })
   heap = ObjectHeap.from_words(scene.words(), scene.root_addresses(), each(64, 512))
   expected = scene.live_words()
@@ -32,7 +32,7 @@ test "the marks are the same however the threads' steps interleave" (
   order: u64,
   others: Few,
 ) {
-  scene = model.random_scenes(seed)[each(0..3)]
+  scene = model.random_scenes(seed)[each(0..model.scene_kinds)]
   heap = ObjectHeap.from_words(scene.words(), scene.root_addresses(), 64)
   pacing = Pacing { min_for_threads: 1, min_effort: 0, job_letters: 0 }
   var marking = Marking(heap.size / 64 + 1, max_zones: 6), rng = random.new(order)

@@ -1,10 +1,11 @@
-// A plain model of a heap, written from SPEC.md and the layout of an object. It calls none of the
-// package's code.
+// A plain model of a heap, written from SPEC.md, NOTES.md and the layout of an object. It calls
+// none of the package's code.
 
 import random
 
-// A link or a root is an index into a Scene's objects.
-pub data Object { links: List<Size?>, data: List<u64> }
+// A link or a root is an index into a Scene's objects. `weak` has the indexes of the links that are
+// weak, unless they're empty.
+pub data Object { links: List<Size?>, data: List<u64>, weak: Set<Int> = Set() }
 pub data Scene { objects: List<Object>, roots: List<Size> }
 
 pub fn Scene.addresses(self) -> List<Size> {
@@ -22,8 +23,9 @@ pub fn Scene.words(self) -> List<u64> {
   var words = List<u64>()
   for object in @objects {
     words.push(u64(object.data.size * (1 << 32) + object.links.size))
-    for link in object.links {
-      words.push(if link is some(to) { u64(addresses[to]) } else { 0 })
+    for index, link in object.links {
+      added = if object.weak.has(index) { u64(1) << 63 } else { 0 }
+      words.push(if link is some(to) { u64(addresses[to]) + added } else { 0 })
     }
 
     words.extend(object.data)
@@ -42,8 +44,8 @@ pub fn Scene.reachable(self) -> List<Bool> {
   while stack.pop() is some(index) {
     if seen[index] { continue }
     seen[index] = true
-    for link in @objects[index].links {
-      if link is some(to) { stack.push(to) }
+    for place, link in @objects[index].links {
+      if link is some(to) and not @objects[index].weak.has(place) { stack.push(to) }
     }
   }
 
@@ -157,8 +159,32 @@ pub fn random_forest(seed: u64) -> Scene {
   Scene { objects, roots: live.first_items(1).list() }
 }
 
+// Makes anywhere from a few of the links weak to all of them. Some empty links become weak links to
+// a neighbor, which may well be dead and lie at the edge of a live run.
+pub fn Scene.weakened(take self, seed: u64) -> Scene {
+  var rng = random.new(~seed)
+  chance = [0.02, 0.1, 0.5, 1.0][rng.below(4)]
+  count = @objects.size
+  for index in 0..count {
+    edit object = @objects[index]
+    for place in 0..object.links.size {
+      if not rng.chance(chance) { continue }
+      object.weak.add(place)
+      if object.links[place] is none and rng.chance(0.5) {
+        object.links[place] = Size((index + rng.below(7) - 3).floor_mod(count))
+      }
+    }
+  }
+
+  self
+}
+
+pub const scene_kinds = 6
+
+// Makes a scene of each kind. The later ones have weak links.
 pub fn random_scenes(seed: u64) -> List<Scene> {
-  [random_scene(seed), random_lists(seed), random_groups(seed)]
+  strong: List<Scene> = [random_scene(seed), random_lists(seed), random_groups(seed)]
+  strong + strong.map(scene => scene.weakened(seed))
 }
 
 fn random_length(edit rng: random.Rng) -> Int {
@@ -209,7 +235,10 @@ pub fn Scene.survivors(self) -> Scene {
   }
 
   for edit object in objects {
-    object.links = object.links.map(link => link.map(to => new_indexes[to]))
+    object.links = object.links.map(link => {
+      to = try link
+      if reachable[to] { new_indexes[to] } else { none }
+    })
   }
 
   Scene { objects, roots: @roots.map(root => new_indexes[root]) }

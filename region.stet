@@ -35,6 +35,14 @@ pub inline fn links_in(header: u64) -> u32 { u32.wrap(header) }
 
 pub inline fn data_in(header: u64) -> u32 { u32(header >> 32) }
 
+// A weak link is its target's address plus this.
+pub const weak_bit: u64 = 1 << 63
+
+pub inline fn is_weak(link: u64) -> Bool { link >= weak_bit }
+
+// The address in a link of either kind.
+pub inline fn target_of(link: u64) -> Int { Int(link % weak_bit) }
+
 pub data Region {
   words: List<u64>,
   // Where in each card its first header is. The others are found by stepping from that one.

@@ -7,7 +7,7 @@
 
 import ./crew
 import ./heap { Address, ObjectHeap }
-import ./region { Extent, links_in }
+import ./region { Extent, is_weak, links_in }
 
 // A list may run through any of a node's first few links.
 const links_to_try = 4
@@ -174,10 +174,12 @@ inline fn Scout.step(edit self, heap: ObjectHeap, course: Course, pacing: Pacing
   }
 }
 
-// Returns the next node, or 0 if the list ends or turns back.
+// Returns the next node, or 0 if the list ends or turns back. A weak link ends it.
 inline fn Course.after(self, heap: ObjectHeap, node: Address) -> Address {
   if @link >= links_in(heap.load(node - 1)) { return 0 }
-  next = Address(heap.load(node + @link))
+  link = heap.load(node + @link)
+  if is_weak(link) { return 0 }
+  next = Address(link)
   if @is_before(node, next) { next } else { 0 }
 }
 

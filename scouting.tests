@@ -8,6 +8,7 @@ fn scouted(heap: ObjectHeap, head: Address, threads: Int, pacing: Pacing) -> Lis
 
 test "a scout's wrong guess is never believed" (seed: u64, stripe: u8, min_gap: u8) {
   var scene = model.random_lists(seed)
+  if each(false, true) { scene = scene.weakened(seed) }
   heap = ObjectHeap.from_words(scene.words(), [], 64)
   addresses = scene.addresses()
   pacing = Pacing { stripe_words: 1 + Int(stripe), min_nodes: 1, min_gap: min_gap % 16 }

@@ -14,7 +14,8 @@ test "the heap is the same however the threads' steps interleave" (
   others: Few,
   spares: Few,
 ) {
-  scene = model.random_scene(seed)
+  var scene = model.random_scene(seed)
+  if each(false, true) { scene = scene.weakened(seed) }
   objects = ObjectHeap.from_words(scene.words(), scene.root_addresses(), 64)
   forwarding = Forwarding(marking.mark(objects, 1), 64)
   moves = Plan.of(forwarding, objects.regions.size)

@@ -1,4 +1,4 @@
-// Marks what can be reached without leaving one region.
+// Marks what can be reached by strong links without leaving one region.
 //
 // A *letter* tells a region that one of its objects is reachable, and is that object's address. An
 // overhang counts as an object of its own, whose address is one past the region's start.
@@ -8,9 +8,9 @@ part proofs/tracing
 import ./bitmap { block_words, is_set }
 import ./effort
 import ./heap { Address, ObjectHeap }
-import ./layout { Layout }
+import ./layout { Layout, kept_by }
 import ./live_words { LiveWords }
-import ./region { Extent, data_in, links_in }
+import ./region { Extent, data_in, is_weak, links_in }
 import ./walk { Progress, Walk, leads_along_link }
 
 // A region that's come back to more often than this keeps its whole bitmap, which saves unpacking
@@ -81,6 +81,7 @@ type View { words: [u64], first_address: Address, walk: ProofOnly<Walk> }
     and @first_address > 0
 
 // A link to an earlier region wraps around, so it's past the end just as one to a later region is.
+// So is any weak link.
 inline fn View.offset_of(self, link: u64) -> u64 { link -% u64(@first_address) }
 
 // Fetches the header and the first few links of an object, if it's in this region.
@@ -300,7 +301,7 @@ inline fn Tracer.follow_parents(edit self, view: View, edit bits: [u64]) {
       walk.is_followed(@progress(bits), walk.link_at(at))
     } by {
       prove not is_on_track or every at in parent.start..parent.end {
-        Int(links[start + at - parent.start]) == walk.link_at(at)
+        kept_by(links[start + at - parent.start]) == walk.link_at(at)
       }
     }
 
@@ -321,11 +322,11 @@ inline fn Tracer.follow(
   spec is_on_track = (old self).is_on_track(walk, old bits)
     and walk.is_followed((old self).progress(old bits), Int(parent))
     and end <= old @links.size
-    and every index in start..end { may_follow(walk, Int((old @links)[index])) }
+    and every index in start..end { may_follow(walk, kept_by((old @links)[index])) }
   claim @goes_on_from(old self, bits, old bits) and @links == old @links
   claim if is_on_track {
     @is_on_track(walk, bits)
-      and every index in start..end { walk.is_followed(@progress(bits), Int(@links[index])) }
+      and every index in start..end { walk.is_followed(@progress(bits), kept_by(@links[index])) }
   }
 
   var next = start
@@ -333,7 +334,7 @@ inline fn Tracer.follow(
     invariant @goes_on_from(old self, bits, old bits) and @links == old @links and start <= next
     invariant if is_on_track {
       @is_on_track(walk, bits) and every index in start..min(next, end) {
-        walk.is_followed(@progress(bits), Int(@links[index]))
+        walk.is_followed(@progress(bits), kept_by(@links[index]))
       }
     }
 
@@ -341,6 +342,7 @@ inline fn Tracer.follow(
     next += 1
     if link <= u64(@settled) { continue }
     if view.offset_of(link) >= u64(view.words.size) {
+      if is_weak(link) { continue }
       spec before = self
       @send(Address(link))
       proof if is_on_track { sends_more(walk, before, self, bits) }
@@ -377,8 +379,10 @@ simd fn Tracer.pass_leaves(
 ) -> (Size, Size) {
   spec walk = view.walk
   spec first = walk.offset_of(Int(links[0]))
-  spec is_sound = walk.layout.is_header(first)
-    and every link in links[..most] { link == 0 or walk.leads_to(walk.offset_of(Int(link))) }
+  spec is_sound = walk.layout.is_header(first) and every link in links[..most] {
+    kept_by(link) == 0 or walk.leads_to(walk.offset_of(Int(link)))
+  }
+
   require 1 <= most <= links.size
   proved require walk.has(Int(links[0]))
   claim result.0 <= most
@@ -402,7 +406,10 @@ simd fn Tracer.pass_leaves(
       invariant every earlier in at + 1..index { @is_known(walk.link_at(earlier), parent) }
 
       link = words[index]
-      if link > u64(@settled) and link != parent and not @recent.has(Address(link)) {
+      if link > u64(@settled)
+          and link != parent
+          and not is_weak(link)
+          and not @recent.has(Address(link)) {
         return (count, passed)
       }
     }

@@ -3,7 +3,7 @@
 
 import ./bitmap { is_set }
 import ./heap { Address }
-import ./layout { Layout }
+import ./layout { Layout, kept_by }
 
 // The region's marks, and all the letters that the tracer has sent.
 pub spec data Progress { bits: List<u64>, sent: List<Address> }
@@ -29,7 +29,8 @@ pub spec fn Walk.offset_of(self, address: Int) -> Int { address - @first_address
 
 pub spec fn Walk.has(self, address: Int) -> Bool { 0 <= @offset_of(address) < @size() }
 
-pub spec fn Walk.link_at(self, offset: Int) -> Int { Int(@layout.word(offset)) }
+// To a walk, a weak link is the same as an empty one.
+pub spec fn Walk.link_at(self, offset: Int) -> Int { kept_by(@layout.word(offset)) }
 
 // What the claims suppose: each letter is for one of the region's objects or its overhang, and each
 // link that stays in the region leads to one of its objects.

@@ -48,8 +48,7 @@ proof fn corrects_batch(
     is_corrected(before, moved, marks, end, waiting),
     after.size == before.size
   require every at, word in before {
-    Int(after[at])
-      == if waiting[..count].has(at) { set_before(marks, Int(word)) } else { Int(word) }
+    Int(after[at]) == if waiting[..count].has(at) { corrected_link(marks, word) } else { Int(word) }
   }
 
   claim is_corrected(after, moved, marks, end, waiting[count..])

@@ -185,14 +185,14 @@ proof fn finds_links(walk: Walk, now: Progress, parents: [Parent], index: Int, s
   spec end = start + parent.end - parent.start
   claim end == parents[..index + 1].flat_map(one => one.links(walk)).size and end <= links.size
   claim every at in parent.start..parent.end {
-    Int(links[start + at - parent.start]) == walk.link_at(at)
+    kept_by(links[start + at - parent.start]) == walk.link_at(at)
   }
 
-  claim every at in start..end { may_follow(walk, Int(links[at])) }
+  claim every at in start..end { may_follow(walk, kept_by(links[at])) }
 
   flat_map_join(parents[..index + 1], parents[index + 1..], one => one.links(walk))
-  prove every at in start..end { may_follow(walk, Int(links[at])) } by {
+  prove every at in start..end { may_follow(walk, kept_by(links[at])) } by {
     offset = parent.start + at - start
-    if links[at] != 0 { leads_along_link(walk, offset) }
+    if kept_by(links[at]) != 0 { leads_along_link(walk, offset) }
   }
 }
