@@ -34,9 +34,17 @@ pub data Compacted {
   spares_used: Size,
 }
 
-// Removes the objects that the roots don't lead to, and slides the rest to the start of the heap,
-// on at most `threads` threads. The links and the roots are corrected. Any other address that the
-// caller has kept is out of date.
+// What one compaction took away. It's the same with any threads or spares. It isn't a part of
+// `Compacted`, since a caller that takes one of those apart has to name every field.
+pub data Report {
+  // The number of weak links in survivors whose objects were removed.
+  emptied_links: Size = 0,
+}
+
+// Removes the objects that strong links don't lead to from the roots, and slides the rest to the
+// start of the heap, on at most `threads` threads. The links and the roots are corrected, and a
+// weak link to a removed object is emptied. Any other address that the caller has kept is out of
+// date.
 //
 // A thread that would have to wait may use one of `spares` extra buffers, each the size of a
 // region. By default there are two for each thread, since a filled one is held until the chain
@@ -44,13 +52,30 @@ pub data Compacted {
 // most.
 pub fn compact(take old_heap: ObjectHeap, threads: Threads, spares: Size? = none) -> Compacted
     uses parallel.AgendaSlots {
+  claim before compact_and_report(given, allowed_threads, allowed_spares) {
+    identical(given, old old_heap) and allowed_threads == threads and allowed_spares == spares
+  }
+
+  claim any compact_and_report() returned both { identical(result, both.0) }
+  claim never uses parallel.AgendaSlots except [compact_and_report]
+
+  (packed, _) = compact_and_report(old_heap, threads, spares)
+  packed
+}
+
+// Does what `compact` does, and also says what was lost.
+pub fn compact_and_report(
+  take old_heap: ObjectHeap,
+  threads: Threads,
+  spares: Size? = none,
+) -> (Compacted, Report) uses parallel.AgendaSlots {
   spec given = old old_heap
 
   // A heap is only passed over if it can't have garbage, as ObjectHeap's claims say.
   claim if given.may_have_garbage {
     marking.mark returned _ and sliding.slide returned _
   } else {
-    identical(result.heap, given)
+    identical(result.0.heap, given) and result.1 == Report {}
   }
 
   // Marking's and sliding's jobs are offered all the threads that the caller allows. Neither they
@@ -73,15 +98,15 @@ pub fn compact(take old_heap: ObjectHeap, threads: Threads, spares: Size? = none
 
   // Each root is corrected once, and keeps its place among the roots.
   claim every Forwarding.new(_, _) returned made {
-    result.heap.size == made.live_words
-      and result.heap.roots.size == given.roots.size
+    result.0.heap.size == made.live_words
+      and result.0.heap.roots.size == given.roots.size
       and every index, root in given.roots {
-        result.heap.roots[index] == set_before(made.marks, root)
+        result.0.heap.roots[index] == set_before(made.marks, root)
       }
   }
 
   if not old_heap.may_have_garbage {
-    return Compacted { heap: old_heap, longest_chain: [], spares_used: 0 }
+    return (Compacted { heap: old_heap, longest_chain: [], spares_used: 0 }, Report {})
   }
 
   region_words = old_heap.region_words
@@ -91,12 +116,12 @@ pub fn compact(take old_heap: ObjectHeap, threads: Threads, spares: Size? = none
   moves = Plan.of(forwarding, old_heap.regions.size)
   longest_chain = moves.longest_chain()
   useful_spares = max(few_spares, moves.sources.size / regions_per_spare)
-  (regions, spares_used) = sliding.slide(
+  (regions, spares_used, emptied_links) = sliding.slide(
     old_heap.into_regions(),
     Schedule(moves, min(spares else (2 * threads), useful_spares)),
     forwarding,
     threads,
   )
   packed = ObjectHeap.from_parts(region_words, forwarding.live_words, roots, regions)
-  Compacted { heap: packed, longest_chain, spares_used }
+  (Compacted { heap: packed, longest_chain, spares_used }, Report { emptied_links })
 }

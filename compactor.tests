@@ -18,6 +18,16 @@ test "the packed heap is the survivors, in order" (seed: u64, threads: Threads, 
   }
 }
 
+test "the report counts the weak links that were emptied in survivors" (
+  seed: u64,
+  threads: Threads,
+  spares: Size?,
+) {
+  scene = model.random_scenes(seed)[each(0..model.scene_kinds)]
+  (_, report) = compact_and_report(load(scene), threads, spares)
+  expect report.emptied_links == scene.lost_links()
+}
+
 // Small scenes never grow a stretch, fill a list of far links, or reuse a slot of recent letters.
 test "a large heap with long runs and far links packs to its survivors" {
   set_time_limit(120s)
@@ -27,6 +37,16 @@ test "a large heap with long runs and far links packs to its survivors" {
   packed = compact(load(scene, region_words), 4).heap
   expect packed.words() == expected.words() and packed.roots == expected.root_addresses()
   expect packed.regions == load(expected, region_words).regions
+}
+
+test "a large heap with weak links to anywhere packs to its survivors" {
+  set_time_limit(120s)
+  seed = u64(each(0..2))
+  scene = model.random_forest(seed).with_weak_links_added(seed)
+  expected = scene.survivors()
+  (packed, report) = compact_and_report(load(scene, each(1024, 16_384)), 4)
+  expect packed.heap.words() == expected.words() and packed.heap.roots == expected.root_addresses()
+  expect report.emptied_links == scene.lost_links() and report.emptied_links > 1000
 }
 
 test "a packed heap has just its survivors' addresses" (seed: u64) {
@@ -164,4 +184,42 @@ test "weak links to both ends of a live run are kept, and those just beyond it a
   expect links == [prefix, none, first - 1, last - 1, none]
   expect List.filled_by(5, index => packed.is_weak_link(cache - 1, index))
     == [true, false, true, true, false]
+}
+
+const weak: u64 = 1 << 63
+
+// The header of an object that has one data word.
+const one_word: u64 = 1 << 32
+
+test "a weak link to its own object is kept, and data that looks like one is left alone" {
+  words = each<List<u64>>([1, weak + 1], [one_word, weak + 2])
+  (packed, report) = compact_and_report(ObjectHeap.from_words(words, [1]), 4)
+  expect packed.heap.words() == words and report.emptied_links == 0
+}
+
+test "a split array keeps its weak links to survivors, and loses the others" {
+  var objects = ObjectHeap.new(64)
+  targets = List.filled_by(200, _ => objects.allocate(0, 1))
+  array = objects.allocate(200, 0)
+  for index, target in targets { objects.set_weak_link(array, index, target) }
+  objects.set_roots([array] + List.filled_by(100, half => targets[2 * half + 1]))
+
+  (packed, report) = compact_and_report(objects, each(1, 4, 64), each(0, 8))
+  expect packed.heap.size == 401 and packed.heap.roots[0] == 201 and report.emptied_links == 100
+  for index in 0..200 {
+    is_odd = index % 2 == 1
+    expect packed.heap.link(201, index) == if is_odd { Address(index) } else { none }
+    expect packed.heap.is_weak_link(201, index) == is_odd
+  }
+}
+
+test "a caller can still take the result apart, and match every kind of damage" {
+  Compacted { heap: packed, longest_chain, spares_used } = compact(ObjectHeap.new(), 1)
+  expect packed.size == 0 and longest_chain.is_empty() and spares_used == 0
+
+  _ = ObjectHeap.from_words([1], []) catch damage {
+    match damage {
+      :cut_off(at) | :bad_link(at) | :bad_root(at) => expect at == 1
+    }
+  }
 }

@@ -56,7 +56,7 @@ pub spec fn Job.is_ready_for(self, marks: [u64], region_words: Int) -> Bool {
     }
 }
 
-pub data Filled { destination: Size, contents: Region }
+pub data Filled { destination: Size, contents: Region, emptied_links: Size }
 
 // The first `filled` words have been moved in, and the first `corrected` of those have been stepped
 // through. `latest` is the last object that begins among those.
@@ -69,6 +69,7 @@ type Filler {
   corrected: Size = 0,
   // The offsets of the links among those that are still to be looked up.
   far_links: List<Size> = [],
+  emptied_links: Size = 0,
   // The words that have been moved in, as they were before any was corrected.
   moved: ProofOnly<Layout>,
   marks: ProofOnly<List<u64>>,
@@ -168,9 +169,9 @@ pub fn fill(take job: Job, forwarding: Forwarding) -> Filled {
 
   spec moved = filler.moved
   proof if is_ready { takes_no_more(given, forwarding, moved.words) }
-  contents = filler.finish(forwarding)
+  (contents, emptied_links) = filler.finish(forwarding)
   proof if is_ready { is_all_in(share, moved, contents) }
-  Filled { destination: job.destination, contents }
+  Filled { destination: job.destination, contents, emptied_links }
 }
 
 // Returns what's left, at the destination's first word, of an object that began before it.
@@ -204,21 +205,22 @@ fn Filler.new(
   }
 }
 
-fn Filler.finish(take self, forwarding: Forwarding) -> Region {
+// Returns the region, and how many weak links were emptied in it.
+fn Filler.finish(take self, forwarding: Forwarding) -> (Region, Size) {
   proved require @marks == forwarding.marks
   spec moved = old @moved
-  claim result.words.size == old @region.words.size and result.overhang == moved.overhang
-  claim every at, word in result.words {
+  claim result.0.words.size == old @region.words.size and result.0.overhang == moved.overhang
+  claim every at, word in result.0.words {
     Int(word) == if at < moved.words.size { corrected_word(moved, forwarding.marks, at) } else { 0 }
   }
 
-  claim are_cards_of(moved, result.first_headers)
-  claim misses_no_header(moved, result.first_headers, moved.words.size)
+  claim are_cards_of(moved, result.0.first_headers)
+  claim misses_no_header(moved, result.0.first_headers, moved.words.size)
 
   @correct(forwarding.first_dead)
   @look_up(forwarding)
   @region.words[@filled..].fill(0)
-  take @region
+  (take @region, @emptied_links)
 }
 
 inline fn prefetch_after(words: [u64], from: Size, size: Size) {
@@ -385,7 +387,7 @@ fn Filler.look_up(edit self, forwarding: Forwarding) {
 
     batch = @far_links[done..].first_items(lookup_batch)
     spec before = words
-    look_up_batch(edit words, batch, edit addresses[..batch.size], forwarding)
+    @emptied_links += look_up_batch(edit words, batch, edit addresses[..batch.size], forwarding)
     proof corrects_batch(before, words, @moved, @marks, @corrected, @far_links[done..], batch.size)
     done += batch.size
   }
@@ -393,13 +395,13 @@ fn Filler.look_up(edit self, forwarding: Forwarding) {
   @far_links.clear()
 }
 
-// `addresses` is room to work in.
+// Returns how many of the links it emptied. `addresses` is room to work in.
 inline fn look_up_batch(
   edit words: [u64],
   batch: [Size],
   edit addresses: [Size],
   forwarding: Forwarding,
-) {
+) -> Size {
   proved require is_rising(batch), addresses.size == batch.size
   claim words.size == old words.size and every at, word in old words {
     Int(words[at]) == if batch.has(at) { corrected_link(forwarding.marks, word) } else { Int(word) }
@@ -414,6 +416,7 @@ inline fn look_up_batch(
   }
 
   forwarding.forward_all(edit addresses)
+  var emptied: Size = 0
   for index, at in batch {
     invariant words.size == old words.size and every i, word in old words {
       Int(words[i])
@@ -427,6 +430,9 @@ inline fn look_up_batch(
       words[at] = weak_bit + u64(addresses[index])
     } else {
       words[at] = 0
+      emptied += 1
     }
   }
+
+  emptied
 }

@@ -179,6 +179,21 @@ pub fn Scene.weakened(take self, seed: u64) -> Scene {
   self
 }
 
+// Gives each object a weak link to a neighbor, and one to anywhere. The survivors stay the same.
+pub fn Scene.with_weak_links_added(take self, seed: u64) -> Scene {
+  var rng = random.new(~seed)
+  count = @objects.size
+  for index in 0..count {
+    edit object = @objects[index]
+    for to in [(index + rng.below(7) - 3).floor_mod(count), rng.below(count)] {
+      object.weak.add(object.links.size)
+      object.links.push(Size(to))
+    }
+  }
+
+  self
+}
+
 pub const scene_kinds = 6
 
 // Makes a scene of each kind. The later ones have weak links.
@@ -242,4 +257,17 @@ pub fn Scene.survivors(self) -> Scene {
   }
 
   Scene { objects, roots: @roots.map(root => new_indexes[root]) }
+}
+
+// How many of the survivors' links lead to an object that doesn't survive.
+pub fn Scene.lost_links(self) -> Int {
+  reachable = @reachable()
+  var lost = 0
+  for index, object in @objects {
+    if reachable[index] {
+      lost += object.links.count(link => link is some(to) and not reachable[to])
+    }
+  }
+
+  lost
 }

@@ -16,7 +16,7 @@ import ./region { Region, is_marked_heap }
 import ./schedule { Schedule, Turn, is_safe }
 
 // Its claims hold between any two calls of `next` and `finish`, so in any order of the threads.
-type Slide { schedule: Schedule, buffers: Buffers, packed: List<Region?> }
+type Slide { schedule: Schedule, buffers: Buffers, packed: List<Region?>, emptied_links: Size = 0 }
   claim @buffers.old_regions.size == @schedule.is_full.size
   // No region is overwritten while it's needed: it's still there for each destination that gets any
   // of its words, until that one is full. Only its own job may have taken it, to fill it in place.
@@ -42,13 +42,14 @@ type Buffers {
     if contents is some(kept) { kept.value == @original[region] }
   }
 
-// Returns the packed heap's regions, and how many spare buffers were made.
+// Returns the packed heap's regions, how many spare buffers were made, and how many weak links were
+// emptied.
 pub fn slide(
   take regions: List<Region>,
   take schedule: Schedule,
   forwarding: Forwarding,
   threads: Int,
-) -> (List<Region>, Size) {
+) -> (List<Region>, Size, Size) {
   require threads >= 1, regions.size == schedule.plan.readers.size
   proved require schedule.is_new(), schedule.plan.is_for(forwarding.marks)
   proved require schedule.plan.region_words == forwarding.region_words
@@ -66,7 +67,7 @@ pub fn slide(
     packed.push(contents else panic("a region wasn't filled"))
   }
 
-  (packed, finished.buffers.spares_made)
+  (packed, finished.buffers.spares_made, finished.emptied_links)
 }
 
 fn Slide.new(take regions: List<Region>, take schedule: Schedule) -> Slide {
@@ -137,6 +138,7 @@ fn Slide.finish(edit self, take filled: Filled) {
   claim @buffers.original == old @buffers.original and @schedule.plan == old @schedule.plan
   claim @schedule.max_spares == old @schedule.max_spares
   claim @packed == (old @packed).with_item_at(old filled.destination, some(old filled.contents))
+  claim @emptied_links == old @emptied_links + old filled.emptied_links
 
   released = @schedule.finish(filled.destination)
   spec sources = @schedule.plan.sources[filled.destination]
@@ -162,6 +164,7 @@ fn Slide.finish(edit self, take filled: Filled) {
   }
 
   proof keeps_what_is_needed(@schedule, @buffers)
+  @emptied_links += filled.emptied_links
   @packed[filled.destination] = take filled.contents
 }
 

@@ -43,4 +43,5 @@ test "the heap is the same however the threads' steps interleave" (
   expected = ObjectHeap.from_words(scene.survivors().words(), [], 64)
   expect state.packed == expected.regions.map(contents => some(contents))
   expect state.buffers.spares_made <= spares
+  expect state.emptied_links == scene.lost_links()
 }
