@@ -6,6 +6,7 @@ import parallel
 import ./bitmap { set_before }
 import ./crew
 import ./forwarding { Forwarding }
+import ./handles
 import ./heap
 import ./marking
 import ./plan { Plan }
@@ -16,6 +17,7 @@ pub type ObjectHeap = heap.ObjectHeap
 pub type Address = heap.Address
 pub type RegionWords = heap.RegionWords
 pub type BadImage = heap.BadImage
+pub type Handle = handles.Handle
 pub type Wait = plan.Wait
 
 // Stet runs a program on at most 256 cores.
@@ -37,14 +39,16 @@ pub data Compacted {
 // What one compaction took away. It's the same with any threads or spares. It isn't a part of
 // `Compacted`, since a caller that takes one of those apart has to name every field.
 pub data Report {
+  // The handles whose objects were removed, in ascending order. Released ones are left out.
+  dead_handles: List<Handle> = [],
   // The number of weak links in survivors whose objects were removed.
   emptied_links: Size = 0,
 }
 
 // Removes the objects that strong links don't lead to from the roots, and slides the rest to the
-// start of the heap, on at most `threads` threads. The links and the roots are corrected, and a
-// weak link to a removed object is emptied. Any other address that the caller has kept is out of
-// date.
+// start of the heap, on at most `threads` threads. The links, roots and handles are corrected. A
+// weak link to a removed object is emptied, and a handle on one dies. Any other address that the
+// caller has kept is out of date.
 //
 // A thread that would have to wait may use one of `spares` extra buffers, each the size of a
 // region. By default there are two for each thread, since a filled one is held until the chain
@@ -105,6 +109,12 @@ pub fn compact_and_report(
       }
   }
 
+  // So is each survivor's handle. The others die, and just those are reported.
+  claim every Forwarding.new(_, _) returned made {
+    result.0.heap.handles.follow(given.handles, made.marks)
+      and given.handles.loses(result.1.dead_handles, made.marks)
+  }
+
   if not old_heap.may_have_garbage {
     return (Compacted { heap: old_heap, longest_chain: [], spares_used: 0 }, Report {})
   }
@@ -112,6 +122,7 @@ pub fn compact_and_report(
   region_words = old_heap.region_words
   forwarding = Forwarding(marking.mark(old_heap, threads), region_words)
   roots = old_heap.roots.map(root => forwarding.new_position(root))
+  (kept_handles, dead_handles) = old_heap.handles.after(forwarding)
 
   moves = Plan.of(forwarding, old_heap.regions.size)
   longest_chain = moves.longest_chain()
@@ -122,6 +133,6 @@ pub fn compact_and_report(
     forwarding,
     threads,
   )
-  packed = ObjectHeap.from_parts(region_words, forwarding.live_words, roots, regions)
-  (Compacted { heap: packed, longest_chain, spares_used }, Report { emptied_links })
+  packed = ObjectHeap.from_parts(region_words, forwarding.live_words, roots, regions, kept_handles)
+  (Compacted { heap: packed, longest_chain, spares_used }, Report { dead_handles, emptied_links })
 }

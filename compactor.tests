@@ -1,4 +1,6 @@
 import random
+import sim
+import tasks
 import ./model
 
 fn load(scene: model.Scene, region_words: RegionWords = 64) -> ObjectHeap {
@@ -221,5 +223,133 @@ test "a caller can still take the result apart, and match every kind of damage" 
     match damage {
       :cut_off(at) | :bad_link(at) | :bad_root(at) => expect at == 1
     }
+  }
+}
+
+// The roots are the last two of three objects, and there are two handles on the first.
+fn three_objects() -> ObjectHeap {
+  var objects = ObjectHeap.new()
+  expect List.filled_by(3, _ => objects.allocate(0, 1)) == [1, 3, 5]
+  objects.set_roots([3, 5])
+  addresses: List<Address> = [1, 3, 5, 1]
+  expect addresses.map(address => objects.new_handle(address)) == [1, 2, 3, 4]
+  objects
+}
+
+// What each handle that has been given leads to.
+fn look_up_all(objects: ObjectHeap) -> List<Address?> {
+  List.filled_by(objects.handles.next - 1, index => objects.address_of(index + 1))
+}
+
+test "a handle follows its object or dies with it, and its number isn't given again" {
+  objects = three_objects()
+  expect look_up_all(objects) == [1, 3, 5, 1]
+
+  (first, report) = compact_and_report(objects, 4)
+  var packed = take first.heap
+  expect packed.size == 4 and report.dead_handles == [1, 4]
+  expect look_up_all(packed) == [none, 1, 3, none]
+
+  expect packed.new_handle(1) == 5 and not packed.may_have_garbage
+  (second, second_report) = compact_and_report(packed, 4)
+  expect second_report == Report {}
+  expect look_up_all(second.heap) == [none, 1, 3, none, 1]
+}
+
+test "a released handle gives nothing, and isn't reported" {
+  var objects = three_objects()
+  for handle in [4, 2, 2] { objects.release_handle(handle) }
+  (packed, report) = compact_and_report(objects, 4)
+  expect report.dead_handles == [1]
+  expect look_up_all(packed.heap) == [none, none, 3, none]
+}
+
+test "a number that was never given is refused, as a wrong address is" {
+  sim.allow_panics(1)
+  handle = each(-1, 0, 1, 6)
+  call = each(0..3)
+  is_refused = tasks.isolated(() => {
+    var packed = compact(three_objects(), 1).heap
+    _ = packed.new_handle(1)
+    match call {
+      0 => _ = packed.address_of(handle)
+      1 => packed.release_handle(handle)
+      else => _ = packed.new_handle(handle)
+    }
+
+    false
+  }) catch tasks.StopReport(_) {
+    true
+  }
+
+  expect is_refused == (handle != 1)
+}
+
+// The root has weak links to 7 and 9 and a strong one to 7. The object at 9 has a strong link to 1.
+fn small_cache() -> ObjectHeap {
+  var objects =
+    ObjectHeap.from_words([one_word, 7, 3, weak + 7, weak + 9, 7, one_word, 8, 1, 1], [3])
+  expect objects.new_handle(7) == 1 and objects.new_handle(9) == 2
+  objects
+}
+
+fn pack_small_cache(take objects: ObjectHeap) -> ObjectHeap {
+  (first, report) = compact_and_report(objects, 4)
+  packed = take first.heap
+  expect packed.words() == [3, weak + 5, 0, 5, one_word, 8] and packed.roots == [1]
+  expect report == Report { dead_handles: [2], emptied_links: 1 }
+  expect packed.address_of(1) == 5
+  expect packed.link(1, 0) == 5 and packed.is_weak_link(1, 0)
+  expect packed.link(1, 1) is none and not packed.is_weak_link(1, 1)
+  packed
+}
+
+test "an object goes once the last strong link to it is made weak" {
+  var packed = pack_small_cache(small_cache())
+  packed.set_weak_link(1, 2, 5)
+  (again, report) = compact_and_report(packed, 4)
+  expect again.heap.words() == [3, 0, 0, 0]
+  expect report == Report { dead_handles: [1], emptied_links: 2 }
+}
+
+type Step = take_handles | release_handles | drop_root | allocate | pack(Threads, Size?)
+type Steps = List<Step> where it.size <= 12
+
+test "handles agree with a plain list of their objects" (seed: u64, steps: Steps) {
+  var scene = model.random_scene(seed).weakened(seed), rng = random.new(seed)
+  var objects = load(scene), followed = List<Size?>()
+  for step in [Step.take_handles] + steps + [Step.pack(4, none)] {
+    match step {
+      :take_handles => for index, address in scene.addresses() {
+        while rng.chance(0.3) {
+          followed.push(index)
+          expect objects.new_handle(address) == followed.size
+        }
+      }
+      :release_handles => for _ in 0..rng.below(2 * followed.size + 1) {
+        index = rng.below(followed.size)
+        followed[index] = none
+        objects.release_handle(index + 1)
+      }
+      :drop_root => {
+        scene.roots.pop()
+        objects.set_roots(scene.root_addresses())
+      }
+      :allocate => {
+        _ = objects.allocate(0, 0)
+        scene.objects.push(model.Object { links: [], data: [] })
+      }
+      :pack(threads, spares) => {
+        (packed, report) = compact_and_report(objects, threads, spares)
+        objects = take packed.heap
+        dead_handles = scene.follow(edit followed)
+        expect report == Report { dead_handles, emptied_links: scene.lost_links() }
+        scene = scene.survivors()
+        expect objects.words() == scene.words()
+      }
+    }
+
+    addresses = scene.addresses()
+    expect look_up_all(objects) == followed.map(object => object.map(index => addresses[index]))
   }
 }

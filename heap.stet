@@ -7,6 +7,7 @@
 part proofs/heap
 
 import ./bitmap
+import ./handles { Handle, Handles }
 import ./layout { Layout, same_headers, steps_over }
 import ./region {
   Extent, Region, are_cards_of, data_in, fit_together, layout_of, links_in, misses_no_header,
@@ -30,6 +31,7 @@ pub unique type ObjectHeap {
   pub readonly roots: List<Address> = [],
   // The words past `size` are all 0.
   internal readonly regions: List<Region> = [],
+  internal readonly handles: Handles = Handles.new(),
   // The object that was allocated last, if it hasn't been moved. Its caller is usually still
   // filling it in, and this saves searching a card for it each time.
   newest: Address = 0,
@@ -40,11 +42,13 @@ pub unique type ObjectHeap {
     if (old self).is_sound() { @is_sound() }
   }
   // `compact` passes over a heap that can't have garbage. So any change but one to an object's data
-  // has to say that it may.
+  // has to say that it may. Handles keep nothing alive, so they don't count.
   claim every pub method {
     @may_have_garbage
       or (not old @may_have_garbage and (@has_the_graph_of(old self) or not (old self).is_sound()))
   }
+  // No other method gives, moves or takes a handle.
+  claim every pub method except [new_handle, release_handle] { identical(@handles, old @handles) }
 
 internal spec fn ObjectHeap.layout(self) -> Layout { layout_of(@regions) }
 
@@ -52,9 +56,14 @@ internal spec fn ObjectHeap.is_object(self, address: Int) -> Bool {
   1 <= address <= @size and @layout().is_header(address - 1)
 }
 
-// Whether whole objects fill the heap, and each link and root leads to one.
+// Whether whole objects fill the heap, and each link, root and handle leads to one.
 internal spec fn ObjectHeap.is_sound(self) -> Bool {
-  @is_laid_out() and @has_sound_links(@size) and every root in @roots { @is_object(root) }
+  @is_laid_out()
+    and @has_sound_links(@size)
+    and (every root in @roots { @is_object(root) })
+    and every handle: Handle, object: Address {
+      not @handles.leads(handle, object) or @is_object(object)
+    }
 }
 
 spec fn ObjectHeap.has_sound_links(self, end: Int) -> Bool {
@@ -97,6 +106,10 @@ spec fn ObjectHeap.has_only_changed(self, before: ObjectHeap, at: Int, word: u64
   }
 }
 
+spec fn ObjectHeap.differs_only_in_handles(self, other: ObjectHeap) -> Bool {
+  identical(self, ObjectHeap { ..other, handles: @handles })
+}
+
 // These hold the object's address, the link's position in the words, and the root's index.
 pub type BadImage = cut_off(Address) | bad_link(Size) | bad_root(Size)
 
@@ -111,7 +124,7 @@ BadImage is Shown {
 }
 
 pub fn ObjectHeap.new(region_words: RegionWords = default_region_words) -> ObjectHeap {
-  claim result.is_sound() and result.size == 0
+  claim result.is_sound() and result.size == 0 and result.handles.is_new()
 
   ObjectHeap { region_words }
 }
@@ -128,6 +141,7 @@ pub fn ObjectHeap.from_words(
   }
 
   claim if succeeds { result.may_have_garbage or result.size == 0 }
+  claim if succeeds { result.handles.is_new() }
 
   var heap = ObjectHeap.new(region_words)
   while heap.size < words.size {
@@ -180,8 +194,9 @@ internal fn ObjectHeap.from_parts(
   size: Size,
   take roots: List<Address>,
   take regions: List<Region>,
+  take handles: Handles,
 ) -> ObjectHeap {
-  ObjectHeap { region_words, size, roots, regions }
+  ObjectHeap { region_words, size, roots, regions, handles }
 }
 
 internal fn ObjectHeap.into_regions(take self) -> List<Region> { take @regions }
@@ -339,6 +354,36 @@ pub fn ObjectHeap.set_data(edit self, object: Address, index: Size, value: u64) 
     reads_object(old self, object)
     stores_inside(old self, self, at, value)
   }
+}
+
+// Returns a number that follows `object` through compactions, without keeping it alive. Each call
+// gives the next of 1, 2, 3 and so on.
+// allow(slow-guard): has_object searches one card at most.
+pub fn ObjectHeap.new_handle(edit self, object: Address) -> Handle {
+  require @has_object(object)
+  claim not (old self).has_given(result) and @has_given(result)
+  claim @handles.is_with(old @handles, result, object) and @differs_only_in_handles(old self)
+
+  @handles.add(object)
+}
+
+// Whether `new_handle` has ever returned this number, even if it's dead or released now.
+pub fn ObjectHeap.has_given(self, handle: Handle) -> Bool { 1 <= handle < @handles.next }
+
+// Returns none once a compaction has removed the handle's object, or the handle has been released.
+pub fn ObjectHeap.address_of(self, handle: Handle) -> Address? {
+  require @has_given(handle)
+  claim every object: Address { @handles.leads(handle, object) == (result == object) }
+
+  @handles.object_of(handle)
+}
+
+// The handle gives nothing from now on, and is never reported. It may be dead or released already.
+pub fn ObjectHeap.release_handle(edit self, handle: Handle) {
+  require @has_given(handle)
+  claim @handles.is_without(old @handles, handle) and @differs_only_in_handles(old self)
+
+  @handles.release(handle)
 }
 
 // Returns a copy of all the words in use.

@@ -271,3 +271,21 @@ pub fn Scene.lost_links(self) -> Int {
 
   lost
 }
+
+// `followed` has the object of each handle, from 1 on. This changes them to their places among the
+// survivors, and returns the handles that die.
+pub fn Scene.follow(self, edit followed: [Size?]) -> List<Int> {
+  reachable = @reachable()
+  var dead = List<Int>()
+  for index in 0..followed.size {
+    object = followed[index] else continue
+    if reachable[object] {
+      followed[index] = reachable[..object].count(is_kept => is_kept)
+    } else {
+      followed[index] = none
+      dead.push(index + 1)
+    }
+  }
+
+  dead
+}

@@ -158,6 +158,7 @@ proof fn adds_object(
     has_noted(after, stored, header)
   require after.region_words == size, after.roots == before.roots, after.newest == header + 1
   require after.size == extent.end, extent.end <= grown.size * size
+  require identical(after.handles, before.handles)
 
   claim after.is_laid_out() and after.is_object(header + 1) and after.layout().word(header) == word
   claim every at in 0..header { after.layout().word(at) == before.layout().word(at) }
