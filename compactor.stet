@@ -18,6 +18,9 @@ pub type Address = heap.Address
 pub type RegionWords = heap.RegionWords
 pub type BadImage = heap.BadImage
 pub type Handle = handles.Handle
+pub type LivingHandle = handles.LivingHandle
+pub type SavedHandles = handles.SavedHandles
+pub type BadHandles = handles.BadHandles
 pub type Wait = plan.Wait
 
 // Stet runs a program on at most 256 cores.

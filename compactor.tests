@@ -312,7 +312,43 @@ test "an object goes once the last strong link to it is made weak" {
   expect report == Report { dead_handles: [1], emptied_links: 2 }
 }
 
-type Step = take_handles | release_handles | drop_root | allocate | pack(Threads, Size?)
+fn saved(living: [(Handle, Address)], next: Handle) -> SavedHandles {
+  SavedHandles { living: living.map(((handle, object)) => LivingHandle { handle, object }), next }
+}
+
+test "handles are saved and loaded with the words, and go on from the same number" {
+  var objects = small_cache()
+  objects.release_handle(objects.new_handle(3))
+  expect objects.saved_handles() == saved([(1, 7), (2, 9)], 4)
+
+  loaded =
+    ObjectHeap.from_words_and_handles(objects.words(), objects.roots, objects.saved_handles())
+  var packed = pack_small_cache(loaded)
+  expect packed.address_of(3) is none and packed.new_handle(1) == 4
+
+  var without = ObjectHeap.from_words(objects.words(), objects.roots)
+  expect without.saved_handles() == saved([], 1) and without.new_handle(7) == 1
+}
+
+fn load_small_cache(living: [(Handle, Address)], next: Handle) -> ObjectHeap {
+  ObjectHeap.from_words_and_handles(small_cache().words(), [3], saved(living, next))
+}
+
+test "damaged handles are refused" {
+  expect load_small_cache([(1, 7), (2, each(8, 0, 11))], 4) fails BadHandles.bad_address(1)
+  expect load_small_cache([(each(1, 2), 7), (1, 9)], 4) fails BadHandles.bad_number(1)
+  expect load_small_cache([(1, 7), (2, 9)], 2) fails BadHandles.bad_number(1)
+  expect load_small_cache([(each(0, -1), 7)], 4) fails BadHandles.bad_number(0)
+  expect load_small_cache([], 0) fails BadHandles.bad_next(0)
+  expect ObjectHeap.from_words_and_handles([1], [], saved([], 0)) fails BadImage.cut_off(1)
+}
+
+test "any handles are either refused or loaded unchanged" (image: SavedHandles) {
+  objects = ObjectHeap.from_words_and_handles([0; 20], [], image) catch _ { return }
+  expect objects.saved_handles() == image
+}
+
+type Step = take_handles | release_handles | drop_root | allocate | reload | pack(Threads, Size?)
 type Steps = List<Step> where it.size <= 12
 
 test "handles agree with a plain list of their objects" (seed: u64, steps: Steps) {
@@ -338,6 +374,14 @@ test "handles agree with a plain list of their objects" (seed: u64, steps: Steps
       :allocate => {
         _ = objects.allocate(0, 0)
         scene.objects.push(model.Object { links: [], data: [] })
+      }
+      :reload => {
+        objects = ObjectHeap.from_words_and_handles(
+          objects.words(),
+          objects.roots,
+          objects.saved_handles(),
+          64,
+        )
       }
       :pack(threads, spares) => {
         (packed, report) = compact_and_report(objects, threads, spares)

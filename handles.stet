@@ -3,11 +3,28 @@
 
 import ./bitmap { is_set, set_before }
 import ./forwarding { Forwarding }
-import ./heap { Address }
+import ./heap { Address, ObjectHeap }
 
 pub type Handle = Int
 
 pub data LivingHandle { handle: Handle, object: Address }
+
+// A heap's living handles in ascending order, and the next number to be given.
+pub data SavedHandles { living: List<LivingHandle>, next: Handle }
+
+// These hold the next number, and an index into the living handles.
+pub type BadHandles = bad_next(Handle) | bad_number(Size) | bad_address(Size)
+
+BadHandles is Shown {
+  fn text(self) -> Text {
+    match self {
+      :bad_next(next) => "the next handle's number is {next}, which is below 1"
+      :bad_number(index) =>
+        "the handles' numbers don't ascend from 1 to below the next one, at entry {index}"
+      :bad_address(index) => "the handle in entry {index} doesn't lead to an object"
+    }
+  }
+}
 
 // A released handle's entry has this for its object, until it's swept away with others.
 const released: Address = 0
@@ -55,6 +72,44 @@ pub fn Handles.new() -> Handles {
   claim result.is_new()
 
   Handles {}
+}
+
+// Whether `saved` has just these handles.
+pub spec fn Handles.are_saved_as(self, saved: SavedHandles) -> Bool {
+  saved.next == @next
+    and are_in_order(saved.living, saved.next)
+    and every handle: Handle, object: Address {
+      @leads(handle, object) == saved.living.has(LivingHandle { handle, object })
+    }
+}
+
+pub fn Handles.save(self) -> SavedHandles {
+  claim @are_saved_as(result)
+
+  SavedHandles { living: @entries.filter(entry => entry.object != released), next: @next }
+}
+
+pub fn Handles.load(saved: SavedHandles, heap: ObjectHeap) -> Handles fails BadHandles {
+  claim if succeeds { result.are_saved_as(saved) }
+  claim if heap.is_sound() {
+    succeeds
+      == (are_in_order(saved.living, saved.next)
+        and every entry in saved.living { heap.is_object(entry.object) })
+  }
+
+  if saved.next < 1 { fail BadHandles.bad_next(saved.next) }
+
+  var previous = 0
+  for index, entry in saved.living {
+    if not (previous < entry.handle < saved.next) { fail BadHandles.bad_number(index) }
+    previous = entry.handle
+  }
+
+  if saved.living.find_where(entry => not heap.has_object(entry.object)) is some(index) {
+    fail BadHandles.bad_address(index)
+  }
+
+  Handles { entries: saved.living, next: saved.next }
 }
 
 pub fn Handles.add(edit self, object: Address) -> Handle {

@@ -25,3 +25,10 @@ test "a compaction leaves no entry for a dead or released handle" {
   expect kept.entries
     == [LivingHandle { handle: 1, object: 1 }, LivingHandle { handle: 4, object: 3 }]
 }
+
+test "a refusal says what's wrong with the handles" {
+  expect "{BadHandles.bad_next(0)}" == "the next handle's number is 0, which is below 1"
+  expect "{BadHandles.bad_number(1)}"
+    == "the handles' numbers don't ascend from 1 to below the next one, at entry 1"
+  expect "{BadHandles.bad_address(2)}" == "the handle in entry 2 doesn't lead to an object"
+}

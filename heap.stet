@@ -7,7 +7,7 @@
 part proofs/heap
 
 import ./bitmap
-import ./handles { Handle, Handles }
+import ./handles { BadHandles, Handle, Handles, SavedHandles }
 import ./layout { Layout, same_headers, steps_over }
 import ./region {
   Extent, Region, are_cards_of, data_in, fit_together, layout_of, links_in, misses_no_header,
@@ -129,7 +129,8 @@ pub fn ObjectHeap.new(region_words: RegionWords = default_region_words) -> Objec
   ObjectHeap { region_words }
 }
 
-// Loads a heap that `words` returned, or that other code laid out in the same way.
+// Loads a heap that `words` returned, or that other code laid out in the same way. It has no
+// handles.
 pub fn ObjectHeap.from_words(
   words: [u64],
   roots: [Address],
@@ -186,6 +187,27 @@ pub fn ObjectHeap.from_words(
   }
 
   heap.roots = roots.list()
+  heap
+}
+
+// Loads a heap as `from_words` does, along with what `saved_handles` returned.
+pub fn ObjectHeap.from_words_and_handles(
+  words: [u64],
+  roots: [Address],
+  saved: SavedHandles,
+  region_words: RegionWords = default_region_words,
+) -> ObjectHeap fails BadImage | BadHandles {
+  claim if succeeds {
+    result.is_sound()
+      and result.has_words(words)
+      and result.roots == roots
+      and result.handles.are_saved_as(saved)
+  }
+
+  claim if succeeds { result.may_have_garbage or result.size == 0 }
+
+  var heap = ObjectHeap.from_words(words, roots, region_words)
+  heap.handles = Handles.load(saved, heap)
   heap
 }
 
@@ -384,6 +406,13 @@ pub fn ObjectHeap.release_handle(edit self, handle: Handle) {
   claim @handles.is_without(old @handles, handle) and @differs_only_in_handles(old self)
 
   @handles.release(handle)
+}
+
+// Returns a copy of the living handles, and the next number to be given.
+pub fn ObjectHeap.saved_handles(self) -> SavedHandles {
+  claim @handles.are_saved_as(result)
+
+  @handles.save()
 }
 
 // Returns a copy of all the words in use.
