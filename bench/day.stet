@@ -1,5 +1,6 @@
 // Times each compaction of a scene editor's working day. The arguments are the number of groups,
-// of which 115,000 make about 4 GiB, and the number of threads.
+// of which 115,000 make about 4 GiB, and the number of threads. A third is the number of handles
+// that are alive at each pause, and also makes each node's link back to its group weak.
 
 import compactor { ObjectHeap, Threads }
 import random
@@ -7,26 +8,40 @@ import ./editor
 import ./process
 
 fn main() -> u8 {
-  [some(groups), some(threads)] = Env.args().map(arg => arg.to_int()) else {
-    Log.line("usage: day GROUPS THREADS")
-    return 2
+  match Env.args().map(arg => arg.to_int()) {
+    [some(groups), some(threads)] => play(Size(groups), Threads(threads), none)
+    [some(groups), some(threads), some(handles)] =>
+      play(Size(groups), Threads(threads), Size(handles))
+    else => {
+      Log.line("usage: day GROUPS THREADS [HANDLES]")
+      return 2
+    }
   }
 
-  var rng = random.new(1)
-  var heap = editor.open_scene(Size(groups), 1 << 16, edit rng)
-  var total = 0ms, most_words = 0
+  0
+}
+
+fn play(groups: Size, threads: Threads, handles: Size?) {
+  // Choosing the handles' nodes takes other numbers, so the scene is the same without them.
+  var rng = random.new(1), selecting = random.new(2)
+  is_weak = handles is not none
+  var heap = editor.open_scene(groups, 1 << 16, edit rng, is_weak)
+  var total = 0ms, most_words = 0, wanted = handles else 0
   for share in editor.steps {
-    editor.replace_groups(edit heap, share, edit rng)
+    editor.select_nodes(edit heap, wanted, edit selecting)
+    editor.replace_groups(edit heap, share, edit rng, is_weak)
     most_words = max(most_words, heap.size)
 
     start = Clock.monotonic()
-    packed = compactor.compact(heap, Threads(threads))
+    (packed, report) = compactor.compact_and_report(heap, threads)
     pause = Clock.monotonic() - start
 
     total += pause
     Console.print(
       "{share * 100.0}% replaced: {pause.ms()} ms, with a chain of {packed.longest_chain.size}"
     )
+    wanted = report.dead_handles.size
+    if is_weak { Console.print("  {wanted} handles died") }
     heap = take packed.heap
   }
 
@@ -34,8 +49,6 @@ fn main() -> u8 {
   if process.peak_kibibytes() is some(peak) {
     Console.print("{(peak >> 10) - (most_words >> 17)} MiB beyond a heap of {most_words >> 17} MiB")
   }
-
-  0
 }
 
 // It goes object by object, since `words` would copy the heap and spoil the peak.

@@ -10,7 +10,13 @@ const material_count = 1000
 // The share of the groups that each step of a working day replaces.
 pub const steps: List<F64> = [0.3, 0.05, 0.05, 0.001, 0.0]
 
-pub fn open_scene(groups: Size, region_words: RegionWords, edit rng: random.Rng) -> ObjectHeap {
+// With `is_weak`, each node's link back to its group is weak.
+pub fn open_scene(
+  groups: Size,
+  region_words: RegionWords,
+  edit rng: random.Rng,
+  is_weak: Bool = false,
+) -> ObjectHeap {
   var heap = ObjectHeap.new(region_words)
   materials = heap.allocate(material_count, 0)
   for index in 0..material_count {
@@ -19,21 +25,39 @@ pub fn open_scene(groups: Size, region_words: RegionWords, edit rng: random.Rng)
 
   scene = heap.allocate(u32(groups), 0)
   heap.set_roots([materials, scene, add_object(edit heap, edit rng, 1, 6)])
-  replace_groups(edit heap, 1.0, edit rng)
+  replace_groups(edit heap, 1.0, edit rng, is_weak)
   heap
 }
 
 // Replaces each group by a new one, with the chance `share`.
-pub fn replace_groups(edit heap: ObjectHeap, share: F64, edit rng: random.Rng) {
+pub fn replace_groups(
+  edit heap: ObjectHeap,
+  share: F64,
+  edit rng: random.Rng,
+  is_weak: Bool = false,
+) {
   [materials, scene, last_undo] = copy heap.roots else panic("a scene has three roots")
   var undo = last_undo
   for index in 0..heap.link_count(scene) {
     if rng.chance(share) {
-      heap.set_link(scene, index, add_group(edit heap, materials, edit undo, edit rng))
+      heap.set_link(scene, index, add_group(edit heap, materials, edit undo, edit rng, is_weak))
     }
   }
 
   heap.set_roots([materials, scene, undo])
+}
+
+// Takes `count` handles, on nodes from all over the scene and in no order.
+pub fn select_nodes(edit heap: ObjectHeap, count: Size, edit rng: random.Rng) {
+  scene = heap.roots[1]
+  for _ in 0..count {
+    group = random_link(heap, scene, edit rng)
+    _ = heap.new_handle(random_link(heap, group, edit rng))
+  }
+}
+
+fn random_link(heap: ObjectHeap, object: Address, edit rng: random.Rng) -> Address {
+  heap.link(object, rng.below(heap.link_count(object))) else panic("a scene has no empty links")
 }
 
 fn add_group(
@@ -41,13 +65,14 @@ fn add_group(
   materials: Address,
   edit undo: Address,
   edit rng: random.Rng,
+  is_weak: Bool,
 ) -> Address {
   node_count = 1 + rng.below(400)
   group = heap.allocate(u32(node_count), 0)
   for index in 0..node_count {
     node = add_object(edit heap, edit rng, 3, rng.below(16))
     heap.set_link(group, index, node)
-    heap.set_link(node, 0, group)
+    if is_weak { heap.set_weak_link(node, 0, group) } else { heap.set_link(node, 0, group) }
     heap.set_link(node, 1, heap.link(materials, rng.below(material_count)))
     if mesh_words(edit rng) is some(words) {
       heap.set_link(node, 2, add_object(edit heap, edit rng, 0, words))
