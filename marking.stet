@@ -173,6 +173,9 @@ fn Marking.post_lists(
 
     // A letter to an overhang isn't an object's address.
     if not heap.has_object(head) { continue }
+
+    // The last letters in hand are often for nodes of a list that's all marked by now.
+    if @marks_of(heap.region_of(head - 1)).is_marked(heap.offset_of(head - 1)) { continue }
     scouted =
       scouting.scout(heap, head, threads, pacing, nodes => @post(by_zone(heap, nodes, @zone_shift)))
     @scouted += scouted

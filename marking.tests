@@ -148,14 +148,21 @@ test "the more work there is in the mail, the more jobs may be out at once" {
   expect jobs == most_jobs
 }
 
-test "a list isn't scouted again for each link into it" {
-  var heap = ObjectHeap.new(64), nodes = List<Address>()
+// Returns the list's nodes, of which the last is its head.
+fn add_long_list(edit heap: ObjectHeap) -> List<Address> {
+  var nodes = List<Address>()
   for _ in 0..500 {
     node = heap.allocate(1, 40)
     heap.set_link(node, 0, nodes.last())
     nodes.push(node)
   }
 
+  nodes
+}
+
+test "a list isn't scouted again for each link into it" {
+  var heap = ObjectHeap.new(64)
+  nodes = add_long_list(edit heap)
   var marking = Marking(heap.regions.size + 1, max_zones: 6)
   pacing = scouting.Pacing { stripe_words: 1000 }
   for _ in 0..2 {
@@ -163,4 +170,14 @@ test "a list isn't scouted again for each link into it" {
   }
 
   expect nodes.size - max_lists < marking.letter_count <= 2 * nodes.size
+}
+
+test "a list isn't scouted from a node that's marked already" {
+  var heap = ObjectHeap.new(64)
+  heads = add_long_list(edit heap).last_items(1).list()
+  var marking = Marking(heap.regions.size + 1, max_zones: 6), tracer = Tracer(0, 100)
+  is_visited = each(false, true)
+  if is_visited { marking.deliver(heap, heads, edit tracer, Pacing {}) }
+  marking.post_lists(heap, heads, 2, scouting.Pacing { stripe_words: 1000 })
+  expect (marking.scouted == 0) == is_visited
 }

@@ -65,6 +65,16 @@ pub fn Marks.end_of_run(self, start: Size) -> Size {
   }
 }
 
+pub fn Marks.is_marked(self, offset: Size) -> Bool {
+  claim result == @has(offset)
+
+  match self {
+    :blank => false
+    :packed(live, _) => live.has(offset)
+    :open(bits) => bitmap.has(bits, offset)
+  }
+}
+
 pub inline fn Marks.prefetch(self, offset: Size) {
   if self is :open(bits) { bits.prefetch(offset / block_words) }
 }
