@@ -153,6 +153,7 @@ pub simd fn Handles.after(self, forwarding: Forwarding) -> (Handles, List<Handle
   claim result.0.follow(self, forwarding.marks) and @loses(result.1, forwarding.marks)
 
   var kept = List<LivingHandle>(), dead = List<Handle>()
+  kept.reserve_exact(@entries.size - @released_count)
   for entry in @entries {
     if entry.object == released { continue }
     if forwarding.keeps(entry.object) {
@@ -162,6 +163,8 @@ pub simd fn Handles.after(self, forwarding: Forwarding) -> (Handles, List<Handle
     }
   }
 
+  // Shrinking copies the entries, so less room than this is left until the next compaction.
+  if dead.size > kept.size { kept.shrink_to_fit() }
   (Handles { entries: kept, next: @next }, dead)
 }
 
