@@ -1,14 +1,24 @@
 // The textbook compactor, on one thread and one flat list. It's what the package is timed against
 // and compared with on large heaps, so it shares no code with it.
 
+const weak: u64 = 1 << 63
+
 pub fn compact(edit words: List<u64>, edit roots: [Size]) {
+  var followed = List<Size>()
+  _ = compact_and_follow(edit words, edit roots, edit followed)
+}
+
+// Also corrects the addresses in `followed`, or makes them 0. Returns how many links it emptied.
+pub fn compact_and_follow(edit words: List<u64>, edit roots: [Size], edit followed: [Size]) -> Int {
   // By old address. It's 0 for garbage, and 1 for an object that's only been marked so far.
   var new_addresses = List.filled(words.size + 1, u64(0))
   var stack = roots.list()
   while stack.pop() is some(object) {
     if object == 0 or new_addresses[object] != 0 { continue }
     new_addresses[object] = 1
-    for at in object..object + link_count(words[object - 1]) { stack.push(Size(words[at])) }
+    for at in object..object + link_count(words[object - 1]) {
+      if words[at] < weak { stack.push(Size(words[at])) }
+    }
   }
 
   var header = 0, size = 0
@@ -21,13 +31,16 @@ pub fn compact(edit words: List<u64>, edit roots: [Size]) {
     header += object_size(words[header])
   }
 
+  var emptied = 0
   header = 0
   while header < words.size {
     object = header + 1
     length = object_size(words[header])
     if new_addresses[object] != 0 {
       for at in object..object + link_count(words[header]) {
-        words[at] = new_addresses[Size(words[at])]
+        is_weak = words[at] >= weak
+        words[at] = new_addresses[Size(words[at] % weak)]
+        if is_weak and words[at] == 0 { emptied += 1 } else if is_weak { words[at] += weak }
       }
 
       words.copy_items(header, Size(new_addresses[object] - 1), length)
@@ -37,7 +50,9 @@ pub fn compact(edit words: List<u64>, edit roots: [Size]) {
   }
 
   for edit root in roots { root = Size(new_addresses[root]) }
+  for edit object in followed { object = Size(new_addresses[object]) }
   words.truncate(size)
+  emptied
 }
 
 fn link_count(header: u64) -> Int { Int(header % (1 << 32)) }
