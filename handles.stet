@@ -152,9 +152,43 @@ fn Handles.find(self, handle: Handle) -> Size? {
 pub simd fn Handles.after(self, forwarding: Forwarding) -> (Handles, List<Handle>) {
   claim result.0.follow(self, forwarding.marks) and @loses(result.1, forwarding.marks)
 
+  spec marks = forwarding.marks
   var kept = List<LivingHandle>(), dead = List<Handle>()
   kept.reserve_exact(@entries.size - @released_count)
-  for entry in @entries {
+  for index, entry in @entries {
+    invariant are_in_order(kept, @next) and every j in 0..dead.size {
+      every i in 0..j { dead[i] < dead[j] }
+    }
+
+    invariant every later in @entries[index..] {
+      (every one in kept { one.handle < later.handle })
+        and every handle in dead { handle < later.handle }
+    }
+
+    invariant every one in kept {
+      one.object != 0 and any was in @entries[..index] {
+        was.handle == one.handle
+          and is_set(marks, was.object - 1)
+          and one.object == set_before(marks, was.object)
+      }
+    }
+
+    invariant every handle in dead {
+      any was in @entries[..index] {
+        was.handle == handle and was.object != 0 and not is_set(marks, was.object - 1)
+      }
+    }
+
+    invariant every was in @entries[..index] {
+      if is_set(marks, was.object - 1) {
+        any one in kept {
+          one.handle == was.handle and one.object == set_before(marks, was.object)
+        }
+      } else {
+        was.object == 0 or dead.has(was.handle)
+      }
+    }
+
     if entry.object == released { continue }
     if forwarding.keeps(entry.object) {
       kept.push(LivingHandle { ..entry, object: forwarding.new_position(entry.object) })
