@@ -77,6 +77,9 @@ type Filler {
   claim @corrected <= @filled <= @region.words.size and @moved.words.size == @filled
   // Each link has been corrected once or is waiting for that, and no other word has been touched.
   claim is_corrected(@region.words[..@filled], @moved, @marks, @corrected, @far_links)
+  // Each lost link has been counted once, or is waiting for that.
+  claim @emptied_links + lost_among(@moved, @marks, @far_links)
+    == lost_before(@moved, @marks, @corrected)
   claim @stretch.is_right_for(@marks)
   claim @moved.overhang == @region.overhang and @moved.is_inside(@latest, @corrected)
   claim are_cards_of(@moved, @region.first_headers)
@@ -114,6 +117,13 @@ pub spec fn Share.offset_of(self, at: Int) -> Int { set_before(@marks, at) - @st
 
 pub spec fn Share.gets(self, at: Int) -> Bool { is_set(@marks, at) and 0 <= @offset_of(at) < @size }
 
+// How many of the share's words from before the old position `end` are lost links.
+pub spec fn Share.lost_links(self, end: Int) -> Int {
+  if end <= 0 { return 0 }
+  at = end - 1
+  @lost_links(at) + Int(@gets(at) and @heap.is_link(at) and is_lost(@marks, @heap.word(at)))
+}
+
 // Whether each word of the share is in its place in `region`, and is still the same part of its
 // object. A link has been corrected once, any other word is unchanged, and all that follows is 0.
 pub spec fn Share.is_in(self, region: Region) -> Bool {
@@ -143,6 +153,9 @@ pub fn fill(take job: Job, forwarding: Forwarding) -> Filled {
   claim result.destination == given.destination
     and result.contents.words.size == given.buffer.words.size
   claim if is_ready { share.is_in(result.contents) }
+  claim if is_ready {
+    result.emptied_links == share.lost_links(64 * share.marks.size)
+  }
 
   overhang = job.first_overhang(forwarding)
   var filler = Filler(job.destination, take job.buffer, overhang, forwarding.marks)
@@ -171,6 +184,7 @@ pub fn fill(take job: Job, forwarding: Forwarding) -> Filled {
   proof if is_ready { takes_no_more(given, forwarding, moved.words) }
   (contents, emptied_links) = filler.finish(forwarding)
   proof if is_ready { is_all_in(share, moved, contents) }
+  proof if is_ready { loses_the_same(share, moved, 64 * share.marks.size) }
   Filled { destination: job.destination, contents, emptied_links }
 }
 
@@ -216,6 +230,7 @@ fn Filler.finish(take self, forwarding: Forwarding) -> (Region, Size) {
 
   claim are_cards_of(moved, result.0.first_headers)
   claim misses_no_header(moved, result.0.first_headers, moved.words.size)
+  claim result.1 == lost_before(moved, forwarding.marks, moved.words.size)
 
   @correct(forwarding.first_dead)
   @look_up(forwarding)
@@ -321,6 +336,7 @@ inline fn Filler.move_in(edit self, old_words: [u64]?, from: Size, size: Size) {
 
   @moved = proof_only(Layout { ..@moved, words: @moved.words + words[from..from + size] })
   proof layout.same_headers(old @moved, @moved, @filled)
+  proof loses_no_more(old @moved, @moved, @marks, @corrected, @far_links)
   @filled += size
 }
 
@@ -344,11 +360,14 @@ fn Filler.correct(edit self, first_dead: Size) {
     invariant is_corrected(words, moved, marks, at, @far_links)
       and are_cards_of(moved, first_headers)
     invariant misses_no_header(moved, first_headers, at)
+    invariant @emptied_links + lost_among(moved, marks, @far_links) == lost_before(moved, marks, at)
 
     proof layout.goes_on(moved, extent, at)
     for index in at..min(extent.links_end, words.size) {
       invariant words.size == @filled
         and is_corrected(words, moved, marks, max(at, index), @far_links)
+      invariant @emptied_links + lost_among(moved, marks, @far_links)
+        == lost_before(moved, marks, max(at, index))
 
       link = words[index]
       if link <= u64(first_dead) { continue }
@@ -362,6 +381,12 @@ fn Filler.correct(edit self, first_dead: Size) {
     }
 
     prove is_corrected(words, moved, marks, min(extent.end, words.size), @far_links)
+    proof passes_data(
+      moved,
+      marks,
+      min(max(at, extent.links_end), words.size),
+      min(extent.end, words.size),
+    )
     if extent.end >= words.size { break }
     note_header(edit first_headers, extent.end)
     at = extent.end + 1
@@ -384,11 +409,14 @@ fn Filler.look_up(edit self, forwarding: Forwarding) {
   while done < @far_links.size {
     // A link stops waiting as it's looked up, so none is looked up twice.
     invariant is_corrected(words, @moved, @marks, @corrected, @far_links[done..])
+    invariant @emptied_links + lost_among(@moved, @marks, @far_links[done..])
+      == lost_before(@moved, @marks, @corrected)
 
     batch = @far_links[done..].first_items(lookup_batch)
     spec before = words
     @emptied_links += look_up_batch(edit words, batch, edit addresses[..batch.size], forwarding)
     proof corrects_batch(before, words, @moved, @marks, @corrected, @far_links[done..], batch.size)
+    proof counts_batch(before, @moved, @marks, @corrected, @far_links[done..], batch.size)
     done += batch.size
   }
 
@@ -407,6 +435,8 @@ inline fn look_up_batch(
     Int(words[at]) == if batch.has(at) { corrected_link(forwarding.marks, word) } else { Int(word) }
   }
 
+  claim result == lost_among(Layout { words: old words }, forwarding.marks, batch)
+
   for index, at in batch {
     invariant every i in 0..index {
       batch[i] < words.size and addresses[i] == Int(words[batch[i]]) % weak_offset()
@@ -422,6 +452,8 @@ inline fn look_up_batch(
       Int(words[i])
         == if batch[..index].has(i) { corrected_link(forwarding.marks, word) } else { Int(word) }
     }
+
+    invariant emptied == lost_among(Layout { words: old words }, forwarding.marks, batch[..index])
 
     link = words[at]
     if not is_weak(link) {

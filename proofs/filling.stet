@@ -20,6 +20,60 @@ spec fn is_corrected(words: [u64], moved: Layout, marks: [u64], end: Int, waitin
     }
 }
 
+spec fn lost_before(moved: Layout, marks: [u64], end: Int) -> Int {
+  if end <= 0 { return 0 }
+  lost_before(moved, marks, end - 1)
+    + Int(moved.is_link(end - 1) and is_lost(marks, moved.word(end - 1)))
+}
+
+spec fn lost_among(moved: Layout, marks: [u64], links: [Size]) -> Int {
+  links.count(at => is_lost(marks, moved.word(at)))
+}
+
+proof fn passes_data(moved: Layout, marks: [u64], from: Int, to: Int) {
+  require 0 <= from <= to, every at in from..to { not moved.is_link(at) }
+  claim lost_before(moved, marks, to) == lost_before(moved, marks, from)
+  decreases to - from
+
+  if from < to { passes_data(moved, marks, from, to - 1) }
+}
+
+// Moving more words in doesn't change what's lost among the earlier ones.
+proof fn loses_no_more(before: Layout, after: Layout, marks: [u64], end: Int, waiting: [Size]) {
+  require every at in 0..end {
+    before.word(at) == after.word(at) and before.is_link(at) == after.is_link(at)
+  }
+
+  require every at in waiting { at < end }
+  claim lost_before(after, marks, end) == lost_before(before, marks, end)
+  claim lost_among(after, marks, waiting) == lost_among(before, marks, waiting)
+
+  count_same(waiting, at => is_lost(marks, before.word(at)), at => is_lost(marks, after.word(at)))
+  if end > 0 { loses_no_more(before, after, marks, end - 1, []) }
+}
+
+proof fn counts_batch(
+  words: [u64],
+  moved: Layout,
+  marks: [u64],
+  end: Int,
+  waiting: [Size],
+  count: Size,
+) {
+  require count <= waiting.size, end <= words.size, is_corrected(words, moved, marks, end, waiting)
+  claim lost_among(moved, marks, waiting)
+    == lost_among(Layout { words }, marks, waiting[..count])
+      + lost_among(moved, marks, waiting[count..])
+
+  spec now = Layout { words }
+  count_join(waiting[..count], waiting[count..], at => is_lost(marks, moved.word(at)))
+  count_same(
+    waiting[..count],
+    at => is_lost(marks, moved.word(at)),
+    at => is_lost(marks, now.word(at)),
+  )
+}
+
 // Whether this is the same job as `before`, with the words that aren't filled yet left alone.
 spec fn Filler.is_later_than(self, before: Filler) -> Bool {
   @destination == before.destination
@@ -223,5 +277,19 @@ proof fn is_all_in(share: Share, moved: Layout, contents: Region) {
     not share.gets(at) or moved.rest_at(share.offset_of(at)) == share.heap.rest_at(at)
   } by {
     if share.gets(at) { keeps_objects(share, moved, at) }
+  }
+}
+
+// The lost links among the words that were moved in are the share's.
+proof fn loses_the_same(share: Share, moved: Layout, end: Int) {
+  require share.heap.is_marked_whole(share.marks), share.starts_with(moved.overhang)
+  require share.is_moved(moved.words, 64 * share.marks.size), 0 <= end <= 64 * share.marks.size
+  require share.start >= 0, share.size > 0
+  claim share.lost_links(end)
+    == lost_before(moved, share.marks, max(min(share.offset_of(end), share.size), 0))
+
+  if end > 0 {
+    loses_the_same(share, moved, end - 1)
+    if share.gets(end - 1) { keeps_objects(share, moved, end - 1) }
   }
 }
