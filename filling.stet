@@ -336,7 +336,6 @@ inline fn Filler.move_in(edit self, old_words: [u64]?, from: Size, size: Size) {
 
   @moved = proof_only(Layout { ..@moved, words: @moved.words + words[from..from + size] })
   proof layout.same_headers(old @moved, @moved, @filled)
-  proof loses_no_more(old @moved, @moved, @marks, @corrected, @far_links)
   @filled += size
 }
 
@@ -437,13 +436,7 @@ inline fn look_up_batch(
 
   claim result == lost_among(Layout { words: old words }, forwarding.marks, batch)
 
-  for index, at in batch {
-    invariant every i in 0..index {
-      batch[i] < words.size and addresses[i] == Int(words[batch[i]]) % weak_offset()
-    }
-
-    addresses[index] = Size(target_of(words[at]))
-  }
+  for index, at in batch { addresses[index] = Size(target_of(words[at])) }
 
   forwarding.forward_all(edit addresses)
   var emptied: Size = 0

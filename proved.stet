@@ -49,20 +49,6 @@ spec fn is_only_home_of(marks: [u64], object: Int, address: Int) -> Bool {
   }
 }
 
-proof fn has_its_own_home(marks: [u64], object: Int) {
-  require is_set(marks, object - 1)
-  claim is_only_home_of(marks, object, set_before(marks, object))
-
-  prove every header: Size {
-    not is_set(marks, header)
-      or header + 1 == object
-      or set_before(marks, header) + 1 != set_before(marks, object)
-  } by {
-    if header + 1 < object { bitmap.set_before_grows(marks, header + 1, object - 1) }
-    if header + 1 > object { bitmap.set_before_grows(marks, object, header) }
-  }
-}
-
 // A weak link never comes to lead to another object, or to be strong, and a survivor never loses
 // it.
 pub proof fn a_weak_link_has_its_object_or_nothing(marks: [u64], link: u64) {
@@ -75,8 +61,6 @@ pub proof fn a_weak_link_has_its_object_or_nothing(marks: [u64], link: u64) {
   } else {
     corrected_link(marks, link) == 0
   }
-
-  if is_set(marks, object - 1) { has_its_own_home(marks, object) }
 }
 
 // Nor does a handle, and one that led nowhere doesn't come back.
@@ -100,8 +84,6 @@ pub proof fn a_handle_has_its_object_or_nothing(
 
   prove every object: Address {
     not is_set(marks, object - 1) or is_only_home_of(marks, object, set_before(marks, object))
-  } by {
-    if is_set(marks, object - 1) { has_its_own_home(marks, object) }
   }
 }
 

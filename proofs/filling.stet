@@ -38,20 +38,6 @@ proof fn passes_data(moved: Layout, marks: [u64], from: Int, to: Int) {
   if from < to { passes_data(moved, marks, from, to - 1) }
 }
 
-// Moving more words in doesn't change what's lost among the earlier ones.
-proof fn loses_no_more(before: Layout, after: Layout, marks: [u64], end: Int, waiting: [Size]) {
-  require every at in 0..end {
-    before.word(at) == after.word(at) and before.is_link(at) == after.is_link(at)
-  }
-
-  require every at in waiting { at < end }
-  claim lost_before(after, marks, end) == lost_before(before, marks, end)
-  claim lost_among(after, marks, waiting) == lost_among(before, marks, waiting)
-
-  count_same(waiting, at => is_lost(marks, before.word(at)), at => is_lost(marks, after.word(at)))
-  if end > 0 { loses_no_more(before, after, marks, end - 1, []) }
-}
-
 proof fn counts_batch(
   words: [u64],
   moved: Layout,
@@ -65,13 +51,7 @@ proof fn counts_batch(
     == lost_among(Layout { words }, marks, waiting[..count])
       + lost_among(moved, marks, waiting[count..])
 
-  spec now = Layout { words }
   count_join(waiting[..count], waiting[count..], at => is_lost(marks, moved.word(at)))
-  count_same(
-    waiting[..count],
-    at => is_lost(marks, moved.word(at)),
-    at => is_lost(marks, now.word(at)),
-  )
 }
 
 // Whether this is the same job as `before`, with the words that aren't filled yet left alone.
