@@ -38,9 +38,14 @@ pub fn compact_and_follow(edit words: List<u64>, edit roots: [Size], edit follow
     length = object_size(words[header])
     if new_addresses[object] != 0 {
       for at in object..object + link_count(words[header]) {
-        is_weak = words[at] >= weak
-        words[at] = new_addresses[Size(words[at] % weak)]
-        if is_weak and words[at] == 0 { emptied += 1 } else if is_weak { words[at] += weak }
+        if words[at] < weak {
+          words[at] = new_addresses[Size(words[at])]
+        } else if new_addresses[Size(words[at] - weak)] != 0 {
+          words[at] = weak + new_addresses[Size(words[at] - weak)]
+        } else {
+          words[at] = 0
+          emptied += 1
+        }
       }
 
       words.copy_items(header, Size(new_addresses[object] - 1), length)
