@@ -197,7 +197,7 @@ pub simd fn Handles.after(self, forwarding: Forwarding) -> (Handles, List<Handle
     }
   }
 
-  // Shrinking copies the entries, so less room than this is left until the next compaction.
+  // Shrinking copies the entries. If most are kept, the next compaction frees the room instead.
   if dead.size > kept.size { kept.shrink_to_fit() }
   (Handles { entries: kept, next: @next }, dead)
 }
