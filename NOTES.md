@@ -1,12 +1,14 @@
 # Notes
 
 ## Open questions
-- May `Compacted` get new fields? A caller that takes one apart has to name every field, so it would
-  need editing. For now the reports come from `compact_and_report`, and `compact` drops them.
+- What should a drop do when something that stays still leads into the import? The ticket doesn't
+  say, and the next object takes the dropped address, so rules 10 and 12 are at stake. For now a
+  root or a strong link makes the call fail, and weak links and handles go as in a compaction. Even
+  a strong link from garbage makes it fail, since only marking could tell that it's garbage.
 
 ## Rules that must always hold
-1. Every object that strong links lead to from a root survives with its data unchanged, and no other
-   does. So neither a handle nor a weak link keeps an object alive.
+1. Every object that strong links lead to from a root survives a compaction with its data unchanged,
+   and no other does. So neither a handle nor a weak link keeps an object alive.
 2. Survivors keep their order, with no gaps between them.
 3. Every strong link and root still leads to the same object, and so does a weak link to a survivor.
    Each is corrected exactly once, even in an object that's split between regions.
@@ -18,17 +20,28 @@
 8. Allowing more threads never makes the pause several times longer.
 9. A compaction never works on more threads at once than I allowed.
 10. A handle or a weak link leads to the object that it was made for, or to nothing. It never leads
-    to another, and no compaction takes it from a survivor.
+    to another, and no compaction or drop takes it from a survivor.
 11. A heap never gives a handle's number twice.
+12. A drop never takes an object that a root, or a strong link in an object that stays, leads to.
+13. The objects before a drop keep their addresses and their data. Garbage among them stays too.
+14. An object that's allocated after a drop starts with empty links and data of 0, like any other.
+15. A drop that fails changes nothing.
 
 ## Other rules
 - The longest chain of waits is measured before spares cut it, so it's the same on every run.
 - An object is a header word, then its links, then its data. A link always refers to a whole object.
 - Marking has no fixed memory limit, and README.md gives the figures.
-- An address is a plain position. One from before a compaction is refused only if no object has it
-  now, and otherwise it names that object.
-- A handle works until a compaction removes its object or I release it, even if the object is
-  unreachable. Then it gives nothing, for good, and costs no lasting memory or time.
+- An address is a plain position. One from before a compaction or a drop is refused only if no
+  object has it now, and otherwise it names that object.
+- A handle works until a compaction or a drop removes its object or I release it, even if the object
+  is unreachable. Then it gives nothing, for good, and costs no lasting memory or time.
+- A plain compaction's result has no report. That comes from `compact_and_report`.
+- A drop reports the handles and weak links that it takes, and no later compaction reports them
+  again. It counts the links in all the objects that stay, reachable or not.
+- A drop checks its address first, then the roots, and then the links from the lowest. Only the
+  first obstacle is reported.
+- In the working day's scene, dropping a 115 MiB import takes at most a tenth as long as a
+  compaction on one thread.
 - A heap whose next handle would be the largest Int, 2^63 - 1, panics when it's asked for one.
 - An image's words are checked first, then its roots, and then its handles: the next number, their
   order and their addresses. Only the first damage is reported.
@@ -44,8 +57,8 @@
   packed heap if that's more.
 - `threads` is from 1 to 256, and is an upper limit. No more run at once than there are cores.
   Marking uses 96 at most, and fewer when there's too little work in hand to share among them.
-- The regions that a compaction empties are freed for the program to use again, though its size in
-  memory may not fall. Until the compaction ends, their buffers may be used for other destinations.
-  `spares_used` counts only the buffers that had to be allocated beyond those.
+- The regions that a compaction or a drop empties are freed for the program to use again, though its
+  size in memory may not fall. Until a compaction ends, their buffers may be used for other
+  destinations. `spares_used` counts only the buffers that had to be allocated beyond those.
 - In a server's request or an isolated task, Stet runs the work on one thread, and copies each
   region as it's shared. The result is the same.
