@@ -17,6 +17,8 @@ pub type ObjectHeap = heap.ObjectHeap
 pub type Address = heap.Address
 pub type RegionWords = heap.RegionWords
 pub type BadImage = heap.BadImage
+pub type Dropped = heap.Dropped
+pub type BadDrop = heap.BadDrop
 pub type Handle = handles.Handle
 pub type LivingHandle = handles.LivingHandle
 pub type SavedHandles = handles.SavedHandles
@@ -39,8 +41,8 @@ pub data Compacted {
   spares_used: Size,
 }
 
-// What one compaction took away. It's the same with any threads or spares. It isn't a part of
-// `Compacted`, since a caller that takes one of those apart has to name every field.
+// What one compaction or drop took away. It's the same with any threads or spares. It isn't a part
+// of `Compacted`, since a caller that takes one of those apart has to name every field.
 pub data Report {
   // The handles whose objects were removed, in ascending order. Released ones are left out.
   dead_handles: List<Handle> = [],

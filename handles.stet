@@ -141,6 +141,20 @@ pub fn Handles.release(edit self, handle: Handle) {
   }
 }
 
+// Takes the handles on the object at `first` and all later ones, and returns them.
+pub fn Handles.drop_from(edit self, first: Address) -> List<Handle> {
+  require first != released
+
+  dead = @entries.filter(entry => entry.object >= first).map(entry => entry.handle)
+  if dead.is_empty() { return dead }
+
+  // The released ones go too, or they might outnumber the living.
+  @entries.retain(entry => entry.object != released and entry.object < first)
+  @released_count = 0
+  if dead.size > @entries.size { @entries.shrink_to_fit() }
+  dead
+}
+
 // Returns the index of a living handle's entry.
 fn Handles.find(self, handle: Handle) -> Size? {
   index = @entries.partition_point(entry => entry.handle < handle)

@@ -4,9 +4,10 @@
 // links, then its data. A header has the number of links in its low half, and the number of data
 // words in its high half. A link is strong or weak, and only a strong one keeps its object alive.
 
-part proofs/heap
+part dropping, proofs/heap
 
 import ./bitmap
+import ./compactor { Report }
 import ./handles { BadHandles, Handle, Handles, SavedHandles }
 import ./layout { Layout, same_headers, steps_over }
 import ./region {
@@ -48,7 +49,9 @@ pub unique type ObjectHeap {
       or (not old @may_have_garbage and (@has_the_graph_of(old self) or not (old self).is_sound()))
   }
   // No other method gives, moves or takes a handle.
-  claim every pub method except [new_handle, release_handle] { identical(@handles, old @handles) }
+  claim every pub method except [new_handle, release_handle, drop_from] {
+    identical(@handles, old @handles)
+  }
 
 internal spec fn ObjectHeap.layout(self) -> Layout { layout_of(@regions) }
 
@@ -392,7 +395,7 @@ pub fn ObjectHeap.new_handle(edit self, object: Address) -> Handle {
 // Whether `new_handle` has ever returned this number, even if it's dead or released now.
 pub fn ObjectHeap.has_given(self, handle: Handle) -> Bool { 1 <= handle < @handles.next }
 
-// Returns none once a compaction has removed the handle's object, or the handle has been released.
+// Returns none once the handle's object has been removed or dropped, or the handle released.
 pub fn ObjectHeap.address_of(self, handle: Handle) -> Address? {
   require @has_given(handle)
   claim every object: Address { @handles.leads(handle, object) == (result == object) }

@@ -109,6 +109,14 @@ pub fn Region.new(region_words: Size) -> Region {
 
 pub fn Region.forget_headers(edit self) { @first_headers.fill(no_header) }
 
+// Blanks the words `start..end`, which have to be the last in use.
+pub fn Region.erase(edit self, start: Size, end: Size) {
+  @words[start..end].fill(0)
+  for card in start / card_words..end.ceil_div(card_words) {
+    if @first_header(card) >= start { @first_headers[card] = no_header }
+  }
+}
+
 pub inline fn note_header(edit first_headers: [u8], offset: Size) {
   edit first = first_headers[offset / card_words]
   first = min(first, u8(offset % card_words))
@@ -155,6 +163,20 @@ pub fn Region.overhang_at(self, offset: Size) -> Extent {
   }
 
   extent.rest_from(offset)
+}
+
+// Returns the offsets of the links before `end` that lead to the address `lowest` or a higher one.
+pub fn Region.links_reaching(self, lowest: Size, end: Size) -> List<Size> {
+  var found = List<Size>(), at = 0, extent = @overhang
+  loop {
+    for offset in at..min(extent.links_end, end) {
+      if target_of(@words[offset]) >= lowest { found.push(offset) }
+    }
+
+    if extent.end >= end { return found }
+    at = extent.end + 1
+    extent = @extent(extent.end)
+  }
 }
 
 pub inline fn Region.extent(self, header_at: Size) -> Extent {
