@@ -289,3 +289,31 @@ pub fn Scene.follow(self, edit followed: [Size?]) -> List<Int> {
 
   dead
 }
+
+// The object and the index of the first strong link from before the object `first` to it or a later
+// one.
+pub fn Scene.strong_link_into(self, first: Size) -> (Size, Size)? {
+  for index, object in @objects[..first] {
+    for place, link in object.links {
+      if link is some(to) and to >= first and not object.weak.has(place) { return (index, place) }
+    }
+  }
+
+  none
+}
+
+// Removes the object `first` and all later ones. Returns how many links that emptied.
+pub fn Scene.drop_from(edit self, first: Size) -> Int {
+  @objects.truncate(first)
+  var emptied = 0
+  for edit object in @objects {
+    for edit link in object.links {
+      if link is some(to) and to >= first {
+        link = none
+        emptied += 1
+      }
+    }
+  }
+
+  emptied
+}
