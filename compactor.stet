@@ -131,6 +131,7 @@ pub fn compact_and_report(
 
   moves = Plan.of(forwarding, old_heap.regions.size)
   longest_chain = moves.longest_chain()
+  reaches = moves.carry(old_heap.reaches, forwarding)
   useful_spares = max(few_spares, moves.sources.size / regions_per_spare)
   (regions, spares_used, emptied_links) = sliding.slide(
     old_heap.into_regions(),
@@ -138,6 +139,7 @@ pub fn compact_and_report(
     forwarding,
     threads,
   )
-  packed = ObjectHeap.from_parts(region_words, forwarding.live_words, roots, regions, kept_handles)
+  size = forwarding.live_words
+  packed = ObjectHeap.from_parts(region_words, size, roots, regions, reaches, kept_handles)
   (Compacted { heap: packed, longest_chain, spares_used }, Report { dead_handles, emptied_links })
 }

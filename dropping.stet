@@ -44,6 +44,7 @@ fn ObjectHeap.weak_links_into(self, first: Address) -> List<Size> fails BadDrop 
   for index, one in @regions {
     start = index * @region_words
     if start >= first - 1 { break }
+    if @reaches[index] < first { continue }
     for offset in one.links_reaching(first, min(first - 1 - start, @region_words)) {
       at = start + offset
       if not region.is_weak(one.words[offset]) {
@@ -74,6 +75,8 @@ fn ObjectHeap.cut_back(edit self, size: Size) {
     @regions[last].erase(offset, min(offset + @size - size, @region_words))
   }
 
+  @reaches.truncate(@regions.size)
+  for edit reach in @reaches { reach = min(reach, size) }
   @size = size
   @newest = 0
 }

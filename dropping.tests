@@ -215,10 +215,40 @@ test "drops agree with the model, among other changes and compactions" (seed: u6
     // It has the words, cards and overhangs of a heap that never had the others, and no more.
     expected = load(pair.scene, region_words)
     expect pair.heap.size == expected.size and pair.heap.regions == expected.regions
-    expect pair.heap.roots == expected.roots
+    expect pair.heap.roots == expected.roots and pair.heap.reaches.size == expected.regions.size
+    for index, reach in pair.heap.reaches {
+      expect expected.reaches[index] <= reach <= expected.size
+    }
+
     addresses = pair.scene.addresses()
     for index, object in pair.followed {
       expect pair.heap.address_of(index + 1) == object.map(at => addresses[at])
     }
   }
+}
+
+// Each object fills a region of 64 words, and has one link.
+fn four_regions() -> ObjectHeap {
+  var heap = ObjectHeap.new(64)
+  expect List.filled_by(4, _ => heap.allocate(1, 62)) == [1, 65, 129, 193]
+  heap.set_link(65, 0, 129)
+  heap.set_weak_link(129, 0, 193)
+  heap.set_link(193, 0, 65)
+  heap.set_roots([65])
+  heap
+}
+
+test "a region's reach is its highest link, and follows it through loading and packing" {
+  heap = four_regions()
+  expect heap.reaches == [0, 129, 193, 65]
+  expect ObjectHeap.from_words(heap.words(), heap.roots, 64).reaches == heap.reaches
+
+  // The weak link is emptied, so the second reach is just the heap's end.
+  expect compact(heap, 4).heap.reaches == [65, 128]
+}
+
+test "a drop lowers the reaches, so the next needn't read the same regions" {
+  var heap = four_regions()
+  _ = heap.drop_from(193)
+  expect heap.reaches == [0, 129, 192]
 }

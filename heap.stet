@@ -32,6 +32,9 @@ pub unique type ObjectHeap {
   pub readonly roots: List<Address> = [],
   // The words past `size` are all 0.
   internal readonly regions: List<Region> = [],
+  // For each region, an address that none of its links leads past. It may be higher than it has to
+  // be. A drop only reads the regions whose reach takes in a dropped object.
+  internal readonly reaches: List<Address> = [],
   internal readonly handles: Handles = Handles.new(),
   // The object that was allocated last, if it hasn't been moved. Its caller is usually still
   // filling it in, and this saves searching a card for it each time.
@@ -180,6 +183,7 @@ pub fn ObjectHeap.from_words(
       invariant heap.has_sound_links(min(at, heap.size))
 
       if words[at] != 0 and not heap.has_object(target_of(words[at])) { fail BadImage.bad_link(at) }
+      heap.note_link(at, target_of(words[at]))
     }
 
     header_at = extent.end
@@ -219,9 +223,10 @@ internal fn ObjectHeap.from_parts(
   size: Size,
   take roots: List<Address>,
   take regions: List<Region>,
+  take reaches: List<Address>,
   take handles: Handles,
 ) -> ObjectHeap {
-  ObjectHeap { region_words, size, roots, regions, handles }
+  ObjectHeap { region_words, size, roots, regions, reaches, handles }
 }
 
 internal fn ObjectHeap.into_regions(take self) -> List<Region> { take @regions }
@@ -250,6 +255,7 @@ pub fn ObjectHeap.allocate(edit self, link_count: u32, data_count: u32) -> Addre
     }
 
     @regions.push(added)
+    @reaches.push(0)
   }
 
   spec grown = @regions
@@ -331,6 +337,7 @@ pub fn ObjectHeap.set_link(edit self, object: Address, index: Size, target: Addr
   }
 
   @may_have_garbage = true
+  @note_link(object + index, target else 0)
   @store(object + index, u64(target else 0))
   proof if (old self).is_sound() {
     reads_object(old self, object)
@@ -351,6 +358,7 @@ pub fn ObjectHeap.set_weak_link(edit self, object: Address, index: Size, target:
 
   link = if target is some(address) { weak_bit + u64(address) } else { 0 }
   @may_have_garbage = true
+  @note_link(object + index, target else 0)
   @store(object + index, link)
   proof if (old self).is_sound() {
     reads_object(old self, object)
@@ -442,6 +450,11 @@ inline fn ObjectHeap.store(edit self, at: Size, word: u64) {
   claim has_stored(@regions, old @regions, @region_of(at), @offset_of(at), word)
 
   @regions[@region_of(at)].words[@offset_of(at)] = word
+}
+
+inline fn ObjectHeap.note_link(edit self, at: Size, target: Address) {
+  edit reach = @reaches[@region_of(at)]
+  reach = max(reach, target)
 }
 
 internal inline fn ObjectHeap.region_of(self, at: Size) -> Size {

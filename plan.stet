@@ -199,3 +199,13 @@ pub fn Plan.longest_chain(self) -> List<Wait> {
   chain.reverse()
   chain
 }
+
+// Returns each destination's reach, given each region's. Survivors keep their order, so a link that
+// didn't lead past an address doesn't lead past its new position.
+pub fn Plan.carry(self, reaches: [Size], forwarding: Forwarding) -> List<Size> {
+  @sources.map(listed => {
+    var highest: Size = 0
+    for region in listed { highest = max(highest, reaches[region]) }
+    forwarding.new_position(highest)
+  })
+}
