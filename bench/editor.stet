@@ -47,6 +47,22 @@ pub fn replace_groups(
   heap.set_roots([materials, scene, undo])
 }
 
+// Adds at least `words` words of groups that nothing in the scene leads to yet. Returns the first
+// object, which has a link to each of them.
+pub fn import_groups(edit heap: ObjectHeap, words: Size, edit rng: random.Rng) -> Address {
+  (materials, end) = (heap.roots[0], heap.size + words)
+  var undo = heap.roots[2], count = 0
+
+  // A group has some 4,700 words on average.
+  model = heap.allocate(u32(words / 1000 + 100), 0)
+  while heap.size < end {
+    heap.set_link(model, count, add_group(edit heap, materials, edit undo, edit rng, false))
+    count += 1
+  }
+
+  model
+}
+
 // Takes `count` handles, on nodes from all over the scene and in no order.
 pub fn select_nodes(edit heap: ObjectHeap, count: Size, edit rng: random.Rng) {
   scene = heap.roots[1]

@@ -1,0 +1,70 @@
+// Imports that are cancelled, in the working day's scene.
+
+import compactor { Address, ObjectHeap }
+import random
+import ./editor
+
+// A busy machine gets several tries.
+const tries = 5
+
+// An import is 115 MiB when the scene has 115,000 groups.
+const import_words_per_group = 131
+
+type Import = plain | attached | packed_midway
+
+// Each kind of import has to leave the words as they were, in a tenth of a compaction's time.
+pub fn check_drops(groups: Size) {
+  var rng = random.new(1)
+  var heap = compactor.compact(editor.open_scene(groups, 1 << 16, edit rng), 4).heap
+  for kind in Import.all {
+    for attempt in 1..=tries {
+      editor.replace_groups(edit heap, 0.05, edit rng)
+      if kind is :packed_midway { heap = compactor.compact(heap, 4).heap }
+      before = heap.words()
+      first = editor.import_groups(edit heap, groups * import_words_per_group, edit rng)
+      match kind {
+        :plain => {}
+        :attached => attach_and_detach(edit heap, first)
+        :packed_midway => heap = pack_with(heap, first)
+      }
+
+      imported = heap.size - before.size
+      start = Clock.monotonic()
+      dropped = heap.drop_from(first)
+      drop = Clock.monotonic() - start
+      if dropped.freed_words != imported or heap.words() != before {
+        panic("wrong heap: {kind.name}")
+      }
+
+      pack_start = Clock.monotonic()
+      heap = compactor.compact(heap, 1).heap
+      pause = Clock.monotonic() - pack_start
+      Console.print("{drop.micros()} us against {pause.ms()} ms: {imported >> 17} MiB, {kind.name}")
+
+      if drop * 10 <= pause { break }
+      if attempt == tries {
+        panic("a drop takes over a tenth of a compaction: {kind.name}")
+      }
+    }
+  }
+}
+
+// The scene links to the import for a while, and has ten handles for each of its groups.
+fn attach_and_detach(edit heap: ObjectHeap, first: Address) {
+  scene = heap.roots[1]
+  var selecting = random.new(2)
+  editor.select_nodes(edit heap, 10 * Int(heap.link_count(scene)), edit selecting)
+  _ = heap.new_handle(first)
+  group = heap.link(scene, 0)
+  heap.set_link(scene, 0, first)
+  heap.set_link(scene, 0, group)
+}
+
+// Packs the heap while the import is a root. There's no garbage before it, so it stays in place.
+fn pack_with(take heap: ObjectHeap, first: Address) -> ObjectHeap {
+  roots = copy heap.roots
+  heap.set_roots(roots + [first])
+  var packed = compactor.compact(heap, 4).heap
+  packed.set_roots(roots)
+  packed
+}

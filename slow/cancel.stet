@@ -1,0 +1,8 @@
+// Times dropping 115 MiB from the working day's 4 GiB scene. Comparing the words takes 14 GiB.
+
+import /bench/cancel
+
+fn main() {
+  cancel.check_drops(115_000)
+  Console.print("all drops are quick")
+}

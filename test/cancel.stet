@@ -1,0 +1,8 @@
+// Dropping an import has to be far quicker than a compaction. This is a tenth of slow/cancel.stet.
+
+import /bench/cancel
+
+fn main() {
+  cancel.check_drops(11_500)
+  Console.print("all drops are quick")
+}
