@@ -120,6 +120,11 @@ pub fn compact_and_report(
       and given.handles.loses(result.1.dead_handles, made.marks)
   }
 
+  // A later drop relies on the regions' reaches.
+  claim every Plan.of(made, _) returned planned {
+    planned.carries(given.reaches, made.marks, result.0.heap.reaches)
+  }
+
   if not old_heap.may_have_garbage {
     return (Compacted { heap: old_heap, longest_chain: [], spares_used: 0 }, Report {})
   }

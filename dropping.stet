@@ -25,27 +25,92 @@ BadDrop is Shown {
 // them are emptied. It fails, and changes nothing, if a root or an earlier object's strong link
 // leads to one of them. That object may be garbage, since it would take marking to find out.
 pub fn ObjectHeap.drop_from(edit self, first: Int) -> Dropped fails BadDrop {
+  spec given = old self
+  claim if fails { identical(self, given) }
+  claim if given.is_sound() {
+    succeeds
+      == (given.is_object(first)
+        and (every root in given.roots { root < first })
+        and not given.has_strong_link_into(first, first - 1))
+  }
+
+  claim if succeeds {
+    @size == first - 1 and result.freed_words == given.size - @size and @roots == given.roots
+  }
+
+  // Of the words that stay, only the links to dropped objects change.
+  claim if succeeds and given.is_sound() {
+    every at in 0..@size {
+      @layout().word(at) == if given.leads_into(at, first) { 0 } else { given.layout().word(at) }
+    }
+  }
+
+  // So whatever is allocated next, no old link comes to lead to it, and no strong link is lost.
+  claim if succeeds and given.is_sound() {
+    every at in 0..@size {
+      not given.layout().is_link(at)
+        or (@layout().target(at) <= @size
+          and kept_by(@layout().word(at)) == kept_by(given.layout().word(at)))
+    }
+  }
+
+  claim if succeeds {
+    @handles.are_cut_from(given.handles, first, result.report.dead_handles)
+  }
+
   if not @has_object(first) { fail BadDrop.no_object(first) }
   if @roots.find_where(root => root >= first) is some(index) { fail BadDrop.held_by_root(index) }
   weak_links = @weak_links_into(first)
 
   freed_words = @size - (first - 1)
   @may_have_garbage = true
-  for at in weak_links { @store(at, 0) }
+  @empty_links(weak_links)
   @cut_back(first - 1)
   dead_handles = @handles.drop_from(first)
+  proof if given.is_sound() { stays_sound(given, self) }
   Dropped { freed_words, report: Report { dead_handles, emptied_links: weak_links.size } }
+}
+
+// Whether the word at `at` is a link to the object at `first` or a later one.
+spec fn ObjectHeap.leads_into(self, at: Int, first: Int) -> Bool {
+  @layout().is_link(at) and @layout().target(at) >= first
+}
+
+spec fn ObjectHeap.has_strong_link_into(self, first: Int, end: Int) -> Bool {
+  any at in 0..end { @leads_into(at, first) and not @layout().is_weak(at) }
+}
+
+spec fn ObjectHeap.are_links_into(self, links: [Size], first: Int, end: Int) -> Bool {
+  every at: Size { links.has(at) == (at < end and @leads_into(at, first)) }
 }
 
 // Returns the positions of the links that lead from before the object at `first` to it or a later
 // one. It fails if one of them is strong.
 fn ObjectHeap.weak_links_into(self, first: Address) -> List<Size> fails BadDrop {
+  spec is_ready = @is_sound() and @is_object(first)
+  claim if is_ready { fails == @has_strong_link_into(first, first - 1) }
+  claim if is_ready and succeeds { @are_links_into(result, first, first - 1) }
+
   var found = List<Size>()
   for index, one in @regions {
+    invariant if is_ready {
+      @are_links_into(found, first, min(index * @region_words, first - 1))
+        and not @has_strong_link_into(first, min(index * @region_words, first - 1))
+    }
+
     start = index * @region_words
     if start >= first - 1 { break }
+    proof if is_ready { reads_links(self, index, first) }
     if @reaches[index] < first { continue }
-    for offset in one.links_reaching(first, min(first - 1 - start, @region_words)) {
+    offsets = one.links_reaching(first, min(first - 1 - start, @region_words))
+    spec earlier = found
+    for done, offset in offsets {
+      invariant every at: Size {
+        found.has(at) == (earlier.has(at) or any o in offsets[..done] { start + o == at })
+      }
+
+      invariant every o in offsets[..done] { one.layout().is_weak(o) }
+
       at = start + offset
       if not region.is_weak(one.words[offset]) {
         object = @object_with(at)
@@ -66,11 +131,42 @@ fn ObjectHeap.object_with(self, at: Size) -> Address {
   object
 }
 
+fn ObjectHeap.empty_links(edit self, links: [Size]) {
+  spec given = old self
+  spec is_ready = given.is_laid_out()
+    and every at in links { at < given.size and given.layout().is_link(at) }
+  claim identical(self, ObjectHeap { ..given, regions: @regions })
+  claim if is_ready { @has_emptied(given, links) }
+
+  for done, at in links {
+    invariant identical(self, ObjectHeap { ..given, regions: @regions })
+    invariant if is_ready { @has_emptied(given, links[..done]) }
+
+    spec before = self
+    @store(at, 0)
+    proof if is_ready { stores_inside(before, self, at, 0) }
+  }
+}
+
 fn ObjectHeap.cut_back(edit self, size: Size) {
+  spec given = old self
+  spec is_ready = given.is_laid_out() and given.is_object(size + 1)
+  claim identical(self, ObjectHeap {
+    ..given,
+    size,
+    newest: 0,
+    regions: @regions,
+    reaches: @reaches,
+  })
+
+  claim if is_ready { @is_start_of(given) }
+
   (last, offset) = (@region_of(size), @offset_of(size))
+  proof splits(size, @region_words)
   if offset == 0 {
     @regions.truncate(last)
   } else {
+    proof if is_ready { ends_in(given, last) }
     @regions.truncate(last + 1)
     @regions[last].erase(offset, min(offset + @size - size, @region_words))
   }
@@ -79,4 +175,5 @@ fn ObjectHeap.cut_back(edit self, size: Size) {
   for edit reach in @reaches { reach = min(reach, size) }
   @size = size
   @newest = 0
+  proof if is_ready { cuts_back(given, self) }
 }

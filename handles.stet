@@ -141,11 +141,33 @@ pub fn Handles.release(edit self, handle: Handle) {
   }
 }
 
+// Whether these are the handles of `before` on objects below `first`, and `dead` has just the
+// others, in ascending order.
+pub spec fn Handles.are_cut_from(self, before: Handles, first: Int, dead: [Handle]) -> Bool {
+  @next == before.next
+    and (every handle: Handle, object: Address {
+      @leads(handle, object) == (object < first and before.leads(handle, object))
+    })
+    and (every j in 0..dead.size {
+      every i in 0..j { dead[i] < dead[j] }
+    })
+    and every handle: Handle {
+      dead.has(handle) == any object: Address { object >= first and before.leads(handle, object) }
+    }
+}
+
 // Takes the handles on the object at `first` and all later ones, and returns them.
 pub fn Handles.drop_from(edit self, first: Address) -> List<Handle> {
   require first != released
+  claim @are_cut_from(old self, first, result)
 
   dead = @entries.filter(entry => entry.object >= first).map(entry => entry.handle)
+  prove every handle in dead {
+    any entry in @entries {
+      entry.handle == handle and entry.object >= first and @leads(handle, entry.object)
+    }
+  }
+
   if dead.is_empty() { return dead }
 
   // The released ones go too, or they might outnumber the living.

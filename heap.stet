@@ -4,12 +4,12 @@
 // links, then its data. A header has the number of links in its low half, and the number of data
 // words in its high half. A link is strong or weak, and only a strong one keeps its object alive.
 
-part dropping, proofs/heap
+part dropping, proofs/dropping, proofs/heap
 
 import ./bitmap
 import ./compactor { Report }
 import ./handles { BadHandles, Handle, Handles, SavedHandles }
-import ./layout { Layout, same_headers, steps_over }
+import ./layout { Layout, kept_by, same_headers, steps_over }
 import ./region {
   Extent, Region, are_cards_of, data_in, fit_together, layout_of, links_in, misses_no_header,
   note_header, target_of, weak_bit,
@@ -62,10 +62,12 @@ internal spec fn ObjectHeap.is_object(self, address: Int) -> Bool {
   1 <= address <= @size and @layout().is_header(address - 1)
 }
 
-// Whether whole objects fill the heap, and each link, root and handle leads to one.
+// Whether whole objects fill the heap, and each link, root and handle leads to one. No link leads
+// past its region's reach.
 internal spec fn ObjectHeap.is_sound(self) -> Bool {
   @is_laid_out()
     and @has_sound_links(@size)
+    and @has_reaches_for(@size)
     and (every root in @roots { @is_object(root) })
     and every handle: Handle, object: Address {
       not @handles.leads(handle, object) or @is_object(object)
@@ -76,6 +78,16 @@ spec fn ObjectHeap.has_sound_links(self, end: Int) -> Bool {
   every at in 0..end {
     not @layout().is_link(at) or @layout().word(at) == 0 or @is_object(@layout().target(at))
   }
+}
+
+spec fn ObjectHeap.has_reaches_for(self, end: Int) -> Bool {
+  every at in 0..end {
+    not @layout().is_link(at) or @layout().target(at) <= @reach_at(at)
+  }
+}
+
+internal spec fn ObjectHeap.reach_at(self, at: Int) -> Int {
+  @reaches.get(at / @region_words) else 0
 }
 
 spec fn ObjectHeap.has_words(self, words: [u64]) -> Bool {
@@ -181,6 +193,7 @@ pub fn ObjectHeap.from_words(
     proof steps_over(heap.layout(), header_at, extent)
     for at in header_at + 1..extent.links_end {
       invariant heap.has_sound_links(min(at, heap.size))
+        and heap.has_reaches_for(min(at, heap.size))
 
       if words[at] != 0 and not heap.has_object(target_of(words[at])) { fail BadImage.bad_link(at) }
       heap.note_link(at, target_of(words[at]))
@@ -239,6 +252,10 @@ pub fn ObjectHeap.allocate(edit self, link_count: u32, data_count: u32) -> Addre
       and @is_object(result)
       and Int(@layout().word(result - 1)) == (Int(data_count) << 32) + link_count
       and every at in 0..result - 1 { @layout().word(at) == (old self).layout().word(at) }
+  }
+
+  claim if (old self).is_laid_out() {
+    every at in result..@size { @layout().word(at) == 0 }
   }
 
   @may_have_garbage = true
@@ -453,6 +470,10 @@ inline fn ObjectHeap.store(edit self, at: Size, word: u64) {
 }
 
 inline fn ObjectHeap.note_link(edit self, at: Size, target: Address) {
+  claim identical(self, ObjectHeap { ..old self, reaches: @reaches }) and @reach_at(at) >= target
+  claim every other: Size { @reach_at(other) >= (old self).reach_at(other) }
+
+  proof splits(at, @region_words)
   edit reach = @reaches[@region_of(at)]
   reach = max(reach, target)
 }

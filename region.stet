@@ -109,10 +109,40 @@ pub fn Region.new(region_words: Size) -> Region {
 
 pub fn Region.forget_headers(edit self) { @first_headers.fill(no_header) }
 
+// Whether this is `before`, but with no words or headers from `start` on.
+pub spec fn Region.is_cut_from(self, before: Region, start: Int) -> Bool {
+  @overhang == before.overhang
+    and @words.size == before.words.size
+    and @first_headers.size == before.first_headers.size
+    and (every at, word in before.words {
+      @words[at] == if at < start { word } else { 0 }
+    })
+    and every card, first in before.first_headers {
+      @first_headers[card] == if 64 * card + first < start { first } else { no_header }
+    }
+}
+
 // Blanks the words `start..end`, which have to be the last in use.
 pub fn Region.erase(edit self, start: Size, end: Size) {
+  spec given = old self
+  claim if given.has_cards_below(end)
+      and are_cards_of(given.layout(), given.first_headers)
+      and every at, word in given.words { at < end or word == 0 } {
+    @is_cut_from(given, start)
+  }
+
   @words[start..end].fill(0)
   for card in start / card_words..end.ceil_div(card_words) {
+    invariant @first_headers.size == given.first_headers.size
+      and every other, first in given.first_headers {
+        @first_headers[other]
+          == if start / 64 <= other < card and 64 * other + first >= start {
+            no_header
+          } else {
+            first
+          }
+      }
+
     if @first_header(card) >= start { @first_headers[card] = no_header }
   }
 }
@@ -165,11 +195,26 @@ pub fn Region.overhang_at(self, offset: Size) -> Extent {
   extent.rest_from(offset)
 }
 
+pub spec fn Region.are_links_reaching(self, offsets: [Size], lowest: Int, end: Int) -> Bool {
+  every at: Size {
+    offsets.has(at) == (at < end and @layout().is_link(at) and @layout().target(at) >= lowest)
+  }
+}
+
 // Returns the offsets of the links before `end` that lead to the address `lowest` or a higher one.
 pub fn Region.links_reaching(self, lowest: Size, end: Size) -> List<Size> {
+  claim @are_links_reaching(result, lowest, end)
+
   var found = List<Size>(), at = 0, extent = @overhang
   loop {
+    invariant at <= end
+      and @layout().is_inside(extent, at)
+      and @are_links_reaching(found, lowest, at)
+
+    proof layout.goes_on(@layout(), extent, at)
     for offset in at..min(extent.links_end, end) {
+      invariant @are_links_reaching(found, lowest, max(at, offset))
+
       if target_of(@words[offset]) >= lowest { found.push(offset) }
     }
 

@@ -158,10 +158,11 @@ proof fn adds_object(
     has_noted(after, stored, header)
   require after.region_words == size, after.roots == before.roots, after.newest == header + 1
   require after.size == extent.end, extent.end <= grown.size * size
-  require identical(after.handles, before.handles)
+  require identical(after.handles, before.handles), before.reaches.is_prefix_of(after.reaches)
 
   claim after.is_laid_out() and after.is_object(header + 1) and after.layout().word(header) == word
   claim every at in 0..header { after.layout().word(at) == before.layout().word(at) }
+  claim every at in header + 1..after.size { after.layout().word(at) == 0 }
   claim if before.is_sound() { after.is_sound() }
 
   (was, now) = (before.layout(), after.layout())
