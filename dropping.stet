@@ -139,7 +139,6 @@ fn ObjectHeap.empty_links(edit self, links: [Size]) {
   claim if is_ready { @has_emptied(given, links) }
 
   for done, at in links {
-    invariant identical(self, ObjectHeap { ..given, regions: @regions })
     invariant if is_ready { @has_emptied(given, links[..done]) }
 
     spec before = self

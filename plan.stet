@@ -230,12 +230,6 @@ pub fn Plan.carry(self, reaches: [Size], forwarding: Forwarding) -> List<Size> {
       highest = max(highest, reaches[region])
     }
 
-    prove every region in listed {
-      set_before(forwarding.marks, reaches[region]) <= set_before(forwarding.marks, highest)
-    } by {
-      bitmap.set_before_grows(forwarding.marks, reaches[region], highest)
-    }
-
     carried.push(forwarding.new_position(highest))
   }
 

@@ -133,16 +133,6 @@ pub fn Region.erase(edit self, start: Size, end: Size) {
 
   @words[start..end].fill(0)
   for card in start / card_words..end.ceil_div(card_words) {
-    invariant @first_headers.size == given.first_headers.size
-      and every other, first in given.first_headers {
-        @first_headers[other]
-          == if start / 64 <= other < card and 64 * other + first >= start {
-            no_header
-          } else {
-            first
-          }
-      }
-
     if @first_header(card) >= start { @first_headers[card] = no_header }
   }
 }

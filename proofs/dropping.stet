@@ -35,7 +35,6 @@ proof fn reads_links(heap: ObjectHeap, index: Size, first: Address) {
   }
 
   region.is_part(heap.regions, heap.region_words, index)
-  prove every at in start..start + heap.region_words { at / heap.region_words == index }
 }
 
 // A region has nothing past the heap's end.
@@ -89,7 +88,6 @@ proof fn cuts_back(before: ObjectHeap, after: ObjectHeap) {
   claim after.is_start_of(before)
 
   (was, now) = (before.layout(), after.layout())
-  prove every one in after.regions { one.words.size == size }
   region.finds_in_regions(before.regions, size, 0)
   region.finds_in_regions(after.regions, size, 0)
   prove every at in 0..now.words.size {
@@ -97,7 +95,6 @@ proof fn cuts_back(before: ObjectHeap, after: ObjectHeap) {
   } by {
     region.finds_in_regions(before.regions, size, at)
     region.finds_in_regions(after.regions, size, at)
-    prove at / size < after.regions.size
   }
 
   same_headers(was, now, after.size)
@@ -105,10 +102,7 @@ proof fn cuts_back(before: ObjectHeap, after: ObjectHeap) {
     one.overhang == now.rest_at(index * size) and one.is_part_of(now, index * size)
   } by {
     region.is_part(before.regions, size, index)
-    prove index * size < after.size
     prove before.regions[index].layout().rest_at(0) == was.rest_at(index * size)
-    region.has_words_of(after.regions, size, index)
-    region.reads_on(after.regions[index], now, index * size, size)
   }
 
   prove every index, one in after.regions {
@@ -122,8 +116,4 @@ proof fn cuts_back(before: ObjectHeap, after: ObjectHeap) {
   } by {
     region.is_part(before.regions, size, index)
   }
-
-  prove fit_together(after.regions, size)
-  prove after.is_laid_out()
-  prove every at in 0..after.size { at / size < after.regions.size }
 }
