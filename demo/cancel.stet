@@ -1,0 +1,17 @@
+// Takes back an import that was cancelled.
+
+import compactor { ObjectHeap }
+
+fn main() {
+  var heap = ObjectHeap.new()
+  scene = heap.allocate(link_count: 1, data_count: 0)
+  heap.set_roots([scene])
+
+  model = heap.allocate(link_count: 1, data_count: 0)
+  heap.set_link(model, 0, heap.allocate(link_count: 0, data_count: 1000))
+  heap.set_link(scene, 0, model)
+
+  heap.set_link(scene, 0, none)  // The drop would fail while the scene held on to it.
+  dropped = heap.drop_from(model)
+  Console.print("{dropped.freed_words} words were freed, and {heap.size} are left")
+}
