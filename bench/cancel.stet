@@ -68,3 +68,43 @@ fn pack_with(take heap: ObjectHeap, first: Address) -> ObjectHeap {
   packed.set_roots(roots)
   packed
 }
+
+// An artist tries the import's material on `count` nodes, and then cancels.
+pub fn check_refusal(groups: Size, count: Size) {
+  var rng = random.new(1)
+  var heap = compactor.compact(editor.open_scene(groups, 1 << 16, edit rng), 4).heap
+  for _ in 0..tries {
+    editor.replace_groups(edit heap, 0.05, edit rng)
+    var expected = heap.words()
+    first = editor.import_groups(edit heap, groups * import_words_per_group, edit rng)
+    for node in editor.pick_nodes(heap, count, edit rng) {
+      heap.set_link(node, 1, first)
+      expected[node + 1] = 0
+    }
+
+    start = Clock.monotonic()
+    clear_and_drop(edit heap, first)
+    cancel = Clock.monotonic() - start
+    if heap.words() != expected { panic("wrong heap: {count} strong links") }
+
+    pack_start = Clock.monotonic()
+    heap = compactor.compact(heap, 1).heap
+    pause = Clock.monotonic() - pack_start
+    Console.print("{cancel.ms()} ms against {pause.ms()}: {count} strong links")
+    if cancel <= pause { return }
+  }
+
+  panic("clearing a refused drop takes longer than a compaction: {count} strong links")
+}
+
+// Follows README.md's advice to the end.
+fn clear_and_drop(edit heap: ObjectHeap, first: Address) {
+  loop {
+    _ = heap.drop_from(first) catch :held_by_link(object, index) {
+      heap.set_link(object, index, none)
+      continue
+    }
+
+    return
+  }
+}

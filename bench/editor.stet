@@ -72,6 +72,13 @@ pub fn select_nodes(edit heap: ObjectHeap, count: Size, edit rng: random.Rng) {
   }
 }
 
+// Picks a group `count` times, and returns the first node of each. Their link 1 is their material.
+pub fn pick_nodes(heap: ObjectHeap, count: Size, edit rng: random.Rng) -> List<Address> {
+  List<Address>.filled_by(count, _ => {
+    heap.link(random_link(heap, heap.roots[1], edit rng), 0) else panic("a group has a node")
+  })
+}
+
 fn random_link(heap: ObjectHeap, object: Address, edit rng: random.Rng) -> Address {
   heap.link(object, rng.below(heap.link_count(object))) else panic("a scene has no empty links")
 }

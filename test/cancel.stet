@@ -4,5 +4,6 @@ import /bench/cancel
 
 fn main() {
   cancel.check_drops(11_500)
+  cancel.check_refusal(11_500, 300)
   Console.print("all drops are quick")
 }
