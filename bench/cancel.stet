@@ -98,7 +98,7 @@ pub fn check_refusal(groups: Size, count: Size) {
 }
 
 // Follows README.md's advice to the end.
-fn clear_and_drop(edit heap: ObjectHeap, first: Address) {
+pub fn clear_and_drop(edit heap: ObjectHeap, first: Address) {
   loop {
     _ = heap.drop_from(first) catch :held_by_link(object, index) {
       heap.set_link(object, index, none)
