@@ -1,10 +1,7 @@
 # Notes
 
 ## Open questions
-- What should a drop do when something that stays still leads into the import? The ticket doesn't
-  say, and the next object takes the dropped address, so rules 10 and 12 are at stake. For now a
-  root or a strong link makes the call fail, and weak links and handles go as in a compaction. Even
-  a strong link from garbage makes it fail, since only marking could tell that it's garbage.
+None.
 
 ## Rules that must always hold
 1. Every object that strong links lead to from a root survives a compaction with its data unchanged,
@@ -40,6 +37,8 @@
   again. It counts the links in all the objects that stay, reachable or not.
 - A drop checks its address first, then the roots, and then the links from the lowest. Only the
   first obstacle is reported.
+- Clearing a refused drop by README.md's advice takes no longer than about one compaction on one
+  thread.
 - In the working day's scene, dropping a 115 MiB import takes at most a tenth as long as a
   compaction on one thread. It can take longer if a thousand or so earlier regions have had links
   into the import.

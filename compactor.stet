@@ -19,6 +19,7 @@ pub type RegionWords = heap.RegionWords
 pub type BadImage = heap.BadImage
 pub type Dropped = heap.Dropped
 pub type BadDrop = heap.BadDrop
+pub type Link = heap.Link
 pub type Handle = handles.Handle
 pub type LivingHandle = handles.LivingHandle
 pub type SavedHandles = handles.SavedHandles

@@ -21,6 +21,9 @@ BadDrop is Shown {
   }
 }
 
+// The link number `index` of the object at `object`.
+pub data Link { object: Address, index: Size }
+
 // Drops the object at `first` and all that come after it. Their handles die, and the weak links to
 // them are emptied. It fails, and changes nothing, if a root or an earlier object's strong link
 // leads to one of them. That object may be garbage, since it would take marking to find out.
@@ -69,6 +72,35 @@ pub fn ObjectHeap.drop_from(edit self, first: Int) -> Dropped fails BadDrop {
   dead_handles = @handles.drop_from(first)
   proof if given.is_sound() { stays_sound(given, self) }
   Dropped { freed_words, report: Report { dead_handles, emptied_links: weak_links.size } }
+}
+
+// Returns all the links that would make `drop_from(first)` fail, from the lowest. They're the
+// strong ones that lead from an earlier object, even if it's garbage, to the one at `first` or a
+// later one.
+// allow(slow-guard): has_object searches one card at most.
+pub fn ObjectHeap.strong_links_into(self, first: Address) -> List<Link> {
+  require @has_object(first)
+
+  var found = List<Link>(), object: Address = 0, links_end: Size = 0
+  for index, one in @regions {
+    start = index * @region_words
+    if start >= first - 1 { break }
+    if @reaches[index] < first { continue }
+    for offset in one.links_reaching(first, min(first - 1 - start, @region_words)) {
+      if region.is_weak(one.words[offset]) { continue }
+      at = start + offset
+
+      // Searching for a huge array's header again for each of its links would take too long.
+      if at >= links_end {
+        object = @object_with(at)
+        links_end = object + links_in(@load(object - 1))
+      }
+
+      found.push(Link { object, index: at - object })
+    }
+  }
+
+  found
 }
 
 // Whether the word at `at` is a link to the object at `first` or a later one.
@@ -126,9 +158,9 @@ fn ObjectHeap.weak_links_into(self, first: Address) -> List<Size> fails BadDrop 
 
 // Returns the object that has a link at `at`.
 fn ObjectHeap.object_with(self, at: Size) -> Address {
-  var object = at
-  while not @has_object(object) { object -= 1 }
-  object
+  var index = @region_of(at), end = @offset_of(at) + 1
+  while @regions[index].overhang.end >= end { (index, end) = (index - 1, @region_words) }
+  index * @region_words + @regions[index].header_before(end) + 1
 }
 
 fn ObjectHeap.empty_links(edit self, links: [Size]) {

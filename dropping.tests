@@ -86,6 +86,33 @@ test "nor is one that a strong link leads to, even from garbage, until that link
   expect heap.drop_from(5).freed_words == 2 and heap.words() == [0, 2, 0, 0]
 }
 
+test "all the strong links in a drop's way are listed at once, and no others" {
+  words: List<u64> = [2, 9, 7, 2, weak + 7, 9, one_word, 7, one_word, 8]
+  var heap = ObjectHeap.from_words(words, [1])
+  expect heap.drop_from(7) fails BadDrop.held_by_link(1, 0)
+  links = heap.strong_links_into(7)
+  expect links.map(link => (link.object, link.index)) == [(1, 0), (1, 1), (4, 1)]
+  expect heap.words() == words
+
+  for link in links { heap.set_link(link.object, link.index, none) }
+  expect heap.strong_links_into(7).is_empty()
+  expect heap.drop_from(7) == Dropped { freed_words: 4, report: Report { emptied_links: 1 } }
+  expect heap.words() == [2, 0, 0, 2, 0, 0]
+}
+
+test "a listed link names its object, wherever the regions' edges cut that" {
+  var heap = ObjectHeap.new(each(64, 128))
+  _ = heap.allocate(0, u32(each(0..130)))
+  (array, next, first) = (heap.allocate(300, 0), heap.allocate(1, 0), heap.allocate(0, 0))
+  links = [
+    Link { object: array, index: each(0, 298) },
+    Link { object: array, index: 299 },
+    Link { object: next, index: 0 },
+  ]
+  for link in links { heap.set_link(link.object, link.index, first) }
+  expect heap.strong_links_into(first) == links
+}
+
 test "weak links and handles don't come to lead to the objects that take the dropped addresses" {
   // The root's data looks like a link to a dropped object.
   var heap = ObjectHeap.from_words([one_word + 3, weak + 1, weak + 6, weak + 7, 6, 0, 0], [1])
@@ -123,7 +150,11 @@ fn Pair.force_drop(edit self, first: Size) {
     @heap.set_roots(@scene.root_addresses())
   }
 
-  while @scene.strong_link_into(first) is some((object, index)) {
+  expect @heap.strong_links_into(addresses[first])
+    == @scene.strong_links_into(first)
+      .map(((object, index)) => Link { object: addresses[object], index })
+
+  while @scene.strong_links_into(first).first() is some((object, index)) {
     holder = addresses[object]
     expect @heap.drop_from(addresses[first]) fails BadDrop.held_by_link(holder, index)
 

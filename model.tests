@@ -290,16 +290,18 @@ pub fn Scene.follow(self, edit followed: [Size?]) -> List<Int> {
   dead
 }
 
-// The object and the index of the first strong link from before the object `first` to it or a later
-// one.
-pub fn Scene.strong_link_into(self, first: Size) -> (Size, Size)? {
+// The object and the index of each strong link from before the object `first` to it or a later one.
+pub fn Scene.strong_links_into(self, first: Size) -> List<(Size, Size)> {
+  var found = List<(Size, Size)>()
   for index, object in @objects[..first] {
     for place, link in object.links {
-      if link is some(to) and to >= first and not object.weak.has(place) { return (index, place) }
+      if link is some(to) and to >= first and not object.weak.has(place) {
+        found.push((index, place))
+      }
     }
   }
 
-  none
+  found
 }
 
 // Removes the object `first` and all later ones. Returns how many links that emptied.

@@ -9,6 +9,9 @@ import ./layout { Layout, steps_over }
 const card_words = 64
 const no_header = u8(card_words)
 
+// Each step from one header to the next would otherwise wait for memory.
+const prefetch_words = 512
+
 // The offsets at which an object's links and the whole object end. They may be past the region's
 // end.
 pub data Extent { links_end: Size = 0, end: Size = 0 } where links_end <= end
@@ -167,22 +170,25 @@ pub fn Region.overhang_at(self, offset: Size) -> Extent {
   spec is_sound = are_cards_of(@layout(), @first_headers)
   claim if is_sound { result == @layout().rest_at(offset) }
 
-  var extent = @overhang
-  if extent.end < offset {
-    var card = offset / card_words
-    while @first_headers[card] == no_header or @first_header(card) >= offset { card -= 1 }
-    extent = @extent(@first_header(card))
-    proof if is_sound { steps_over(@layout(), @first_header(card), extent) }
-    while extent.end < offset {
-      invariant if is_sound { @layout().is_inside(extent, min(extent.end, offset)) }
-
-      spec header_at = extent.end
-      extent = @extent(extent.end)
-      proof if is_sound { steps_over(@layout(), header_at, extent) }
-    }
-  }
-
+  extent = if @overhang.end < offset { @extent(@header_before(offset)) } else { @overhang }
   extent.rest_from(offset)
+}
+
+// Returns the offset of the last header before `offset`, which has to be past the overhang's end.
+pub fn Region.header_before(self, offset: Size) -> Size {
+  spec is_sound = are_cards_of(@layout(), @first_headers)
+  claim result < offset <= @extent(result).end
+  claim if is_sound { @layout().is_header(result) }
+
+  var card = (offset - 1) / card_words
+  while @first_headers[card] == no_header or @first_header(card) >= offset { card -= 1 }
+  var at = @first_header(card)
+  loop {
+    extent = @extent(at)
+    if extent.end >= offset { return at }
+    proof if is_sound { steps_over(@layout(), at, extent) }
+    at = extent.end
+  }
 }
 
 pub spec fn Region.are_links_reaching(self, offsets: [Size], lowest: Int, end: Int) -> Bool {
@@ -209,6 +215,7 @@ pub fn Region.links_reaching(self, lowest: Size, end: Size) -> List<Size> {
     }
 
     if extent.end >= end { return found }
+    @words.prefetch(extent.end + prefetch_words)
     at = extent.end + 1
     extent = @extent(extent.end)
   }

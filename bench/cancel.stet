@@ -99,12 +99,8 @@ pub fn check_refusal(groups: Size, count: Size) {
 
 // Follows README.md's advice to the end.
 pub fn clear_and_drop(edit heap: ObjectHeap, first: Address) {
-  loop {
-    _ = heap.drop_from(first) catch :held_by_link(object, index) {
-      heap.set_link(object, index, none)
-      continue
-    }
-
-    return
+  _ = heap.drop_from(first) catch :held_by_link(_, _) {
+    for link in heap.strong_links_into(first) { heap.set_link(link.object, link.index, none) }
+    heap.drop_from(first)
   }
 }

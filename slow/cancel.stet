@@ -4,6 +4,6 @@ import /bench/cancel
 
 fn main() {
   cancel.check_drops(115_000)
-  cancel.check_refusal(115_000, 3000)
+  for count in [3000, 50_000] { cancel.check_refusal(115_000, count) }
   Console.print("all drops are quick")
 }

@@ -4,6 +4,6 @@ import /bench/cancel
 
 fn main() {
   cancel.check_drops(11_500)
-  cancel.check_refusal(11_500, 300)
+  for count in [300, 5000] { cancel.check_refusal(11_500, count) }
   Console.print("all drops are quick")
 }
