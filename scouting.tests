@@ -70,3 +70,48 @@ test "more threads don't multiply the work that's wasted beyond a list's end" (
   threads = each(256, 1 + Int(more_threads))
   expect scout(heap, nodes[0], threads, pacing, _ => {}) <= 2 * work_of_four
 }
+
+// Adds a list that goes down the heap, with `gap` words of garbage after each node. Returns its
+// head.
+fn add_list(edit heap: ObjectHeap, next: Address?, nodes: Size, gap: Size) -> Address? {
+  var head = next
+  for _ in 0..nodes {
+    node = heap.allocate(1, 0)
+    heap.set_link(node, 0, head)
+    head = node
+    if gap > 0 { _ = heap.allocate(0, u32(gap - 1)) }
+  }
+
+  head
+}
+
+// Each of these is a part of a list, whose nodes may be far denser or sparser than the last part's.
+data Part { nodes: u8, gap: u8, is_living: Bool }
+type Parts = List<Part> where it.size <= 6
+
+// Even one thread has to mark and move each living node, so this is what keeps its pause in
+// proportion to theirs.
+test "scouting's work is in proportion to the living list, whatever the garbage and the threads" (
+  parts: Parts,
+  stripe: u8,
+  more_threads: u8,
+) {
+  var heap = ObjectHeap.new(64), living: Address? = none, dead = add_list(edit heap, none, 1000, 0)
+  for part in parts + [Part { nodes: 3, gap: 0, is_living: true }] {
+    edit head = if part.is_living { living } else { dead }
+    head = add_list(edit heap, head, part.nodes, part.gap % 32)
+  }
+
+  head = living else panic("the last part is living")
+  nodes = 3 + parts.sum(part => if part.is_living { Int(part.nodes) } else { 0 })
+  pacing = Pacing { stripe_words: 1 + Int(stripe), min_nodes: 2, min_gap: 0 }
+  var found = 0
+  work = scout(
+    heap,
+    head,
+    each(1, 1 + Int(more_threads)),
+    pacing,
+    some_nodes => found += some_nodes.size,
+  )
+  expect found == nodes and work <= 4 * nodes
+}
