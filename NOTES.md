@@ -14,7 +14,7 @@ None.
 5. No region is overwritten while its old contents are still needed.
 6. A compaction never uses more spare region buffers than I allowed.
 7. A compaction always finishes, even with no spares.
-8. Allowing more threads never makes the pause several times longer.
+8. Allowing more threads never makes the pause several times longer, whatever garbage the heap has.
 9. A compaction never works on more threads at once than I allowed.
 10. A handle or a weak link leads to the object that it was made for, or to nothing. It never leads
     to another, and no compaction or drop takes it from a survivor.
@@ -50,6 +50,8 @@ None.
   at most about twice as long as without.
 - From 500 to 20,000 scattered lists, on any number of threads, pause for at most about twice as
   long as the same nodes in 500 lists do on one thread.
+- After a long undo history is thrown away, the pause on any number of threads is at most about twice
+  that on one, give or take 5 ms.
 - A heap in which no region has to wait has an empty chain. Of several longest chains, the one that
   ends at the lowest region is returned.
 - `spares_used` is the only part of a result that can differ from run to run. It's 0 on one thread.

@@ -16,9 +16,10 @@ const links_to_try = 4
 const scouts_per_party = 24
 const objects_to_search = 1000
 
-// Scouts beyond a list's end are wasted. So no more parties than this set out at first, and their
-// number doubles each time that the list goes on past them all.
-const first_parties = 4
+// Scouts beyond a list's end are wasted, and may be following any amount of garbage. So their
+// number starts at one, and doubles each time that the list goes on past them all. And their trails
+// only get this many nodes in all for each one that has been found on the real list.
+const trail_per_found = 3
 
 // Tests make these small, so that a small heap has lists to scout.
 pub data Pacing {
@@ -39,6 +40,10 @@ type Course { link: Size, direction: Int }
 // later ones.
 type Scout { at: Address, limit: Int, trail: List<Address> = [] }
 
+// A scout for each of the next stripes beyond the node `start`. A party stops once its trails have
+// `allowance` nodes.
+type Outing { start: Address, scout_count: Size, allowance: Size }
+
 // If a long list starts at `head`, calls `found` with objects along it. They're all reachable from
 // `head`, but needn't be all of the list. Returns the number of nodes that were scouted, plus the
 // number that were found, as a measure of the work.
@@ -52,23 +57,30 @@ pub fn scout(
   require heap.has_object(head), threads >= 1
 
   course = find_course(heap, head, pacing) else return 0
-  var at = head, scouted: Size = 0, party_count = min(threads, first_parties)
+  var at = head, scout_count: Size = 1, trail_nodes: Size = 0, found_nodes: Size = 0
   while at != 0 {
-    start = at
-    parties = crew.filled_by(party_count, party => run_party(heap, course, start, party, pacing))
-    party_count = min(threads, 2 * party_count)
-    for party in parties {
-      for ahead in party {
-        scouted += ahead.trail.size
-        at = catch_up(heap, course, at, ahead, pacing, nodes => {
-          scouted += nodes.size
-          found(nodes)
-        })
+    party_count = scout_count.ceil_div(scouts_per_party)
+    allowance = Size((trail_per_found * found_nodes - trail_nodes) / party_count)
+    outing = Outing { start: at, scout_count, allowance }
+    scouts =
+      crew.filled_by(party_count, party => run_party(heap, course, outing, party, pacing)).flatten()
+    trail_nodes += scouts.sum(one => one.trail.size)
+    scout_count = min(2 * scout_count, threads * scouts_per_party)
+    for ahead in scouts {
+      at = catch_up(heap, course, at, ahead, pacing, nodes => {
+        found_nodes += nodes.size
+        found(nodes)
+      })
+
+      // Its party used up its allowance. New scouts are quicker than finishing all their stripes.
+      if ahead.is_under_way(course) {
+        scout_count = 1
+        break
       }
     }
   }
 
-  scouted
+  trail_nodes + found_nodes
 }
 
 fn find_course(heap: ObjectHeap, head: Address, pacing: Pacing) -> Course? {
@@ -88,33 +100,38 @@ fn find_course(heap: ObjectHeap, head: Address, pacing: Pacing) -> Course? {
   none
 }
 
-// Scouts some of the stripes that lie beyond the node `start`.
+// Scouts one party's share of the stripes.
 simd fn run_party(
   heap: ObjectHeap,
   course: Course,
-  start: Address,
+  outing: Outing,
   party: Size,
   pacing: Pacing,
 ) -> List<Scout> {
-  header = heap.load(start - 1)
-  guesses = List.filled_by(scouts_per_party + 1, index => {
-    edge = start + course.direction * (party * scouts_per_party + index) * pacing.stripe_words
+  header = heap.load(outing.start - 1)
+  first = party * scouts_per_party
+  count = min(scouts_per_party, outing.scout_count - first)
+  guesses = List.filled_by(count + 1, index => {
+    edge = outing.start + course.direction * (first + index) * pacing.stripe_words
 
     // A guess in the next stripe might be `start` itself, and then the list would get no further.
     (edge, find_header(heap, edge, edge + pacing.stripe_words, header))
   })
 
-  var scouts = List.filled_by(scouts_per_party, index => {
+  var scouts = List.filled_by(count, index => {
     (next_edge, next_guess) = guesses[index + 1]
     Scout { at: guesses[index].1 else 0, limit: next_guess else next_edge }
   })
 
-  var is_moving = true
+  var is_moving = true, left = Int(outing.allowance)
   while is_moving {
     is_moving = false
     for edit one in scouts {
       if not one.is_under_way(course) { continue }
+      if left == 0 { return scouts }
+      before = one.trail.size
       one.step(heap, course, pacing)
+      left -= one.trail.size - before
       is_moving = true
     }
   }

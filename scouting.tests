@@ -44,13 +44,15 @@ test "the work counts the trails along a dead list, though none of it is found" 
   var heap = ObjectHeap.new(64), nodes = List<Address>()
   for index in 0..220 {
     nodes.push(heap.allocate(1, 1))
-    if index != 0 and index != 20 { heap.set_link(nodes[index - 1], 0, nodes[index]) }
+    if index != 0 and index != 25 { heap.set_link(nodes[index - 1], 0, nodes[index]) }
   }
 
   var found = List<Address>()
   pacing = Pacing { stripe_words: 30, min_nodes: 10, min_gap: 0 }
   work = scout(heap, nodes[0], 1, pacing, some_nodes => found.extend(some_nodes))
-  expect found == nodes[..20] and work == nodes.size + 20
+
+  // A stripe has 10 nodes. The first has no trail, and the fourth has the only dead one.
+  expect found == nodes[..25] and work == 25 + 15 + 10
 }
 
 // The rest of the heap is a dead list that looks the same, as when an undo history has been cut.
