@@ -23,6 +23,7 @@ None.
 13. The objects before a drop keep their addresses and their data. Garbage among them stays too.
 14. An object that's allocated after a drop starts with empty links and data of 0, like any other.
 15. A drop that fails changes nothing.
+16. A pause stays in proportion to the heap, whatever its shape and the size of its regions.
 
 ## Other rules
 - The longest chain of waits is measured before spares cut it, so it's the same on every run.
@@ -52,6 +53,8 @@ None.
   long as the same nodes in 500 lists do on one thread.
 - After a long undo history is thrown away, the pause on any number of threads is at most about twice
   that on one, give or take 5 ms.
+- Overlapping lists in large regions pause for at most about three times as long as they do in
+  default ones, on one thread.
 - A heap in which no region has to wait has an empty chain. Of several longest chains, the one that
   ends at the lowest region is returned.
 - `spares_used` is the only part of a result that can differ from run to run. It's 0 on one thread.

@@ -362,7 +362,7 @@ inline fn Tracer.follow(
     offset = Size(view.offset_of(link))
     if bitmap.has(bits, offset) { continue }
     @effort += effort.for_finding
-    (count, leaves_end) = @pass_leaves(view, parent, @links[next - 1..], end - next + 1)
+    (count, leaves_end) = @pass_leaves(view, bits, parent, @links[next - 1..], end - next + 1)
     if count == 0 {
       @mark_object(view, offset, edit bits)
     } else {
@@ -383,6 +383,7 @@ inline fn Tracer.follow(
 simd fn Tracer.pass_leaves(
   self,
   view: View,
+  bits: [u64],
   parent: u64,
   links: [u64],
   most: Size,
@@ -399,6 +400,10 @@ simd fn Tracer.pass_leaves(
     and every link in links[..result.0] { first <= walk.offset_of(Int(link)) < result.1 }
   claim if is_sound { @is_row_of_leaves(walk, parent, first, result.1) }
 
+  // A row never takes in a marked object. Lists that share their children would otherwise read
+  // those again for each list.
+  claim every link in links[..result.0] { not is_set(bits, walk.offset_of(Int(link))) }
+
   words = view.words
   var passed = Size(view.offset_of(links[0]))
   for count, child in links[..most] {
@@ -409,6 +414,7 @@ simd fn Tracer.pass_leaves(
 
     // This equals `passed`, but doesn't have to wait for the last header to be read.
     at = Int(view.offset_of(child))
+    if bitmap.has(bits, at) { return (count, passed) }
     links_end = at + 1 + links_in(words[at])
     end = links_end + data_in(words[at])
     if end >= words.size { return (count, passed) }
