@@ -1,0 +1,76 @@
+// Large regions mustn't make a pause much longer than default ones do, however little of them is in
+// use or alive.
+
+import compactor { Address, ObjectHeap, RegionWords, Threads }
+import cores
+
+const default_words = 1 << 16
+
+// A busy machine gets several tries.
+const tries = 8
+
+fn main() {
+  // No job has to wait for a core, however busy the machine is.
+  cores.at_most(1)
+
+  check("lists beside a dead mesh", 1 << 26, lists_beside_mesh)
+  check("one small object", 1 << 26, region_words => one_object(1000, region_words))
+  Console.print("all pauses are in proportion")
+}
+
+fn check(name: Str, region_words: RegionWords, build: fn(RegionWords) -> ObjectHeap) {
+  for threads in [1, 4] { check_threads(name, region_words, threads, build) }
+}
+
+fn check_threads(
+  name: Str,
+  region_words: RegionWords,
+  threads: Threads,
+  build: fn(RegionWords) -> ObjectHeap,
+) {
+  run = "{name}, with regions of {region_words} words and {threads} threads"
+  for _ in 0..tries {
+    // A region's marks have a bit for each word, in use or not, and may be read eight times.
+    marks = time_pause(one_object(region_words / 8, default_words), 1)
+    usual = time_pause(build(default_words), 1) + marks
+    pause = time_pause(build(region_words), threads)
+    Console.print("{pause.micros()} us against {usual.micros()}: {run}")
+    if pause <= usual * 3 { return }
+  }
+
+  panic("too long a pause: {run}")
+}
+
+fn time_pause(take heap: ObjectHeap, threads: Threads) -> Duration {
+  start = Clock.monotonic()
+  packed = compactor.compact(heap, threads)
+  pause = Clock.monotonic() - start
+  if packed.heap.size == 0 { panic("nothing survived") }
+  pause
+}
+
+fn one_object(words: Size, region_words: RegionWords) -> ObjectHeap {
+  var heap = ObjectHeap.new(region_words)
+  _ = heap.allocate(0, 0)
+  heap.set_roots([heap.allocate(0, u32(words))])
+  heap
+}
+
+// The lists are long enough to send many scouts into the mesh, where they look for a header.
+fn lists_beside_mesh(region_words: RegionWords) -> ObjectHeap {
+  var heap = ObjectHeap.new(region_words)
+  var heads = List<Address>.filled_by(16, _ => heap.allocate(1, 0))
+  _ = heap.allocate(0, 63 << 20)
+  while heap.size < 133 << 20 {
+    for edit head in heads {
+      next = head
+      head = heap.allocate(1, 0)
+      heap.set_link(head, 0, next)
+    }
+
+    _ = heap.allocate(0, 1 << 16)
+  }
+
+  heap.set_roots(heads)
+  heap
+}
