@@ -3,6 +3,8 @@
 
 import compactor { Address, ObjectHeap, RegionWords, Threads }
 import cores
+import random
+import /bench/shapes { Shape }
 
 const default_words = 1 << 16
 
@@ -15,6 +17,16 @@ fn main() {
 
   check("lists beside a dead mesh", 1 << 26, lists_beside_mesh)
   check("one small object", 1 << 26, region_words => one_object(1000, region_words))
+
+  // Each shape takes anything from a sliver of one region to several.
+  var rng = random.new(1)
+  for shape in Shape.all {
+    for bits in [20, 23, 26] {
+      words = 1 << (10 + rng.below(13))
+      check("{shape.name} of {words} words", 1 << bits, size => shapes.build(shape, words, size))
+    }
+  }
+
   Console.print("all pauses are in proportion")
 }
 
