@@ -95,16 +95,19 @@ pub fn compact_and_report(
   claim never uses parallel.AgendaSlots except [crew.work_through]
 
   claim before marking.mark(_, markers, _) { markers == threads }
-  claim before sliding.slide(_, schedule, _, sliders) {
+  claim before sliding.slide(_, schedule, _, sliders, _) {
     sliders == threads
       and schedule.max_spares
         == min(spares else (2 * threads), max(8, schedule.plan.sources.size / 32))
   }
 
   // However many threads and spares are allowed, the spares stay a small part of a large heap.
-  claim before sliding.slide(_, schedule, _, _) {
+  claim before sliding.slide(_, schedule, _, _, _) {
     schedule.max_spares <= 8 or 32 * schedule.max_spares <= schedule.plan.sources.size
   }
+
+  // Sliding takes the words past this size to be blank already.
+  claim before sliding.slide(_, _, _, _, size) { size == given.size }
 
   // Each root is corrected once, and keeps its place among the roots.
   claim every Forwarding.new(_, _) returned made {
@@ -130,7 +133,7 @@ pub fn compact_and_report(
     return (Compacted { heap: old_heap, longest_chain: [], spares_used: 0 }, Report {})
   }
 
-  region_words = old_heap.region_words
+  (region_words, old_size) = (old_heap.region_words, old_heap.size)
   forwarding = Forwarding(marking.mark(old_heap, threads), region_words)
   roots = old_heap.roots.map(root => forwarding.new_position(root))
   (kept_handles, dead_handles) = old_heap.handles.after(forwarding)
@@ -144,6 +147,7 @@ pub fn compact_and_report(
     Schedule(moves, min(spares else (2 * threads), useful_spares)),
     forwarding,
     threads,
+    old_size,
   )
   size = forwarding.live_words
   packed = ObjectHeap.from_parts(region_words, size, roots, regions, reaches, kept_handles)

@@ -145,17 +145,22 @@ pub spec fn Share.is_in(self, region: Region) -> Bool {
     )
 }
 
-// The job's sources are let go when this returns.
-pub fn fill(take job: Job, forwarding: Forwarding) -> Filled {
+// The heap had `old_size` words. The job's sources are let go when this returns.
+pub fn fill(take job: Job, forwarding: Forwarding, old_size: Size) -> Filled {
   spec given = old job
   spec share = given.share(forwarding)
   spec is_ready = given.is_ready_for(forwarding.marks, forwarding.region_words)
+    and every at, word in share.heap.words { at < old_size or word == 0 }
   claim result.destination == given.destination
     and result.contents.words.size == given.buffer.words.size
   claim if is_ready { share.is_in(result.contents) }
   claim if is_ready {
     result.emptied_links == share.lost_links(64 * share.marks.size)
   }
+
+  // The old heap's last region is blank past its end, which may be nearly all of a huge one.
+  size = job.buffer.words.size
+  used = if job.is_in_place { min(old_size - job.destination * size, size) } else { size }
 
   overhang = job.first_overhang(forwarding)
   var filler = Filler(job.destination, take job.buffer, overhang, forwarding.marks)
@@ -182,7 +187,7 @@ pub fn fill(take job: Job, forwarding: Forwarding) -> Filled {
 
   spec moved = filler.moved
   proof if is_ready { takes_no_more(given, forwarding, moved.words) }
-  (contents, emptied_links) = filler.finish(forwarding)
+  (contents, emptied_links) = filler.finish(forwarding, used)
   proof if is_ready { is_all_in(share, moved, contents) }
   proof if is_ready { loses_the_same(share, moved, 64 * share.marks.size) }
   Filled { destination: job.destination, contents, emptied_links }
@@ -219,13 +224,21 @@ fn Filler.new(
   }
 }
 
-// Returns the region, and how many weak links were emptied in it.
-fn Filler.finish(take self, forwarding: Forwarding) -> (Region, Size) {
+// Returns the region, and how many weak links were emptied in it. The buffer only had old words
+// before `used`.
+fn Filler.finish(take self, forwarding: Forwarding, used: Size) -> (Region, Size) {
   proved require @marks == forwarding.marks
   spec moved = old @moved
   claim result.0.words.size == old @region.words.size and result.0.overhang == moved.overhang
   claim every at, word in result.0.words {
-    Int(word) == if at < moved.words.size { corrected_word(moved, forwarding.marks, at) } else { 0 }
+    Int(word)
+      == if at < moved.words.size {
+        corrected_word(moved, forwarding.marks, at)
+      } else if at < used {
+        0
+      } else {
+        Int((old @region.words)[at])
+      }
   }
 
   claim are_cards_of(moved, result.0.first_headers)
@@ -234,7 +247,7 @@ fn Filler.finish(take self, forwarding: Forwarding) -> (Region, Size) {
 
   @correct(forwarding.first_dead)
   @look_up(forwarding)
-  @region.words[@filled..].fill(0)
+  @region.words[@filled..used].fill(0)
   (take @region, @emptied_links)
 }
 

@@ -165,6 +165,12 @@ pub inline fn Region.has_header(self, offset: Size) -> Bool {
   at == offset
 }
 
+// Whether there's a header in the cards of about `words` words before `offset`.
+pub fn Region.has_header_near(self, offset: Size, words: Size) -> Bool {
+  @first_headers[..offset / card_words].last_items(words / card_words)
+    .any(first => first != no_header)
+}
+
 // Returns the overhang that a region would have if it began at `offset`.
 pub fn Region.overhang_at(self, offset: Size) -> Extent {
   spec is_sound = are_cards_of(@layout(), @first_headers)

@@ -16,6 +16,9 @@ const links_to_try = 4
 const scouts_per_party = 24
 const objects_to_search = 1000
 
+// In a huge region, the header before a guess may be very far back. It's only sought this far.
+const words_to_search = 1 << 19
+
 // Scouts beyond a list's end are wasted, and may be following any amount of garbage. So their
 // number starts at one, and doubles each time that the list goes on past them all. And their trails
 // only get this many nodes in all for each one that has been found on the real list.
@@ -142,8 +145,13 @@ simd fn run_party(
 // Looks for an object with this header, among the first whose addresses are in `from..to`.
 fn find_header(heap: ObjectHeap, from: Int, to: Int, header: u64) -> Address? {
   if not (1 <= from <= heap.size) { return none }
-  var object =
-    from + heap.regions[heap.region_of(from - 1)].overhang_at(heap.offset_of(from - 1)).end
+  contents = heap.regions[heap.region_of(from - 1)]
+  offset = heap.offset_of(from - 1)
+  if offset > words_to_search and not contents.has_header_near(offset, words_to_search) {
+    return none
+  }
+
+  var object = from + contents.overhang_at(offset).end
   for _ in 0..objects_to_search {
     if object >= to or object > heap.size { break }
     if heap.load(object - 1) == header { return object }

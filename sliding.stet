@@ -49,6 +49,7 @@ pub fn slide(
   take schedule: Schedule,
   forwarding: Forwarding,
   threads: Int,
+  old_size: Size,
 ) -> (List<Region>, Size, Size) {
   require threads >= 1, regions.size == schedule.plan.readers.size
   proved require schedule.is_new(), schedule.plan.is_for(forwarding.marks)
@@ -58,7 +59,7 @@ pub fn slide(
     Slide(regions, schedule),
     at_once: threads,
     next: (edit state) => state.next(),
-    run: (take job) => filling.fill(job, forwarding),
+    run: (take job) => filling.fill(job, forwarding, old_size),
     finish: (edit state, take filled) => state.finish(filled),
   )
 

@@ -28,7 +28,9 @@ test "the heap is the same however the threads' steps interleave" (
     if is_idle or (started.size + filled.size <= others and rng.chance(0.6)) {
       if state.next() is some(job) { started.push(job) } else if is_idle { break }
     } else if not started.is_empty() and (filled.is_empty() or rng.chance(0.5)) {
-      filled.push(filling.fill(started.swap_remove(rng.below(started.size)), forwarding))
+      filled.push(
+        filling.fill(started.swap_remove(rng.below(started.size)), forwarding, objects.size)
+      )
     } else {
       state.finish(filled.swap_remove(rng.below(filled.size)))
     }
