@@ -1,6 +1,6 @@
 // Imports that are cancelled, in the working day's scene.
 
-import compactor { Address, ObjectHeap }
+import compactor { Address, ObjectHeap, Report }
 import random
 import ./editor
 
@@ -103,4 +103,46 @@ pub fn clear_and_drop(edit heap: ObjectHeap, first: Address) {
     for link in heap.strong_links_into(first) { heap.set_link(link.object, link.index, none) }
     heap.drop_from(first)
   }
+}
+
+// Twenty compactions mustn't double the time to drop an import that `count` nodes have weak links
+// to.
+pub fn check_packed_import(groups: Size, count: Size) {
+  for _ in 0..tries {
+    (usual, drop) = (time_packed_import(groups, count, 0), time_packed_import(groups, count, 20))
+    Console.print("{drop.micros()} us against {usual.micros()}: after twenty compactions")
+    if drop <= usual * 2 { return }
+  }
+
+  panic("compactions slow the drop of an import")
+}
+
+// A thousandth of the groups are deleted before each compaction.
+fn time_packed_import(groups: Size, count: Size, compactions: Size) -> Duration {
+  var rng = random.new(1)
+  var heap = compactor.compact(editor.open_scene(groups, 1 << 16, edit rng), 4).heap
+  editor.replace_groups(edit heap, 0.05, edit rng)
+  first = editor.import_groups(edit heap, groups * import_words_per_group, edit rng)
+  heap.set_roots(heap.roots + [first])
+  handle = heap.new_handle(first)
+  nodes = Set.of(editor.pick_nodes(heap, count, edit rng)).keys()
+  for node in nodes { heap.set_weak_link(node, 1, first) }
+  node_handles = nodes.map(node => heap.new_handle(node))
+
+  for _ in 0..compactions {
+    for _ in 0..groups / 1000 { heap.set_link(heap.roots[1], rng.below(groups), none) }
+    heap = compactor.compact(heap, 4).heap
+  }
+
+  heap.set_roots(heap.roots[..3].list())
+  emptied_links = node_handles.count(node => heap.address_of(node) is not none)
+  moved = heap.address_of(handle) else panic("the import was a root")
+  start = Clock.monotonic()
+  dropped = heap.drop_from(moved)
+  drop = Clock.monotonic() - start
+  if dropped.report != (Report { dead_handles: [handle], emptied_links }) {
+    panic("wrong report: after {compactions} compactions")
+  }
+
+  drop
 }

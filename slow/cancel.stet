@@ -5,5 +5,6 @@ import /bench/cancel
 fn main() {
   cancel.check_drops(115_000)
   for count in [3000, 50_000] { cancel.check_refusal(115_000, count) }
+  cancel.check_packed_import(115_000, 200)
   Console.print("all drops are quick")
 }

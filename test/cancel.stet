@@ -5,5 +5,6 @@ import /bench/cancel
 fn main() {
   cancel.check_drops(11_500)
   for count in [300, 5000] { cancel.check_refusal(11_500, count) }
+  cancel.check_packed_import(11_500, 20)
   Console.print("all drops are quick")
 }
