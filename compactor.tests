@@ -15,8 +15,9 @@ test "the packed heap is the survivors, in order" (seed: u64, threads: Threads, 
     expect packed.words() == expected.words()
     expect packed.roots == expected.root_addresses()
 
-    // Its cards and overhangs are those of a heap that only ever had the survivors.
-    expect packed.regions == load(expected, region_words).regions
+    // Its cards, overhangs and reaches are those of a heap that only ever had the survivors.
+    loaded = load(expected, region_words)
+    expect packed.regions == loaded.regions and packed.reaches == loaded.reaches
   }
 }
 
@@ -38,7 +39,8 @@ test "a large heap with long runs and far links packs to its survivors" {
   expected = scene.survivors()
   packed = compact(load(scene, region_words), 4).heap
   expect packed.words() == expected.words() and packed.roots == expected.root_addresses()
-  expect packed.regions == load(expected, region_words).regions
+  loaded = load(expected, region_words)
+  expect packed.regions == loaded.regions and packed.reaches == loaded.reaches
 }
 
 test "a large heap with weak links to anywhere packs to its survivors" {
@@ -49,6 +51,7 @@ test "a large heap with weak links to anywhere packs to its survivors" {
   (packed, report) = compact_and_report(load(scene, each(1024, 16_384)), 4)
   expect packed.heap.words() == expected.words() and packed.heap.roots == expected.root_addresses()
   expect report.emptied_links == scene.lost_links() and report.emptied_links > 1000
+  expect packed.heap.reaches == load(expected, packed.heap.region_words).reaches
 }
 
 test "a packed heap has just its survivors' addresses" (seed: u64) {

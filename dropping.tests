@@ -251,6 +251,9 @@ test "drops agree with the model, among other changes and compactions" (seed: u6
       expect expected.reaches[index] <= reach <= expected.size
     }
 
+    // No history makes a drop slower after a compaction than it would be in a loaded heap.
+    if step is :pack(_) { expect pair.heap.reaches == expected.reaches }
+
     addresses = pair.scene.addresses()
     for index, object in pair.followed {
       expect pair.heap.address_of(index + 1) == object.map(at => addresses[at])
