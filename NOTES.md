@@ -43,6 +43,7 @@ None.
 - In the working day's scene, dropping a 115 MiB import takes at most a tenth as long as a
   compaction on one thread. It can take longer if a thousand or so earlier regions have had links
   into the import.
+- After any number of compactions, a drop takes at most about twice as long as after none.
 - A heap whose next handle would be the largest Int, 2^63 - 1, panics when it's asked for one.
 - An image's words are checked first, then its roots, and then its handles: the next number, their
   order and their addresses. Only the first damage is reported.

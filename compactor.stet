@@ -11,7 +11,7 @@ import ./heap
 import ./marking
 import ./plan { Plan }
 import ./schedule { Schedule }
-import ./sliding
+import ./sliding { Slid }
 
 pub type ObjectHeap = heap.ObjectHeap
 pub type Address = heap.Address
@@ -124,11 +124,6 @@ pub fn compact_and_report(
       and given.handles.loses(result.1.dead_handles, made.marks)
   }
 
-  // A later drop relies on the regions' reaches.
-  claim every Plan.of(made, _) returned planned {
-    planned.carries(given.reaches, made.marks, result.0.heap.reaches)
-  }
-
   if not old_heap.may_have_garbage {
     return (Compacted { heap: old_heap, longest_chain: [], spares_used: 0 }, Report {})
   }
@@ -140,9 +135,8 @@ pub fn compact_and_report(
 
   moves = Plan.of(forwarding, old_heap.regions.size)
   longest_chain = moves.longest_chain()
-  reaches = moves.carry(old_heap.reaches, forwarding)
   useful_spares = max(few_spares, moves.sources.size / regions_per_spare)
-  (regions, spares_used, emptied_links) = sliding.slide(
+  Slid { regions, reaches, spares_used, emptied_links } = sliding.slide(
     old_heap.into_regions(),
     Schedule(moves, min(spares else (2 * threads), useful_spares)),
     forwarding,

@@ -277,8 +277,8 @@ test "a region's reach is its highest link, and follows it through loading and p
   expect heap.reaches == [0, 129, 193, 65]
   expect ObjectHeap.from_words(heap.words(), heap.roots, 64).reaches == heap.reaches
 
-  // The weak link is emptied, so the second reach is just the heap's end.
-  expect compact(heap, 4).heap.reaches == [65, 128]
+  // The weak link is emptied, so the second region has no link left.
+  expect compact(heap, 4).heap.reaches == [65, 0]
 }
 
 test "a drop lowers the reaches, so the next needn't read the same regions" {

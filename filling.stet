@@ -56,7 +56,8 @@ pub spec fn Job.is_ready_for(self, marks: [u64], region_words: Int) -> Bool {
     }
 }
 
-pub data Filled { destination: Size, contents: Region, emptied_links: Size }
+// `reach` is the highest address that a link in `contents` leads to.
+pub data Filled { destination: Size, contents: Region, reach: Size, emptied_links: Size }
 
 // The first `filled` words have been moved in, and the first `corrected` of those have been stepped
 // through. `latest` is the last object that begins among those.
@@ -70,6 +71,8 @@ type Filler {
   // The offsets of the links among those that are still to be looked up.
   far_links: List<Size> = [],
   emptied_links: Size = 0,
+  // The highest address in the links that have been corrected.
+  reach: Size = 0,
   // The words that have been moved in, as they were before any was corrected.
   moved: ProofOnly<Layout>,
   marks: ProofOnly<List<u64>>,
@@ -187,10 +190,10 @@ pub fn fill(take job: Job, forwarding: Forwarding, old_size: Size) -> Filled {
 
   spec moved = filler.moved
   proof if is_ready { takes_no_more(given, forwarding, moved.words) }
-  (contents, emptied_links) = filler.finish(forwarding, used)
+  (contents, reach, emptied_links) = filler.finish(forwarding, used)
   proof if is_ready { is_all_in(share, moved, contents) }
   proof if is_ready { loses_the_same(share, moved, 64 * share.marks.size) }
-  Filled { destination: job.destination, contents, emptied_links }
+  Filled { destination: job.destination, contents, reach, emptied_links }
 }
 
 // Returns what's left, at the destination's first word, of an object that began before it.
@@ -224,9 +227,9 @@ fn Filler.new(
   }
 }
 
-// Returns the region, and how many weak links were emptied in it. The buffer only had old words
-// before `used`.
-fn Filler.finish(take self, forwarding: Forwarding, used: Size) -> (Region, Size) {
+// Returns the region, its reach, and how many weak links were emptied in it. The buffer only had
+// old words before `used`.
+fn Filler.finish(take self, forwarding: Forwarding, used: Size) -> (Region, Size, Size) {
   proved require @marks == forwarding.marks
   spec moved = old @moved
   claim result.0.words.size == old @region.words.size and result.0.overhang == moved.overhang
@@ -243,12 +246,12 @@ fn Filler.finish(take self, forwarding: Forwarding, used: Size) -> (Region, Size
 
   claim are_cards_of(moved, result.0.first_headers)
   claim misses_no_header(moved, result.0.first_headers, moved.words.size)
-  claim result.1 == lost_before(moved, forwarding.marks, moved.words.size)
+  claim result.2 == lost_before(moved, forwarding.marks, moved.words.size)
 
   @correct(forwarding.first_dead)
   @look_up(forwarding)
   @region.words[@filled..used].fill(0)
-  (take @region, @emptied_links)
+  (take @region, @reach, @emptied_links)
 }
 
 inline fn prefetch_after(words: [u64], from: Size, size: Size) {
@@ -362,7 +365,7 @@ fn Filler.correct(edit self, first_dead: Size) {
   proof stays_below(marks, first_dead)
   edit words = @region.words[..@filled]
   edit first_headers = @region.first_headers[..]
-  var at = @corrected, extent = @latest
+  var at = @corrected, extent = @latest, reach = Int(@reach)
   (start, size, distance) = (u64(@stretch.start), u64(@stretch.size), u64(@stretch.distance))
 
   // The object at `start` has its header before the stretch, and so may be dead.
@@ -375,21 +378,25 @@ fn Filler.correct(edit self, first_dead: Size) {
     invariant @emptied_links + lost_among(moved, marks, @far_links) == lost_before(moved, marks, at)
 
     proof layout.goes_on(moved, extent, at)
-    for index in at..min(extent.links_end, words.size) {
-      invariant words.size == @filled
-        and is_corrected(words, moved, marks, max(at, index), @far_links)
+
+    // A `for` would be given vector code, whose setting up costs more than a few links do.
+    while at < extent.links_end and at < words.size {
+      invariant words.size == @filled and is_corrected(words, moved, marks, at, @far_links)
       invariant @emptied_links + lost_among(moved, marks, @far_links)
-        == lost_before(moved, marks, max(at, index))
+        == lost_before(moved, marks, at)
 
-      link = words[index]
-      if link <= u64(first_dead) { continue }
-
-      // A link below `start` wraps around, and so fails the test too.
-      if link -% start <= size or link -% weak_start < size {
-        words[index] = link - distance
+      // A link below `start` wraps around, and so fails the second test too.
+      link = words[at]
+      if link <= u64(first_dead) {
+        reach = max(reach, Int(link))
+      } else if link -% start <= size or link -% weak_start < size {
+        words[at] = link - distance
+        reach = max(reach, target_of(link - distance))
       } else {
-        @far_links.push(index)
+        @far_links.push(at)
       }
+
+      at += 1
     }
 
     prove is_corrected(words, moved, marks, min(extent.end, words.size), @far_links)
@@ -405,7 +412,7 @@ fn Filler.correct(edit self, first_dead: Size) {
     extent = Extent(extent.end, words[extent.end])
   }
 
-  (@corrected, @latest) = (@filled, extent)
+  (@corrected, @latest, @reach) = (@filled, extent, Size(reach))
 }
 
 fn Filler.look_up(edit self, forwarding: Forwarding) {
@@ -429,6 +436,7 @@ fn Filler.look_up(edit self, forwarding: Forwarding) {
     @emptied_links += look_up_batch(edit words, batch, edit addresses[..batch.size], forwarding)
     proof corrects_batch(before, words, @moved, @marks, @corrected, @far_links[done..], batch.size)
     proof counts_batch(before, @moved, @marks, @corrected, @far_links[done..], batch.size)
+    for at in batch { @reach = max(@reach, Size(target_of(words[at]))) }
     done += batch.size
   }
 

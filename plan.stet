@@ -199,39 +199,3 @@ pub fn Plan.longest_chain(self) -> List<Wait> {
   chain.reverse()
   chain
 }
-
-// Whether each destination's reach takes in the new position of each of its sources' reaches.
-pub spec fn Plan.carries(self, reaches: [Size], marks: [u64], carried: [Size]) -> Bool {
-  carried.size == @sources.size and every destination, listed in @sources {
-    takes_in(carried[destination], listed, reaches, marks)
-  }
-}
-
-spec fn takes_in(carried: Int, regions: [Size], reaches: [Size], marks: [u64]) -> Bool {
-  every region in regions {
-    region < reaches.size and set_before(marks, reaches[region]) <= carried
-  }
-}
-
-// Returns each destination's reach, given each region's. Survivors keep their order, so a link that
-// didn't lead past an address doesn't lead past its new position.
-pub fn Plan.carry(self, reaches: [Size], forwarding: Forwarding) -> List<Size> {
-  claim @carries(reaches, forwarding.marks, result)
-
-  var carried = List<Size>()
-  for destination, listed in @sources {
-    invariant carried.size == destination
-      and every d, reach in carried { takes_in(reach, @sources[d], reaches, forwarding.marks) }
-
-    var highest: Size = 0
-    for index, region in listed {
-      invariant every seen in listed[..index] { seen < reaches.size and reaches[seen] <= highest }
-
-      highest = max(highest, reaches[region])
-    }
-
-    carried.push(forwarding.new_position(highest))
-  }
-
-  carried
-}

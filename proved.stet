@@ -6,7 +6,6 @@ import ./forwarding { Forwarding }
 import ./handles { Handle, Handles }
 import ./heap { Address, ObjectHeap }
 import ./layout { weak_offset }
-import ./plan { Plan }
 import ./region { Region }
 import ./walk { Walk }
 
@@ -86,28 +85,6 @@ pub proof fn a_handle_has_its_object_or_nothing(
   prove every object: Address {
     not is_set(marks, object - 1) or is_only_home_of(marks, object, set_before(marks, object))
   }
-}
-
-// A link that was within its region's reach is within its destination's, once it's corrected.
-pub proof fn a_link_stays_within_reach(
-  moves: Plan,
-  marks: [u64],
-  reaches: [Size],
-  carried: [Size],
-  region: Size,
-  destination: Size,
-  link: u64,
-) {
-  spec target = Int(link) % weak_offset()
-
-  require moves.is_for(marks), moves.carries(reaches, marks, carried)
-  require plan.feeds(marks, moves.region_words, region, destination)
-  require region < reaches.size, target <= reaches[region]
-
-  claim destination < carried.size
-  claim corrected_link(marks, link) % weak_offset() <= carried[destination]
-
-  bitmap.set_before_grows(marks, target, reaches[region])
 }
 
 // What `fill` claims leaves no word open, so it doesn't matter which thread or buffer was used.

@@ -16,7 +16,13 @@ import ./region { Region, is_marked_heap }
 import ./schedule { Schedule, Turn, is_safe }
 
 // Its claims hold between any two calls of `next` and `finish`, so in any order of the threads.
-type Slide { schedule: Schedule, buffers: Buffers, packed: List<Region?>, emptied_links: Size = 0 }
+type Slide {
+  schedule: Schedule,
+  buffers: Buffers,
+  packed: List<Region?>,
+  reaches: List<Size>,
+  emptied_links: Size = 0,
+}
   claim @buffers.old_regions.size == @schedule.is_full.size
   // No region is overwritten while it's needed: it's still there for each destination that gets any
   // of its words, until that one is full. Only its own job may have taken it, to fill it in place.
@@ -42,15 +48,16 @@ type Buffers {
     if contents is some(kept) { kept.value == @original[region] }
   }
 
-// Returns the packed heap's regions, how many spare buffers were made, and how many weak links were
-// emptied.
+// The packed heap's regions and their reaches, and what making them took.
+pub data Slid { regions: List<Region>, reaches: List<Size>, spares_used: Size, emptied_links: Size }
+
 pub fn slide(
   take regions: List<Region>,
   take schedule: Schedule,
   forwarding: Forwarding,
   threads: Int,
   old_size: Size,
-) -> (List<Region>, Size, Size) {
+) -> Slid {
   require threads >= 1, regions.size == schedule.plan.readers.size
   proved require schedule.is_new(), schedule.plan.is_for(forwarding.marks)
   proved require schedule.plan.region_words == forwarding.region_words
@@ -68,7 +75,12 @@ pub fn slide(
     packed.push(contents else panic("a region wasn't filled"))
   }
 
-  (packed, finished.buffers.spares_made, finished.emptied_links)
+  Slid {
+    regions: packed,
+    reaches: take finished.reaches,
+    spares_used: finished.buffers.spares_made,
+    emptied_links: finished.emptied_links,
+  }
 }
 
 fn Slide.new(take regions: List<Region>, take schedule: Schedule) -> Slide {
@@ -89,7 +101,7 @@ fn Slide.new(take regions: List<Region>, take schedule: Schedule) -> Slide {
 
   packed = List<Region?>.filled(schedule.plan.sources.size, none)
   prove schedule.stages.count(stage => stage.is_taken()) == 0
-  Slide { schedule, buffers, packed }
+  Slide { schedule, buffers, reaches: List.filled(packed.size, Size(0)), packed }
 }
 
 fn Slide.next(edit self) -> Job? {
@@ -139,6 +151,7 @@ fn Slide.finish(edit self, take filled: Filled) {
   claim @buffers.original == old @buffers.original and @schedule.plan == old @schedule.plan
   claim @schedule.max_spares == old @schedule.max_spares
   claim @packed == (old @packed).with_item_at(old filled.destination, some(old filled.contents))
+  claim @reaches == (old @reaches).with_item_at(old filled.destination, old filled.reach)
   claim @emptied_links == old @emptied_links + old filled.emptied_links
 
   released = @schedule.finish(filled.destination)
@@ -166,6 +179,7 @@ fn Slide.finish(edit self, take filled: Filled) {
 
   proof keeps_what_is_needed(@schedule, @buffers)
   @emptied_links += filled.emptied_links
+  @reaches[filled.destination] = filled.reach
   @packed[filled.destination] = take filled.contents
 }
 

@@ -44,6 +44,7 @@ test "the heap is the same however the threads' steps interleave" (
   // Even the unused end of the last region is the same, whichever buffer it was filled in.
   expected = ObjectHeap.from_words(scene.survivors().words(), [], 64)
   expect state.packed == expected.regions.map(contents => some(contents))
+  expect state.reaches == expected.reaches
   expect state.buffers.spares_made <= spares
   expect state.emptied_links == scene.lost_links()
 }
