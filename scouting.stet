@@ -19,9 +19,13 @@ const objects_to_search = 1000
 // In a huge region, the header before a guess may be very far back. It's only sought this far.
 const words_to_search = 1 << 19
 
-// Scouts beyond a list's end are wasted, and may be following any amount of garbage. So their
-// number starts at one, and doubles each time that the list goes on past them all. And their trails
-// only get this many nodes in all for each one that has been found on the real list.
+// Scouts beyond a list's end are wasted, and may be following any amount of garbage. So they start
+// on a part of a stripe, and go twice as far each time that the list goes on past them all. Their
+// stripes only widen once there are enough scouts for `first_parties`, since a lone one is slow.
+const first_stripe_parts = 16
+const first_parties = 4
+
+// And their trails only get this many nodes in all for each one that's been found on the real list.
 const trail_per_found = 3
 
 // Tests make these small, so that a small heap has lists to scout.
@@ -45,7 +49,7 @@ type Scout { at: Address, limit: Int, trail: List<Address> = [] }
 
 // A scout for each of the next stripes beyond the node `start`. A party stops once its trails have
 // `allowance` nodes.
-type Outing { start: Address, scout_count: Size, allowance: Size }
+type Outing { start: Address, scout_count: Size, stripe_words: Size, allowance: Size }
 
 // If a long list starts at `head`, calls `found` with objects along it. They're all reachable from
 // `head`, but needn't be all of the list. Returns the number of nodes that were scouted, plus the
@@ -60,15 +64,20 @@ pub fn scout(
   require heap.has_object(head), threads >= 1
 
   course = find_course(heap, head, pacing) else return 0
-  var at = head, scout_count: Size = 1, trail_nodes: Size = 0, found_nodes: Size = 0
+  narrowest = pacing.stripe_words.ceil_div(first_stripe_parts)
+  var at = head, distance = narrowest, trail_nodes: Size = 0, found_nodes: Size = 0
   while at != 0 {
+    stripe_words = (distance / (min(threads, first_parties) * scouts_per_party)).clamp(
+      narrowest, pacing.stripe_words,
+    )
+    scout_count = min(distance / stripe_words, threads * scouts_per_party)
     party_count = scout_count.ceil_div(scouts_per_party)
     allowance = Size((trail_per_found * found_nodes - trail_nodes) / party_count)
-    outing = Outing { start: at, scout_count, allowance }
+    outing = Outing { start: at, scout_count, stripe_words, allowance }
     scouts =
       crew.filled_by(party_count, party => run_party(heap, course, outing, party, pacing)).flatten()
     trail_nodes += scouts.sum(one => one.trail.size)
-    scout_count = min(2 * scout_count, threads * scouts_per_party)
+    distance = 2 * scout_count * stripe_words
     for ahead in scouts {
       at = catch_up(heap, course, at, ahead, pacing, nodes => {
         found_nodes += nodes.size
@@ -77,7 +86,7 @@ pub fn scout(
 
       // Its party used up its allowance. New scouts are quicker than finishing all their stripes.
       if ahead.is_under_way(course) {
-        scout_count = 1
+        distance = narrowest
         break
       }
     }
@@ -115,10 +124,10 @@ simd fn run_party(
   first = party * scouts_per_party
   count = min(scouts_per_party, outing.scout_count - first)
   guesses = List.filled_by(count + 1, index => {
-    edge = outing.start + course.direction * (first + index) * pacing.stripe_words
+    edge = outing.start + course.direction * (first + index) * outing.stripe_words
 
     // A guess in the next stripe might be `start` itself, and then the list would get no further.
-    (edge, find_header(heap, edge, edge + pacing.stripe_words, header))
+    (edge, find_header(heap, edge, edge + outing.stripe_words, header))
   })
 
   var scouts = List.filled_by(count, index => {

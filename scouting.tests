@@ -48,10 +48,11 @@ test "the work counts the trails along a dead list, though none of it is found" 
   }
 
   var found = List<Address>()
-  pacing = Pacing { stripe_words: 30, min_nodes: 10, min_gap: 0 }
+  pacing = Pacing { stripe_words: 30 * first_stripe_parts, min_nodes: 10, min_gap: 0 }
   work = scout(heap, nodes[0], 1, pacing, some_nodes => found.extend(some_nodes))
 
-  // A stripe has 10 nodes. The first has no trail, and the fourth has the only dead one.
+  // The first stripes have 10 nodes each. The first has no trail, and the fourth has the only dead
+  // one.
   expect found == nodes[..25] and work == 25 + 15 + 10
 }
 
