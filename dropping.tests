@@ -134,6 +134,19 @@ test "a refusal says what's in the way" {
     == "link 0 of the object at 3 leads to an object that would be dropped"
 }
 
+test "a strong link still holds its object, after a drop took a weak link beside it" {
+  var heap = ObjectHeap.new(64)
+  expect [heap.allocate(2, 97), heap.allocate(0, 99), heap.allocate(0, 99)] == [1, 101, 201]
+  heap.set_roots([1])
+  heap.set_link(1, 0, 101)
+  heap.set_weak_link(1, 1, 201)
+
+  expect heap.drop_from(201) == Dropped { freed_words: 100, report: Report { emptied_links: 1 } }
+  expect heap.drop_from(101) fails BadDrop.held_by_link(1, 0)
+  var packed = compact(heap, each(1, 4)).heap
+  expect packed.drop_from(101) fails BadDrop.held_by_link(1, 0)
+}
+
 // A heap, and a model that's put through the same steps. `followed` has each handle's object.
 type Pair { heap: ObjectHeap, scene: model.Scene, followed: List<Size?> = [] }
 

@@ -146,3 +146,31 @@ fn time_packed_import(groups: Size, count: Size, compactions: Size) -> Duration 
 
   drop
 }
+
+// A preview's material that `count` nodes have weak links to is dropped, and then the import before
+// it. Nothing ever led to that, so it has to go in a few milliseconds.
+pub fn check_preview(groups: Size, count: Size) {
+  var rng = random.new(1)
+  var heap = compactor.compact(editor.open_scene(groups, 1 << 16, edit rng), 4).heap
+  for _ in 0..tries {
+    editor.replace_groups(edit heap, 0.05, edit rng)
+    first = editor.import_groups(edit heap, groups * import_words_per_group, edit rng)
+    material = heap.allocate(0, 8)
+    nodes = Set.of(editor.pick_nodes(heap, count, edit rng))
+    for node in nodes { heap.set_weak_link(node, 1, material) }
+    preview = heap.drop_from(material)
+    if preview.freed_words != 9 or preview.report.emptied_links != nodes.size {
+      panic("wrong report: a preview with {count} links")
+    }
+
+    start = Clock.monotonic()
+    dropped = heap.drop_from(first)
+    drop = Clock.monotonic() - start
+    if dropped.report != (Report {}) { panic("wrong report: after a preview with {count} links") }
+
+    Console.print("{drop.micros()} us: after a preview with {count} links")
+    if drop <= 3ms { return }
+  }
+
+  panic("an earlier drop slows the next: after a preview with {count} links")
+}
