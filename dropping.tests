@@ -191,7 +191,14 @@ fn Pair.force_drop(edit self, first: Size) {
 
   freed_words = @scene.words().size - (addresses[first] - 1)
   report = Report { dead_handles, emptied_links: @scene.drop_from(first) }
+  before = copy @heap.reaches
   expect @heap.drop_from(addresses[first]) == Dropped { freed_words, report }
+
+  // Links to the dropped objects leave no trace that could slow a later drop.
+  for index, exact in load(@scene, @heap.region_words).reaches {
+    expect @heap.reaches[index]
+      == if before[index] >= addresses[first] { exact } else { before[index] }
+  }
 }
 
 // Adds some objects, and sets some links from anywhere to anywhere.
