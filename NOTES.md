@@ -41,8 +41,9 @@ None.
 - Clearing a refused drop by README.md's advice takes no longer than about one compaction on one
   thread.
 - In the working day's scene, dropping a 115 MiB import takes at most a tenth as long as a
-  compaction on one thread. It can take longer if a thousand or so earlier regions have had links
-  into the import.
+  compaction on one thread. It can take longer if a thousand or so places in the scene have, or have
+  had, links into that import itself. With none it takes a few milliseconds at most, whatever was
+  dropped before it.
 - After any number of compactions, a drop takes at most about twice as long as after none.
 - A heap whose next handle would be the largest Int, 2^63 - 1, panics when it's asked for one.
 - An image's words are checked first, then its roots, and then its handles: the next number, their

@@ -63,12 +63,13 @@ pub fn ObjectHeap.drop_from(edit self, first: Int) -> Dropped fails BadDrop {
 
   if not @has_object(first) { fail BadDrop.no_object(first) }
   if @roots.find_where(root => root >= first) is some(index) { fail BadDrop.held_by_root(index) }
-  weak_links = @weak_links_into(first)
+  (weak_links, reaches) = @weak_links_into(first)
 
   freed_words = @size - (first - 1)
   @may_have_garbage = true
   @empty_links(weak_links)
   @cut_back(first - 1)
+  @reaches = reaches
   dead_handles = @handles.drop_from(first)
   proof if given.is_sound() { stays_sound(given, self) }
   Dropped { freed_words, report: Report { dead_handles, emptied_links: weak_links.size } }
@@ -86,7 +87,8 @@ pub fn ObjectHeap.strong_links_into(self, first: Address) -> List<Link> {
     start = index * @region_words
     if start >= first - 1 { break }
     if @reaches[index] < first { continue }
-    for offset in one.links_reaching(first, min(first - 1 - start, @region_words)) {
+    (offsets, _) = one.links_reaching(first, min(first - 1 - start, @region_words))
+    for offset in offsets {
       if region.is_weak(one.words[offset]) { continue }
       at = start + offset
 
@@ -117,13 +119,15 @@ spec fn ObjectHeap.are_links_into(self, links: [Size], first: Int, end: Int) -> 
 }
 
 // Returns the positions of the links that lead from before the object at `first` to it or a later
-// one. It fails if one of them is strong.
-fn ObjectHeap.weak_links_into(self, first: Address) -> List<Size> fails BadDrop {
+// one, and the reaches that the regions before it will have without them. It fails if one of those
+// links is strong.
+fn ObjectHeap.weak_links_into(self, first: Address) -> (List<Size>, List<Address>) fails BadDrop {
   spec is_ready = @is_sound() and @is_object(first)
   claim if is_ready { fails == @has_strong_link_into(first, first - 1) }
-  claim if is_ready and succeeds { @are_links_into(result, first, first - 1) }
+  claim if is_ready and succeeds { @are_links_into(result.0, first, first - 1) }
 
   var found = List<Size>()
+  var reaches = @reaches.first_items((first - 1).ceil_div(@region_words)).list()
   for index, one in @regions {
     invariant if is_ready {
       @are_links_into(found, first, min(index * @region_words, first - 1))
@@ -134,7 +138,8 @@ fn ObjectHeap.weak_links_into(self, first: Address) -> List<Size> fails BadDrop 
     if start >= first - 1 { break }
     proof if is_ready { reads_links(self, index, first) }
     if @reaches[index] < first { continue }
-    offsets = one.links_reaching(first, min(first - 1 - start, @region_words))
+    (offsets, highest) = one.links_reaching(first, min(first - 1 - start, @region_words))
+    reaches[index] = highest
     spec earlier = found
     for done, offset in offsets {
       invariant every at: Size {
@@ -153,7 +158,7 @@ fn ObjectHeap.weak_links_into(self, first: Address) -> List<Size> fails BadDrop 
     }
   }
 
-  found
+  (found, reaches)
 }
 
 // Returns the object that has a link at `at`.
@@ -182,14 +187,7 @@ fn ObjectHeap.empty_links(edit self, links: [Size]) {
 fn ObjectHeap.cut_back(edit self, size: Size) {
   spec given = old self
   spec is_ready = given.is_laid_out() and given.is_object(size + 1)
-  claim identical(self, ObjectHeap {
-    ..given,
-    size,
-    newest: 0,
-    regions: @regions,
-    reaches: @reaches,
-  })
-
+  claim identical(self, ObjectHeap { ..given, size, newest: 0, regions: @regions })
   claim if is_ready { @is_start_of(given) }
 
   (last, offset) = (@region_of(size), @offset_of(size))
@@ -202,8 +200,6 @@ fn ObjectHeap.cut_back(edit self, size: Size) {
     @regions[last].erase(offset, min(offset + @size - size, @region_words))
   }
 
-  @reaches.truncate(@regions.size)
-  for edit reach in @reaches { reach = min(reach, size) }
   @size = size
   @newest = 0
   proof if is_ready { cuts_back(given, self) }

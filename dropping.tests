@@ -304,5 +304,5 @@ test "a region's reach is its highest link, and follows it through loading and p
 test "a drop lowers the reaches, so the next needn't read the same regions" {
   var heap = four_regions()
   _ = heap.drop_from(193)
-  expect heap.reaches == [0, 129, 192]
+  expect heap.reaches == [0, 129, 0]
 }

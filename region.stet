@@ -203,11 +203,12 @@ pub spec fn Region.are_links_reaching(self, offsets: [Size], lowest: Int, end: I
   }
 }
 
-// Returns the offsets of the links before `end` that lead to the address `lowest` or a higher one.
-pub fn Region.links_reaching(self, lowest: Size, end: Size) -> List<Size> {
-  claim @are_links_reaching(result, lowest, end)
+// Returns the offsets of the links before `end` that lead to the address `lowest` or a higher one,
+// and the highest address that the other links before `end` lead to.
+pub fn Region.links_reaching(self, lowest: Size, end: Size) -> (List<Size>, Size) {
+  claim @are_links_reaching(result.0, lowest, end)
 
-  var found = List<Size>(), at = 0, extent = @overhang
+  var found = List<Size>(), highest: Size = 0, at = 0, extent = @overhang
   loop {
     invariant at <= end
       and @layout().is_inside(extent, at)
@@ -217,10 +218,11 @@ pub fn Region.links_reaching(self, lowest: Size, end: Size) -> List<Size> {
     for offset in at..min(extent.links_end, end) {
       invariant @are_links_reaching(found, lowest, max(at, offset))
 
-      if target_of(@words[offset]) >= lowest { found.push(offset) }
+      target = target_of(@words[offset])
+      if target >= lowest { found.push(offset) } else { highest = max(highest, target) }
     }
 
-    if extent.end >= end { return found }
+    if extent.end >= end { return (found, highest) }
     @words.prefetch(extent.end + prefetch_words)
     at = extent.end + 1
     extent = @extent(extent.end)

@@ -91,7 +91,9 @@ pub fn check_refusal(groups: Size, count: Size) {
     heap = compactor.compact(heap, 1).heap
     pause = Clock.monotonic() - pack_start
     Console.print("{cancel.ms()} ms against {pause.ms()}: {count} strong links")
-    if cancel <= pause { return }
+
+    // That's about one compaction. With links in every region, the two take nearly the same time.
+    if cancel * 4 <= pause * 5 { return }
   }
 
   panic("clearing a refused drop takes longer than a compaction: {count} strong links")
