@@ -81,14 +81,47 @@ pub fn ObjectHeap.drop_from(edit self, first: Int) -> Dropped fails BadDrop {
 // allow(slow-guard): has_object searches one card at most.
 pub fn ObjectHeap.strong_links_into(self, first: Address) -> List<Link> {
   require @has_object(first)
+  spec is_ready = @is_sound()
+  claim if is_ready { @are_strong_links_into(result, first, first - 1) }
+  claim if is_ready {
+    every link in result { @has_link(link) }
+  }
 
   var found = List<Link>(), object: Address = 0, links_end: Size = 0
   for index, one in @regions {
+    invariant if is_ready {
+      @are_strong_links_into(found, first, min(index * @region_words, first - 1))
+    }
+
+    invariant if is_ready {
+      every link in found { @has_link(link) }
+    }
+
+    invariant if is_ready {
+      object <= index * @region_words and @has_links_up_to(object, links_end)
+    }
+
     start = index * @region_words
     if start >= first - 1 { break }
+    proof if is_ready { reads_links(self, index, first) }
     if @reaches[index] < first { continue }
     (offsets, _) = one.links_reaching(first, min(first - 1 - start, @region_words))
-    for offset in offsets {
+    spec earlier = found
+    for done, offset in offsets {
+      invariant every at: Size {
+        has_link_at(found, at)
+          == (has_link_at(earlier, at)
+            or any o in offsets[..done] { start + o == at and not one.layout().is_weak(o) })
+      }
+
+      invariant if is_ready {
+        every link in found { @has_link(link) }
+      }
+
+      invariant if is_ready {
+        object <= start + @region_words and @has_links_up_to(object, links_end)
+      }
+
       if region.is_weak(one.words[offset]) { continue }
       at = start + offset
 
@@ -96,6 +129,7 @@ pub fn ObjectHeap.strong_links_into(self, first: Address) -> List<Link> {
       if at >= links_end {
         object = @object_with(at)
         links_end = object + links_in(@load(object - 1))
+        proof if is_ready { holds_link(self, object, at) }
       }
 
       found.push(Link { object, index: at - object })
@@ -118,6 +152,29 @@ spec fn ObjectHeap.are_links_into(self, links: [Size], first: Int, end: Int) -> 
   every at: Size { links.has(at) == (at < end and @leads_into(at, first)) }
 }
 
+spec fn ObjectHeap.has_link(self, link: Link) -> Bool {
+  @is_object(link.object) and link.index < @layout().rest_at(link.object).links_end
+}
+
+spec fn has_link_at(links: [Link], at: Int) -> Bool {
+  any link in links { link.object + link.index == at }
+}
+
+spec fn ObjectHeap.are_strong_links_into(self, links: [Link], first: Int, end: Int) -> Bool {
+  every at: Size {
+    has_link_at(links, at) == (at < end and @leads_into(at, first) and not @layout().is_weak(at))
+  }
+}
+
+// Whether `reaches` take in each link before `end`, but for those to `first` or a later object.
+spec fn ObjectHeap.are_reaches_below(self, reaches: [Address], first: Int, end: Int) -> Bool {
+  every at in 0..end {
+    not @layout().is_link(at)
+      or @layout().target(at) >= first
+      or @layout().target(at) <= (reaches.get(at / @region_words) else 0)
+  }
+}
+
 // Returns the positions of the links that lead from before the object at `first` to it or a later
 // one, and the reaches that the regions before it will have without them. It fails if one of those
 // links is strong.
@@ -125,6 +182,7 @@ fn ObjectHeap.weak_links_into(self, first: Address) -> (List<Size>, List<Address
   spec is_ready = @is_sound() and @is_object(first)
   claim if is_ready { fails == @has_strong_link_into(first, first - 1) }
   claim if is_ready and succeeds { @are_links_into(result.0, first, first - 1) }
+  claim if is_ready and succeeds { @are_reaches_below(result.1, first, first - 1) }
 
   var found = List<Size>()
   var reaches = @reaches.first_items((first - 1).ceil_div(@region_words)).list()
@@ -132,6 +190,11 @@ fn ObjectHeap.weak_links_into(self, first: Address) -> (List<Size>, List<Address
     invariant if is_ready {
       @are_links_into(found, first, min(index * @region_words, first - 1))
         and not @has_strong_link_into(first, min(index * @region_words, first - 1))
+    }
+
+    invariant if is_ready {
+      @are_reaches_below(reaches, first, first - 1)
+        and reaches.size == min(@reaches.size, (first - 1).ceil_div(@region_words))
     }
 
     start = index * @region_words
@@ -163,8 +226,28 @@ fn ObjectHeap.weak_links_into(self, first: Address) -> (List<Size>, List<Address
 
 // Returns the object that has a link at `at`.
 fn ObjectHeap.object_with(self, at: Size) -> Address {
+  spec is_ready = @is_laid_out() and at < @size and @layout().is_link(at)
+  claim if is_ready {
+    @is_object(result)
+      and result <= at
+      and every other in result..at + 1 { not @layout().is_header(other) }
+  }
+
   var index = @region_of(at), end = @offset_of(at) + 1
-  while @regions[index].overhang.end >= end { (index, end) = (index - 1, @region_words) }
+  proof if is_ready { locates(self, at) }
+  while @regions[index].overhang.end >= end {
+    invariant if is_ready {
+      0 <= index < @regions.size
+        and end <= @region_words
+        and index * @region_words + end <= at + 1
+        and every other in index * @region_words + end..at + 1 { not @layout().is_header(other) }
+    }
+
+    proof if is_ready { has_headers_of(self, index) }
+    (index, end) = (index - 1, @region_words)
+  }
+
+  proof if is_ready { has_headers_of(self, index) }
   index * @region_words + @regions[index].header_before(end) + 1
 }
 

@@ -176,23 +176,28 @@ pub fn Region.overhang_at(self, offset: Size) -> Extent {
   spec is_sound = are_cards_of(@layout(), @first_headers)
   claim if is_sound { result == @layout().rest_at(offset) }
 
-  extent = if @overhang.end < offset { @extent(@header_before(offset)) } else { @overhang }
+  if offset <= @overhang.end { return @overhang.rest_from(offset) }
+  header_at = @header_before(offset)
+  extent = @extent(header_at)
+  proof if is_sound { steps_over(@layout(), header_at, extent) }
   extent.rest_from(offset)
 }
 
 // Returns the offset of the last header before `offset`, which has to be past the overhang's end.
 pub fn Region.header_before(self, offset: Size) -> Size {
   spec is_sound = are_cards_of(@layout(), @first_headers)
-  claim result < offset <= @extent(result).end
-  claim if is_sound { @layout().is_header(result) }
+  claim result < offset and result < @words.size
+  claim if is_sound {
+    @layout().is_header(result) and every at in result + 1..offset { not @layout().is_header(at) }
+  }
 
   var card = (offset - 1) / card_words
   while @first_headers[card] == no_header or @first_header(card) >= offset { card -= 1 }
   var at = @first_header(card)
   loop {
     extent = @extent(at)
-    if extent.end >= offset { return at }
     proof if is_sound { steps_over(@layout(), at, extent) }
+    if extent.end >= offset { return at }
     at = extent.end
   }
 }
@@ -203,20 +208,32 @@ pub spec fn Region.are_links_reaching(self, offsets: [Size], lowest: Int, end: I
   }
 }
 
+// Whether `reach` is the highest address below `limit` that a link before `end` leads to, or
+// else 0.
+pub spec fn is_reach(layout: Layout, end: Int, limit: Int, reach: Int) -> Bool {
+  (every at in 0..end {
+    not layout.is_link(at) or layout.target(at) >= limit or layout.target(at) <= reach
+  })
+    and (reach == 0
+      or (reach < limit and any at in 0..end { layout.is_link(at) and layout.target(at) == reach }))
+}
+
 // Returns the offsets of the links before `end` that lead to the address `lowest` or a higher one,
 // and the highest address that the other links before `end` lead to.
 pub fn Region.links_reaching(self, lowest: Size, end: Size) -> (List<Size>, Size) {
-  claim @are_links_reaching(result.0, lowest, end)
+  claim @are_links_reaching(result.0, lowest, end) and is_reach(@layout(), end, lowest, result.1)
 
   var found = List<Size>(), highest: Size = 0, at = 0, extent = @overhang
   loop {
     invariant at <= end
       and @layout().is_inside(extent, at)
       and @are_links_reaching(found, lowest, at)
+    invariant is_reach(@layout(), at, lowest, highest)
 
     proof layout.goes_on(@layout(), extent, at)
     for offset in at..min(extent.links_end, end) {
       invariant @are_links_reaching(found, lowest, max(at, offset))
+      invariant is_reach(@layout(), max(at, offset), lowest, highest)
 
       target = target_of(@words[offset])
       if target >= lowest { found.push(offset) } else { highest = max(highest, target) }

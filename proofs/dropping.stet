@@ -9,12 +9,11 @@ spec fn ObjectHeap.has_emptied(self, before: ObjectHeap, links: [Size]) -> Bool 
     }
 }
 
-// Whether this has the first objects of `before`, and reaches that are as good for them.
+// Whether this has the first objects of `before`.
 spec fn ObjectHeap.is_start_of(self, before: ObjectHeap) -> Bool {
   @is_laid_out()
     and (every at in 0..@size + 1 { @layout().rest_at(at) == before.layout().rest_at(at) })
     and (every at in 0..@size { @layout().word(at) == before.layout().word(at) })
-    and every at in 0..@size { @reach_at(at) == min(before.reach_at(at), @size) }
 }
 
 // A region can be searched for links by itself, and has none beyond its reach.
@@ -57,7 +56,8 @@ proof fn stays_sound(before: ObjectHeap, after: ObjectHeap) {
     now.word(at) == if before.leads_into(at, after.size + 1) { 0 } else { was.word(at) }
   }
 
-  require every at in 0..after.size { after.reach_at(at) == min(before.reach_at(at), after.size) }
+  require after.region_words == before.region_words
+  require before.are_reaches_below(after.reaches, after.size + 1, after.size)
   require after.roots == before.roots, every root in before.roots { root <= after.size }
   require every handle: Handle, object: Address {
     not after.handles.leads(handle, object)
@@ -81,9 +81,6 @@ proof fn cuts_back(before: ObjectHeap, after: ObjectHeap) {
       one.is_cut_from(before.regions[index], after.size - index * size)
     }
   }
-
-  require after.reaches.size == min(before.reaches.size, after.regions.size)
-  require every index, reach in after.reaches { reach == min(before.reaches[index], after.size) }
 
   claim after.is_start_of(before)
 
@@ -116,4 +113,34 @@ proof fn cuts_back(before: ObjectHeap, after: ObjectHeap) {
   } by {
     region.is_part(before.regions, size, index)
   }
+}
+
+spec fn ObjectHeap.has_links_up_to(self, object: Int, end: Int) -> Bool {
+  end == 0 or (@is_object(object) and end == object + @layout().rest_at(object).links_end)
+}
+
+// A region's headers are the heap's, and none is in its overhang.
+proof fn has_headers_of(heap: ObjectHeap, index: Int) {
+  require heap.is_laid_out(), 0 <= index < heap.regions.size
+
+  spec start = index * heap.region_words
+  spec one = heap.regions[index].layout()
+  claim every at in start..start + heap.region_words {
+    heap.layout().is_header(at) == one.is_header(at - start)
+      and (at - start >= one.overhang.end or not heap.layout().is_header(at))
+  }
+
+  region.is_part(heap.regions, heap.region_words, index)
+  layout.counts_down(one, 0)
+}
+
+// A link belongs to the last object that begins before it.
+proof fn holds_link(heap: ObjectHeap, object: Address, at: Size) {
+  require heap.is_laid_out(), heap.is_object(object), object <= at, heap.layout().is_link(at)
+  require every other in object..at + 1 { not heap.layout().is_header(other) }
+  claim at < object + heap.layout().rest_at(object).links_end
+  claim heap.layout().rest_at(object).links_end == Int(heap.layout().word(object - 1)) % (1 << 32)
+
+  layout.counts_down(heap.layout(), object)
+  prove heap.layout().is_header(object + heap.layout().rest_at(object).end)
 }

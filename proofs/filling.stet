@@ -20,6 +20,56 @@ spec fn is_corrected(words: [u64], moved: Layout, marks: [u64], end: Int, waitin
     }
 }
 
+// Where a word will lead once it's corrected, or 0 if it isn't a link.
+spec fn new_target(moved: Layout, marks: [u64], at: Int) -> Int {
+  if moved.is_link(at) { corrected_link(marks, moved.word(at)) % weak_offset() } else { 0 }
+}
+
+// Whether some link before `end` leads to `reach`, and only one that's `waiting` leads past it.
+spec fn is_highest(moved: Layout, marks: [u64], end: Int, waiting: [Size], reach: Int) -> Bool {
+  reach >= 0
+    and (every at in 0..end { waiting.has(at) or new_target(moved, marks, at) <= reach })
+    and (reach == 0 or any at in 0..end { new_target(moved, marks, at) == reach })
+}
+
+proof fn takes_in_link(
+  moved: Layout,
+  marks: [u64],
+  at: Size,
+  waited: [Size],
+  lower: Int,
+  waiting: [Size],
+  reach: Int,
+) {
+  require is_highest(moved, marks, at, waited, lower)
+  require (waiting == waited and reach == max(lower, new_target(moved, marks, at)))
+    or (waiting == waited + [at] and reach == lower)
+  claim is_highest(moved, marks, at + 1, waiting, reach)
+}
+
+// A region that's filled in place has nothing past the old heap's end.
+proof fn is_blank_past(job: Job, marks: [u64], size: Int, old_size: Int) {
+  require job.is_ready_for(marks, size), job.is_in_place
+  require every at, word in layout_of(job.original).words { at < old_size or word == 0 }
+  claim job.buffer.words.size == size and every offset, word in job.buffer.words {
+    job.destination * size + offset < old_size or word == 0
+  }
+
+  region.has_words_of(job.original, size, job.destination)
+}
+
+proof fn has_its_reach(moved: Layout, marks: [u64], contents: Region, reach: Size) {
+  require moved.words.size <= contents.words.size, contents.overhang == moved.overhang
+  require is_highest(moved, marks, moved.words.size, [], reach)
+  require every at, word in contents.words {
+    Int(word) == if at < moved.words.size { corrected_word(moved, marks, at) } else { 0 }
+  }
+
+  claim is_reach(contents.layout(), contents.words.size, weak_offset(), reach)
+
+  layout.same_headers(moved, contents.layout(), moved.words.size)
+}
+
 spec fn lost_before(moved: Layout, marks: [u64], end: Int) -> Int {
   if end <= 0 { return 0 }
   lost_before(moved, marks, end - 1)
