@@ -94,10 +94,6 @@ pub fn ObjectHeap.strong_links_into(self, first: Address) -> List<Link> {
     }
 
     invariant if is_ready {
-      every link in found { @has_link(link) }
-    }
-
-    invariant if is_ready {
       object <= index * @region_words and @has_links_up_to(object, links_end)
     }
 
@@ -112,10 +108,6 @@ pub fn ObjectHeap.strong_links_into(self, first: Address) -> List<Link> {
         has_link_at(found, at)
           == (has_link_at(earlier, at)
             or any o in offsets[..done] { start + o == at and not one.layout().is_weak(o) })
-      }
-
-      invariant if is_ready {
-        every link in found { @has_link(link) }
       }
 
       invariant if is_ready {

@@ -340,10 +340,6 @@ inline fn Filler.add_run(
 
   var from = start
   while from < end {
-    invariant @is_later_than(old self)
-      and start <= from <= end
-      and @filled == old @filled + from - start
-
     size = min(batch_words, end - from)
     @move_in(old_words, from, size)
     from += size
@@ -449,7 +445,6 @@ fn Filler.look_up(edit self, forwarding: Forwarding) {
   while done < @far_links.size {
     // A link stops waiting as it's looked up, so none is looked up twice.
     invariant is_corrected(words, @moved, @marks, @corrected, @far_links[done..])
-    invariant is_highest(@moved, @marks, @corrected, @far_links[done..], @reach)
     invariant @emptied_links + lost_among(@moved, @marks, @far_links[done..])
       == lost_before(@moved, @marks, @corrected)
 

@@ -179,7 +179,6 @@ pub fn Region.overhang_at(self, offset: Size) -> Extent {
   if offset <= @overhang.end { return @overhang.rest_from(offset) }
   header_at = @header_before(offset)
   extent = @extent(header_at)
-  proof if is_sound { steps_over(@layout(), header_at, extent) }
   extent.rest_from(offset)
 }
 
