@@ -384,45 +384,58 @@ fn Filler.correct(edit self, first_dead: Size) {
 
   // The object at `start` has its header before the stretch, and so may be dead.
   weak_start = weak_bit + start + 1
+
+  // A link that's no higher than this neither moves nor raises the reach. Since it changes in the
+  // loop, it also keeps that from getting vector code, which costs too much for a few links.
+  var floor = u64(min(first_dead, reach))
   loop {
     invariant at <= words.size and words.size == @filled and moved.is_inside(extent, at)
     invariant is_corrected(words, moved, marks, at, @far_links)
       and are_cards_of(moved, first_headers)
     invariant misses_no_header(moved, first_headers, at)
     invariant is_highest(moved, marks, at, @far_links, reach)
+      and Int(floor) <= min(first_dead, reach)
     invariant @emptied_links + lost_among(moved, marks, @far_links) == lost_before(moved, marks, at)
 
     proof layout.goes_on(moved, extent, at)
-
-    // A `for` would be given vector code, whose setting up costs more than a few links do.
-    while at < extent.links_end and at < words.size {
-      invariant words.size == @filled and is_corrected(words, moved, marks, at, @far_links)
-      invariant is_highest(moved, marks, at, @far_links, reach)
+    for index in at..min(extent.links_end, words.size) {
+      invariant words.size == @filled
+        and is_corrected(words, moved, marks, max(at, index), @far_links)
+      invariant is_highest(moved, marks, max(at, index), @far_links, reach)
+        and Int(floor) <= min(first_dead, reach)
       invariant @emptied_links + lost_among(moved, marks, @far_links)
-        == lost_before(moved, marks, at)
+        == lost_before(moved, marks, max(at, index))
 
-      // A link below `start` wraps around, and so fails the second test too.
-      link = words[at]
-      prove moved.is_link(at) and link == moved.word(at)
+      link = words[index]
+      prove moved.is_link(index) and link == moved.word(index)
       spec (waiting, lower) = (@far_links, reach)
-      if link <= u64(first_dead) {
-        prove new_target(moved, marks, at) == Int(link)
+      if link <= floor {
+        prove new_target(moved, marks, index) == Int(link)
+      } else if link <= u64(first_dead) {
+        prove new_target(moved, marks, index) == Int(link)
         reach = max(reach, Int(link))
+        floor = u64(min(first_dead, reach))
       } else if link -% start <= size or link -% weak_start < size {
-        words[at] = link - distance
-        prove new_target(moved, marks, at) == target_of(link - distance)
+        // A link below `start` wraps around, and so fails that test too.
+        words[index] = link - distance
+        prove Int(link - distance) == corrected_link(marks, link)
+        prove new_target(moved, marks, index) == target_of(link - distance)
         prove not is_lost(marks, link)
         reach = max(reach, target_of(link - distance))
       } else {
-        @far_links.push(at)
+        @far_links.push(index)
       }
 
-      proof takes_in_link(moved, marks, at, waiting, lower, @far_links, reach)
-      at += 1
+      proof takes_in_link(moved, marks, index, waiting, lower, @far_links, reach)
     }
 
     prove is_corrected(words, moved, marks, min(extent.end, words.size), @far_links)
-    proof passes_data(moved, marks, at, min(extent.end, words.size))
+    proof passes_data(
+      moved,
+      marks,
+      min(max(at, extent.links_end), words.size),
+      min(extent.end, words.size),
+    )
     if extent.end >= words.size { break }
     note_header(edit first_headers, extent.end)
     at = extent.end + 1
