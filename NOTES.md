@@ -53,8 +53,10 @@ None.
   at most about twice as long as without.
 - From 500 to 20,000 scattered lists, on any number of threads, pause for at most about twice as
   long as the same nodes in 500 lists do on one thread.
-- After a long undo history is thrown away, the pause on any number of threads is at most about twice
-  that on one, give or take 5 ms.
+- After a long undo history is thrown away, the pause on any number of threads is at most about
+  twice that on one, give or take 5 ms.
+- A region's marks take time for its whole size, even if it's nearly empty. README.md has the
+  figure.
 - Overlapping lists in large regions pause for at most about three times as long as they do in
   default ones, on one thread.
 - A heap in which no region has to wait has an empty chain. Of several longest chains, the one that

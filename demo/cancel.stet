@@ -11,7 +11,8 @@ fn main() {
   heap.set_link(model, 0, heap.allocate(link_count: 0, data_count: 1000))
   heap.set_link(scene, 0, model)
 
-  heap.set_link(scene, 0, none)  // The drop would fail while the scene held on to it.
+  // The drop would fail while the scene held on to it.
+  for link in heap.strong_links_into(model) { heap.set_link(link.object, link.index, none) }
   dropped = heap.drop_from(model)
   Console.print("{dropped.freed_words} words were freed, and {heap.size} are left")
 }

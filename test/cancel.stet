@@ -1,4 +1,5 @@
-// Dropping an import has to be far quicker than a compaction. This is a tenth of slow/cancel.stet.
+// Cancelling an import has to be quick, whatever led to it and whatever came before. This is a
+// tenth of slow/cancel.stet.
 
 import /bench/cancel
 
