@@ -32,21 +32,6 @@ spec fn is_highest(moved: Layout, marks: [u64], end: Int, waiting: [Size], reach
     and (reach == 0 or any at in 0..end { new_target(moved, marks, at) == reach })
 }
 
-proof fn takes_in_link(
-  moved: Layout,
-  marks: [u64],
-  at: Size,
-  waited: [Size],
-  lower: Int,
-  waiting: [Size],
-  reach: Int,
-) {
-  require is_highest(moved, marks, at, waited, lower)
-  require (waiting == waited and reach == max(lower, new_target(moved, marks, at)))
-    or (waiting == waited + [at] and reach == lower)
-  claim is_highest(moved, marks, at + 1, waiting, reach)
-}
-
 // A region that's filled in place has nothing past the old heap's end.
 proof fn is_blank_past(job: Job, marks: [u64], size: Int, old_size: Int) {
   require job.is_ready_for(marks, size), job.is_in_place
