@@ -1,11 +1,8 @@
 import random
 import sim
 import tasks
+import ./fixtures { load, one_word, weak }
 import ./model
-
-fn load(scene: model.Scene, region_words: RegionWords = 64) -> ObjectHeap {
-  ObjectHeap.from_words(scene.words(), scene.root_addresses(), region_words)
-}
 
 test "the packed heap is the survivors, in order" (seed: u64, threads: Threads, spares: Size?) {
   scene = model.random_scenes(seed)[each(0..model.scene_kinds)]
@@ -190,11 +187,6 @@ test "weak links to both ends of a live run are kept, and those just beyond it a
   expect List.filled_by(5, index => packed.is_weak_link(cache - 1, index))
     == [true, false, true, true, false]
 }
-
-const weak: u64 = 1 << 63
-
-// The header of an object that has one data word.
-const one_word: u64 = 1 << 32
 
 test "a weak link to its own object is kept, and data that looks like one is left alone" {
   words = each<List<u64>>([1, weak + 1], [one_word, weak + 2])

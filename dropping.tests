@@ -2,12 +2,8 @@
 
 import random
 import ./compactor { Threads, compact, compact_and_report }
+import ./fixtures { load, one_word, weak }
 import ./model
-
-const weak: u64 = 1 << 63
-
-// The header of an object that has one data word.
-const one_word: u64 = 1 << 32
 
 const three_objects: List<u64> = [one_word, 7, one_word, 8, one_word, 9]
 
@@ -149,10 +145,6 @@ test "a strong link still holds its object, after a drop took a weak link beside
 
 // A heap, and a model that's put through the same steps. `followed` has each handle's object.
 type Pair { heap: ObjectHeap, scene: model.Scene, followed: List<Size?> = [] }
-
-fn load(scene: model.Scene, region_words: RegionWords) -> ObjectHeap {
-  ObjectHeap.from_words(scene.words(), scene.root_addresses(), region_words)
-}
 
 // Tries the drop until it works, and takes away what it says is in the way each time.
 fn Pair.force_drop(edit self, first: Size) {

@@ -1,11 +1,8 @@
-import ./heap { ObjectHeap }
+import ./fixtures { load }
 import ./marking
 import ./model
 
-fn forwarding_for(scene: model.Scene) -> Forwarding {
-  heap = ObjectHeap.from_words(scene.words(), scene.root_addresses(), 64)
-  Forwarding(marking.mark(heap, 1), 64)
-}
+fn forwarding_for(scene: model.Scene) -> Forwarding { Forwarding(marking.mark(load(scene), 1), 64) }
 
 test "a word goes just after the live words before it" (seed: u64) {
   scene = model.random_scene(seed)

@@ -1,3 +1,5 @@
+import ./fixtures { weak }
+
 test "objects lie end to end, as a header, links and data" {
   var heap = ObjectHeap.new()
   first = heap.allocate(2, 1)
@@ -30,8 +32,6 @@ test "a link can be emptied again" {
   heap.set_link(object, 0, none)
   expect heap.link(object, 0) is none
 }
-
-const weak: u64 = 1 << 63
 
 test "a weak link is read like any other, until it's set the usual way or emptied" {
   var heap = ObjectHeap.new()

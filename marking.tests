@@ -1,4 +1,5 @@
 import random
+import ./fixtures { load }
 import ./model
 
 fn marked_words(heap: ObjectHeap, threads: Int, pacing: Pacing = Pacing {}) -> List<Bool> {
@@ -13,7 +14,7 @@ fn marked_words(heap: ObjectHeap, threads: Int, pacing: Pacing = Pacing {}) -> L
 test "just the reachable objects are marked, with any number of threads" (seed: u64) {
   scene = model.random_scenes(seed)[each(0..model.scene_kinds)]
   lists = each(scouting.Pacing {}, scouting.Pacing { stripe_words: 40, min_nodes: 2, min_gap: 6 })
-  heap = ObjectHeap.from_words(scene.words(), scene.root_addresses(), each(64, 512))
+  heap = load(scene, each(64, 512))
   expected = scene.live_words()
   for threads in [1, 2, 3, 16] {
     for (min_for_threads, min_effort) in [(1, 0), (4, 0), (1, 1000)] {
@@ -33,7 +34,7 @@ test "the marks are the same however the threads' steps interleave" (
   others: Few,
 ) {
   scene = model.random_scenes(seed)[each(0..model.scene_kinds)]
-  heap = ObjectHeap.from_words(scene.words(), scene.root_addresses(), 64)
+  heap = load(scene)
   pacing = Pacing { min_for_threads: 1, min_effort: 0, job_letters: 0 }
   var marking = Marking(heap.size / 64 + 1, max_zones: 6), rng = random.new(order)
   marking.post(by_zone(heap, heap.roots, marking.zone_shift))

@@ -1,5 +1,5 @@
 import random
-import ./heap { ObjectHeap }
+import ./fixtures { load }
 import ./marking
 import ./model
 import ./plan { Plan }
@@ -16,7 +16,7 @@ test "the heap is the same however the threads' steps interleave" (
 ) {
   var scene = model.random_scene(seed)
   if each(false, true) { scene = scene.weakened(seed) }
-  objects = ObjectHeap.from_words(scene.words(), scene.root_addresses(), 64)
+  objects = load(scene)
   forwarding = Forwarding(marking.mark(objects, 1), 64)
   moves = Plan.of(forwarding, objects.regions.size)
   var state = Slide(objects.regions, Schedule(moves, spares))
@@ -42,7 +42,7 @@ test "the heap is the same however the threads' steps interleave" (
   }
 
   // Even the unused end of the last region is the same, whichever buffer it was filled in.
-  expected = ObjectHeap.from_words(scene.survivors().words(), [], 64)
+  expected = load(scene.survivors())
   expect state.packed == expected.regions.map(contents => some(contents))
   expect state.reaches == expected.reaches
   expect state.buffers.spares_made <= spares
