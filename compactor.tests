@@ -1,7 +1,5 @@
 import random
-import sim
-import tasks
-import ./fixtures { load, one_word, weak }
+import ./fixtures { load, one_word, panics, weak }
 import ./model
 
 test "the packed heap is the survivors, in order" (seed: u64, threads: Threads, spares: Size?) {
@@ -260,10 +258,9 @@ test "a released handle gives nothing, and isn't reported" {
 }
 
 test "a number that was never given is refused, as a wrong address is" {
-  sim.allow_panics(1)
   handle = each(-1, 0, 1, 6)
   call = each(0..3)
-  is_refused = tasks.isolated(() => {
+  is_refused = panics(() => {
     var packed = compact(three_objects(), 1).heap
     _ = packed.new_handle(1)
     match call {
@@ -271,11 +268,7 @@ test "a number that was never given is refused, as a wrong address is" {
       1 => packed.release_handle(handle)
       else => _ = packed.new_handle(handle)
     }
-
-    false
-  }) catch tasks.StopReport(_) {
-    true
-  }
+  })
 
   expect is_refused == (handle != 1)
 }
@@ -336,6 +329,41 @@ test "damaged handles are refused" {
   expect load_small_cache([(each(0, -1), 7)], 4) fails BadHandles.bad_number(0)
   expect load_small_cache([], 0) fails BadHandles.bad_next(0)
   expect ObjectHeap.from_words_and_handles([1], [], saved([], 0)) fails BadImage.cut_off(1)
+}
+
+fn load_one_link(living: [(Handle, Address)], next: Handle) -> ObjectHeap {
+  ObjectHeap.from_words_and_handles([1, 0], [1], saved(living, next))
+}
+
+test "loading checks the next handle, then the handles' order, and then their addresses" {
+  expect load_one_link([(2, 9), (1, 1)], 0) fails BadHandles.bad_next(0)
+  expect load_one_link([(2, 9), (1, 1)], 3) fails BadHandles.bad_number(1)
+  expect load_one_link([(1, 9), (2, 1)], 3) fails BadHandles.bad_address(0)
+}
+
+fn load_without_handles(words: [u64]) -> ObjectHeap {
+  ObjectHeap.from_words_and_handles(words, [5], saved([], 0))
+}
+
+test "before any of those, it checks the objects, then their links, and then the roots" {
+  expect load_without_handles([1, 9, 2]) fails BadImage.cut_off(3)
+  expect load_without_handles([1, 9]) fails BadImage.bad_link(1)
+  expect load_without_handles([1, 0]) fails BadImage.bad_root(0)
+}
+
+fn with_last_handle() -> ObjectHeap {
+  last = Int.max_value() - 1
+  var objects = ObjectHeap.from_words_and_handles([0], [1], saved([], last))
+  expect objects.new_handle(1) == last and objects.address_of(last) == 1
+  objects
+}
+
+test "the last handle is one below the largest Int, and asking for another panics" {
+  objects = with_last_handle()
+  expect panics(() => {
+    var full = ObjectHeap.from_words_and_handles([0], [1], objects.saved_handles())
+    _ = full.new_handle(1)
+  })
 }
 
 test "any handles are either refused or loaded unchanged" (image: SavedHandles) {

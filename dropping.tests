@@ -2,7 +2,7 @@
 
 import random
 import ./compactor { Threads, compact, compact_and_report }
-import ./fixtures { load, one_word, weak }
+import ./fixtures { load, one_word, panics, weak }
 import ./model
 
 const three_objects: List<u64> = [one_word, 7, one_word, 8, one_word, 9]
@@ -96,6 +96,19 @@ test "all the strong links in a drop's way are listed at once, and no others" {
   expect heap.words() == [2, 0, 0, 2, 0, 0]
 }
 
+test "a root can refuse a drop that no strong link is in the way of" {
+  var heap = ObjectHeap.from_words([1, weak + 3, one_word, 8], [1, 3])
+  expect heap.strong_links_into(3).is_empty()
+  expect heap.drop_from(3) fails BadDrop.held_by_root(1)
+  expect heap.is_weak_link(1, 0) and heap.link(1, 0) == 3
+}
+
+test "asking for the links into something that isn't an object panics" {
+  heap = ObjectHeap.from_words([one_word + 1, 0, 7], [1])
+  first = each(0, 1, 2, 4)
+  expect panics(() => _ = heap.strong_links_into(first)) == (first != 1)
+}
+
 test "a listed link names its object, wherever the regions' edges cut that" {
   var heap = ObjectHeap.new(each(64, 128))
   _ = heap.allocate(0, u32(each(0..130)))
@@ -121,6 +134,21 @@ test "weak links and handles don't come to lead to the objects that take the dro
   expect heap.address_of(each(1, 3, 4)) is none and heap.address_of(2) == 1
   expect heap.new_handle(1) == 5
   expect compact_and_report(heap, 4).1 == Report {}
+}
+
+test "what a drop took stays gone, and isn't reported again, after saving and loading" {
+  var heap = ObjectHeap.from_words([1, weak + 3, one_word, 8], [1])
+  expect heap.new_handle(3) == 1 and heap.new_handle(1) == 2
+  expect heap.drop_from(3)
+    == Dropped { freed_words: 2, report: Report { dead_handles: [1], emptied_links: 1 } }
+
+  var loaded = ObjectHeap.from_words_and_handles(heap.words(), heap.roots, heap.saved_handles(), 64)
+  expect loaded.allocate(0, 1) == 3 and loaded.address_of(1) is none
+  expect loaded.new_handle(3) == 3
+
+  (packed, report) = compact_and_report(loaded, 4)
+  expect report == Report { dead_handles: [3], emptied_links: 0 }
+  expect packed.heap.words() == [1, 0] and packed.heap.address_of(2) == 1
 }
 
 test "a refusal says what's in the way" {

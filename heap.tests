@@ -1,4 +1,4 @@
-import ./fixtures { weak }
+import ./fixtures { one_word, panics, weak }
 
 test "objects lie end to end, as a header, links and data" {
   var heap = ObjectHeap.new()
@@ -47,6 +47,25 @@ test "a weak link is read like any other, until it's set the usual way or emptie
 
   heap.set_weak_link(object, 0, none)
   expect heap.words() == [1, 0] and not heap.is_weak_link(object, 0)
+}
+
+type Call = set_roots | set_link | set_weak_link | link | data
+
+// The heap's one object is at 1, and has one link and one data word.
+test "an address or an index that's one too high panics" {
+  (call, excess) = (each(Call.all), each(0, 1))
+  is_refused = panics(() => {
+    var heap = ObjectHeap.from_words([one_word + 1, 0, 7], [1])
+    match call {
+      :set_roots => heap.set_roots([1 + excess])
+      :set_link => heap.set_link(1, 0, 1 + excess)
+      :set_weak_link => heap.set_weak_link(1, 0, 1 + excess)
+      :link => _ = heap.link(1, excess)
+      :data => _ = heap.data(1, excess)
+    }
+  })
+
+  expect is_refused == (excess == 1)
 }
 
 test "a weak link is loaded only if it leads to an object" {
