@@ -4,8 +4,8 @@
 
 import compactor { ObjectHeap, Threads }
 import random
-import ./editor
-import ./process
+import /support/editor
+import /support/process
 
 fn main() -> u8 {
   match Env.args().map(arg => arg.to_int()) {

@@ -2,8 +2,8 @@
 // heap's size in MiB.
 
 import compactor
-import ./plain
-import ./shapes { Shape }
+import /support/plain
+import /support/shapes { Shape }
 
 const region_words = 1 << 16
 

@@ -1,6 +1,6 @@
 // Times dropping 115 MiB from the working day's 4 GiB scene. Comparing the words takes 14 GiB.
 
-import /bench/cancel
+import /support/cancel
 
 fn main() {
   cancel.check_drops(115_000)

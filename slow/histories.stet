@@ -1,7 +1,7 @@
 // Times heaps of up to 3.8 GiB that are mostly a dead undo history, on all of the machine's cores,
 // which should be idle.
 
-import /bench/histories { Histories }
+import /support/histories { Histories }
 
 fn main() {
   for heap in [

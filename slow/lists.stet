@@ -1,6 +1,6 @@
 // Times 8 million nodes in scattered lists, on all of the machine's cores, which should be idle.
 
-import /bench/lists
+import /support/lists
 
 fn main() {
   lists.check_pauses(8_000_000, 1 << 16)

@@ -1,7 +1,7 @@
 // Cancelling an import has to be quick, whatever led to it and whatever came before. This is a
 // tenth of slow/cancel.stet.
 
-import /bench/cancel
+import /support/cancel
 
 fn main() {
   cancel.check_drops(11_500)

@@ -3,10 +3,10 @@
 import compactor { Address, Handle, ObjectHeap, RegionWords, Report, Threads }
 import cores
 import random
-import /bench/editor
-import /bench/plain
-import /bench/process
-import /bench/shapes { Shape }
+import /support/editor
+import /support/plain
+import /support/process
+import /support/shapes { Shape }
 
 // A busy machine gets several tries.
 const tries = 5

@@ -2,7 +2,7 @@
 // fifth of the dead records of slow/histories.stet.
 
 import cores
-import /bench/histories { Histories }
+import /support/histories { Histories }
 
 fn main() {
   // With one core, all that more threads can add is their cost, and no job has to wait for a core.

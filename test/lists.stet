@@ -2,7 +2,7 @@
 // of slow/lists.stet, in as many regions.
 
 import cores
-import /bench/lists
+import /support/lists
 
 fn main() {
   // No job has to wait for a core, however busy the machine is.

@@ -4,7 +4,7 @@
 import compactor { Address, ObjectHeap }
 import io
 import random
-import /bench/process
+import /support/process
 
 const object_count = 1_000_000
 const link_count = 30_000_000

@@ -4,8 +4,8 @@
 import compactor { ObjectHeap, Threads }
 import cores
 import random
-import /bench/lists
-import /bench/shapes { Shape }
+import /support/lists
+import /support/shapes { Shape }
 
 const heap_words = 1 << 22
 const region_words = 1 << 12

@@ -4,7 +4,7 @@
 import compactor { Address, ObjectHeap, RegionWords, Threads }
 import cores
 import random
-import /bench/plain
+import /support/plain
 
 const heap_words = 1 << 22
 

@@ -3,7 +3,7 @@
 
 import compactor { Address, ObjectHeap, RegionWords }
 import random
-import /bench/cancel
+import /support/cancel
 
 const heap_words = 1 << 22
 

@@ -4,7 +4,7 @@
 import cores
 import random
 import /compactor { Address, ObjectHeap, RegionWords, Threads }
-import /bench/shapes { Shape }
+import /support/shapes { Shape }
 import /marking
 
 const default_words = 1 << 16

@@ -5,7 +5,7 @@ import cores
 import io
 import random
 import /compactor { Address, ObjectHeap, Threads }
-import /bench/process
+import /support/process
 import /marking
 
 const object_count = 500_000

@@ -4,9 +4,9 @@
 import compactor
 import cores
 import random
-import /bench/editor
-import /bench/plain
-import /bench/shapes { Shape }
+import /support/editor
+import /support/plain
+import /support/shapes { Shape }
 
 fn main() {
   var spares_used = 0

@@ -2,7 +2,7 @@
 
 import cores
 import random
-import /bench/timelines { Timeline }
+import /support/timelines { Timeline }
 
 const drawn_words = 1 << 22
 
