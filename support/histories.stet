@@ -1,9 +1,9 @@
 // Undo histories, of which a long one has been thrown away. Its records look just like the living.
 
 import compactor { Address, ObjectHeap, Threads }
+import ./timing { Limit, Times }
 
-// A busy machine gets several tries.
-const tries = 8
+const limit = Limit { percent: 200, slack: 5ms, tries: 8 }
 
 // The dead history comes first, then a mesh, and then the living histories, one after another.
 pub data Histories {
@@ -14,22 +14,16 @@ pub data Histories {
   is_mesh_kept: Bool = false,
 }
 
-// Panics if more threads double the pause, give or take 5 ms.
+// Holds the pause on each number of threads to the limit, against that on one.
 pub fn check_pauses(histories: Histories, thread_counts: [Threads]) {
-  for threads in thread_counts { check_pause(histories, threads) }
-}
-
-fn check_pause(histories: Histories, threads: Threads) {
-  for _ in 0..tries {
-    (alone, pause) = (time_pause(histories, 1), time_pause(histories, threads))
-    Console.print("{pause.ms()} ms against {alone.ms()}: {threads} threads, {histories}")
-    if pause <= alone * 2 + 5ms { return }
+  for threads in thread_counts {
+    timing.check("{threads} threads, {histories}", limit, () => {
+      Times { usual: build_and_pack(histories, 1), time: build_and_pack(histories, threads) }
+    })
   }
-
-  panic("more threads lengthen the pause: {threads} threads, {histories}")
 }
 
-fn time_pause(histories: Histories, threads: Threads) -> Duration {
+fn build_and_pack(histories: Histories, threads: Threads) -> Duration {
   var heap = ObjectHeap.new()
   _ = add_history(edit heap, histories.dead_records)
   mesh = heap.allocate(0, histories.mesh_words)
@@ -41,11 +35,9 @@ fn time_pause(histories: Histories, threads: Threads) -> Duration {
   }
 
   heap.set_roots(roots)
-  start = Clock.monotonic()
-  packed = compactor.compact(heap, threads)
-  pause = Clock.monotonic() - start
-  if packed.heap.size != living_words { panic("wrong heap: {histories}") }
-  pause
+  pause = timing.pack(edit heap, threads)
+  if heap.size != living_words { panic("wrong heap: {histories}") }
+  pause.time
 }
 
 // Returns the newest record.

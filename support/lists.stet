@@ -3,11 +3,10 @@
 
 import compactor { Address, ObjectHeap, RegionWords, Threads }
 import random
+import ./timing { Limit, Times }
 
 const node_words = 4
-
-// A busy machine gets several tries.
-const tries = 8
+const limit = Limit { percent: 200, tries: 8 }
 
 // Deals the nodes into lists, whose heads are the roots. They're shuffled in runs of `run_nodes`,
 // each of which stays together.
@@ -36,41 +35,29 @@ pub fn build(
   heap
 }
 
-// Panics if 520 to 20,000 lists, on any threads, pause for twice as long as 500 do on one.
+// Holds the pause for 520 to 20,000 lists to the limit, against that for 500 on one thread.
 pub fn check_pauses(node_count: Size, region_words: RegionWords) {
   var narrow = build(node_count, 500, region_words)
   for lists in [520, 600, 1100, 2500, 6000, 13_000, 20_000] {
     var heap = build(node_count, lists, region_words)
-    for threads in [1, 4, 16, 64, 256] { check_pause(edit narrow, edit heap, threads) }
+    for threads in [1, 4, 16, 64, 256] {
+      timing.check("{lists} lists and {threads} threads", limit, () => {
+        Times { usual: pack_again(edit narrow, 1), time: pack_again(edit heap, threads) }
+      })
+    }
   }
-}
-
-fn check_pause(edit narrow: ObjectHeap, edit heap: ObjectHeap, threads: Threads) {
-  run = "{heap.roots.size} lists and {threads} threads"
-  for _ in 0..tries {
-    usual = time_pause(edit narrow, 1)
-    pause = time_pause(edit heap, threads)
-    Console.print("{pause.ms()} ms against {usual.ms()}: {run}")
-    if pause <= usual * 2 { return }
-  }
-
-  panic("too long a pause: {run}")
 }
 
 // Every node is live, so nothing moves, and the same heap can be timed again.
-fn time_pause(edit heap: ObjectHeap, threads: Threads) -> Duration {
+fn pack_again(edit heap: ObjectHeap, threads: Threads) -> Duration {
   (size, roots) = (heap.size, copy heap.roots)
 
   // Otherwise `compact` would know that there's no garbage.
   heap.set_roots([])
   heap.set_roots(roots)
 
-  start = Clock.monotonic()
-  packed = compactor.compact(replace(edit heap, ObjectHeap.new()), threads)
-  pause = Clock.monotonic() - start
-
-  if not packed.longest_chain.is_empty() { panic("a region had to wait") }
-  heap = take packed.heap
+  pause = timing.pack(edit heap, threads)
+  if not pause.longest_chain.is_empty() { panic("a region had to wait") }
   if heap.size != size or heap.roots != roots { panic("a node was lost") }
-  pause
+  pause.time
 }

@@ -1,38 +1,29 @@
 // Versions of a timeline, which share most of their frames.
 
-import compactor { Address, ObjectHeap, RegionWords }
+import compactor { Address, ObjectHeap, RegionWords, Threads }
+import ./timing { Limit, Times }
 
-// A busy machine gets several tries.
-const tries = 5
+const limit = Limit { percent: 300, tries: 5 }
 
 // Version `v` links to the `width` frames from `v * step` on, and then to the version before it.
 pub data Timeline { versions: Size, width: Size, frame_links: u32, step: Size = 1 }
 
-// Panics if the pause is over three times what default regions take on one thread.
+// Holds the pause to the limit, against that of default regions on one thread.
 pub fn check_pauses(timeline: Timeline, region_words: RegionWords) {
-  for threads in [1, 4] { check_pause(timeline, region_words, threads) }
-}
-
-fn check_pause(timeline: Timeline, region_words: RegionWords, threads: Int) {
-  run = "regions of {region_words} words, {threads} threads, {timeline}"
-  for _ in 0..tries {
-    usual = time_pause(build(timeline, 1 << 16), 1)
-    pause = time_pause(build(timeline, region_words), threads)
-    Console.print("{pause.ms()} ms against {usual.ms()}: {run}")
-    if pause <= usual * 3 { return }
+  for threads in [1, 4] {
+    timing.check("regions of {region_words} words, {threads} threads, {timeline}", limit, () => {
+      usual = pack_unchanged(build(timeline, 1 << 16), 1)
+      Times { usual, time: pack_unchanged(build(timeline, region_words), threads) }
+    })
   }
-
-  panic("too long a pause: {run}")
 }
 
 // There's no garbage, so the words have to stay as they were.
-fn time_pause(take heap: ObjectHeap, threads: Int) -> Duration {
+fn pack_unchanged(take heap: ObjectHeap, threads: Threads) -> Duration {
   before = heap.words()
-  start = Clock.monotonic()
-  packed = compactor.compact(heap, threads).heap
-  pause = Clock.monotonic() - start
-  if packed.words() != before { panic("a word was changed") }
-  pause
+  pause = timing.pack(edit heap, threads)
+  if heap.words() != before { panic("a word was changed") }
+  pause.time
 }
 
 fn build(timeline: Timeline, region_words: RegionWords) -> ObjectHeap {

@@ -5,14 +5,14 @@ import cores
 import random
 import /heap { Address, ObjectHeap, RegionWords }
 import /marking { Pacing }
+import /support/timing { Limit, Times }
 
 const node_count = 100_000
 const all_in_jobs = Pacing { min_for_threads: 1, min_effort: 0 }
 const none_in_jobs = Pacing { min_for_threads: 1 << 30 }
 
-// No heap needs a quarter of this. A busy machine also gets several tries.
-const most_times_slower = 8
-const tries = 5
+// No heap needs a quarter of this.
+const limit = Limit { percent: 800, tries: 5 }
 
 fn main() {
   // The jobs are the same as on many cores, but none has to wait for one.
@@ -28,23 +28,17 @@ fn main() {
 }
 
 fn check(small: ObjectHeap, large: ObjectHeap, threads: Int) {
-  run = "regions of {large.region_words} words and {threads} threads"
-  for _ in 0..tries {
+  timing.check("regions of {large.region_words} words and {threads} threads", limit, () => {
     // As many jobs in a small heap, plus the large heap with none.
     usual = time_marking(small, threads, all_in_jobs) + time_marking(large, threads, none_in_jobs)
-    time = time_marking(large, threads, all_in_jobs)
-    Console.print("{time.ms()} ms against {usual.ms()}: {run}")
-    if time <= usual * most_times_slower { return }
-  }
-
-  panic("the jobs are too slow: {run}")
+    Times { usual, time: time_marking(large, threads, all_in_jobs) }
+  })
 }
 
 fn time_marking(heap: ObjectHeap, threads: Int, pacing: Pacing) -> Duration {
-  start = Clock.monotonic()
-  regions = marking.mark(heap, threads, pacing)
+  (regions, time) = timing.timed(() => marking.mark(heap, threads, pacing))
   if regions.sum(live => Int(live.count)) != heap.size { panic("a node wasn't marked") }
-  Clock.monotonic() - start
+  time
 }
 
 // Makes one linked list that fills about `words` words, with its nodes in no order.

@@ -1,18 +1,17 @@
 // Allowing more threads must never make a pause several times longer. So this times heaps of every
 // shape and width on one thread and on many.
 
-import compactor { ObjectHeap, Threads }
+import compactor { ObjectHeap }
 import cores
 import random
 import /support/lists
 import /support/shapes { Shape }
+import /support/timing { Limit, Times, time_pause }
 
 const heap_words = 1 << 22
 const region_words = 1 << 12
 const drawn_heaps = 16
-
-// A busy machine gets several tries.
-const tries = 8
+const limit = Limit { percent: 200, tries: 8 }
 
 fn main() {
   // With one core, all that more threads can add is their cost, and no job has to wait for a core.
@@ -37,20 +36,8 @@ fn main() {
 }
 
 fn check(name: Str, build: fn() -> ObjectHeap) {
-  for _ in 0..tries {
-    alone = time_pause(build(), 1)
-    longest = max(time_pause(build(), 16), time_pause(build(), 256))
-    Console.print("{longest.ms()} ms against {alone.ms()}: {name}")
-    if longest <= alone * 2 { return }
-  }
-
-  panic("more threads lengthen the pause: {name}")
-}
-
-fn time_pause(take heap: ObjectHeap, threads: Threads) -> Duration {
-  start = Clock.monotonic()
-  packed = compactor.compact(heap, threads)
-  pause = Clock.monotonic() - start
-  if packed.heap.size == 0 { panic("nothing survived") }
-  pause
+  timing.check(name, limit, () => {
+    usual = time_pause(build(), 1)
+    Times { usual, time: max(time_pause(build(), 16), time_pause(build(), 256)) }
+  })
 }

@@ -5,11 +5,13 @@ import compactor { Address, ObjectHeap, RegionWords, Threads }
 import cores
 import random
 import /support/plain
+import /support/timing { Limit, Times }
 
 const heap_words = 1 << 22
 
-// A busy machine gets several tries.
-const tries = 5
+// Each of these is two or three times what the slowest heap needs.
+const tiny_regions_limit = Limit { percent: 2000, tries: 5 }
+const default_regions_limit = Limit { percent: 500, tries: 5 }
 
 // A heap has `lists` linked lists of records, in no order. Each record also has `fan` links into
 // one long list that's in order.
@@ -28,20 +30,18 @@ fn main() {
 
   for graph in graphs {
     for threads in [1, 256] {
-      check(graph, 64, threads)
-      check(graph, 1 << 16, threads)
+      check(graph, 64, threads, tiny_regions_limit)
+      check(graph, 1 << 16, threads, default_regions_limit)
     }
   }
 
   Console.print("all pauses are in proportion")
 }
 
-fn check(graph: Graph, region_words: RegionWords, threads: Threads) {
-  // Each of these is two or three times what the slowest heap needs.
-  most_times_slower = if region_words == 64 { 20 } else { 5 }
+fn check(graph: Graph, region_words: RegionWords, threads: Threads, limit: Limit) {
   run = "{graph}, with regions of {region_words} words and {threads} threads"
-  for _ in 0..tries {
-    heap = build(graph, region_words)
+  timing.check(run, limit, () => {
+    var heap = build(graph, region_words)
     var expected = heap.words(), roots = copy heap.roots
 
     // Tiny regions take some time even if there's only one object to move.
@@ -49,19 +49,15 @@ fn check(graph: Graph, region_words: RegionWords, threads: Threads) {
     _ = one_object.allocate(0, 0)
     one_object.set_roots([one_object.allocate(0, u32(heap.size))])
 
-    start = Clock.monotonic()
-    plain.compact(edit expected, edit roots)
-    _ = compactor.compact(one_object, 1)
-    middle = Clock.monotonic()
-    packed = compactor.compact(heap, threads).heap
-    (usual, pause) = (middle - start, Clock.monotonic() - middle)
+    (_, usual) = timing.timed(() => {
+      plain.compact(edit expected, edit roots)
+      _ = timing.time_pause(replace(edit one_object, ObjectHeap.new()), 1)
+    })
 
-    if packed.words() != expected or packed.roots != roots { panic("wrong heap: {run}") }
-    Console.print("{pause.ms()} ms against {usual.ms()}: {run}")
-    if pause <= usual * most_times_slower { return }
-  }
-
-  panic("too long a pause: {run}")
+    pause = timing.pack(edit heap, threads)
+    if heap.words() != expected or heap.roots != roots { panic("wrong heap: {run}") }
+    Times { usual, time: pause.time }
+  })
 }
 
 fn build(graph: Graph, region_words: RegionWords) -> ObjectHeap {

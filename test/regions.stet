@@ -6,11 +6,10 @@ import random
 import /compactor { Address, ObjectHeap, RegionWords, Threads }
 import /support/shapes { Shape }
 import /marking
+import /support/timing { Limit, Times, time_pause }
 
 const default_words = 1 << 16
-
-// A busy machine gets several tries.
-const tries = 8
+const limit = Limit { percent: 300, tries: 8 }
 
 fn main() {
   // No job has to wait for a core, however busy the machine is.
@@ -32,37 +31,18 @@ fn main() {
 }
 
 fn check(name: Str, region_words: RegionWords, build: fn(RegionWords) -> ObjectHeap) {
-  for threads in [1, 4] { check_threads(name, region_words, threads, build) }
-}
-
-fn check_threads(
-  name: Str,
-  region_words: RegionWords,
-  threads: Threads,
-  build: fn(RegionWords) -> ObjectHeap,
-) {
-  run = "{name}, with regions of {region_words} words and {threads} threads"
-  for _ in 0..tries {
-    usual = time_pause(build(default_words), 1) + time_for_marks(region_words)
-    pause = time_pause(build(region_words), threads)
-    Console.print("{pause.micros()} us against {usual.micros()}: {run}")
-    if pause <= usual * 3 { return }
+  for threads in [1, 4] {
+    run = "{name}, with regions of {region_words} words and {threads} threads"
+    timing.check(run, limit, () => {
+      usual = time_pause(build(default_words), 1) + time_for_marks(region_words)
+      Times { usual, time: time_pause(build(region_words), threads) }
+    })
   }
-
-  panic("too long a pause: {run}")
 }
 
 // A region's marks have a bit for each word, in use or not, and may be read eight times.
 fn time_for_marks(region_words: RegionWords) -> Duration {
   time_pause(one_object(region_words / 8, default_words), 1)
-}
-
-fn time_pause(take heap: ObjectHeap, threads: Threads) -> Duration {
-  start = Clock.monotonic()
-  packed = compactor.compact(heap, threads)
-  pause = Clock.monotonic() - start
-  if packed.heap.size == 0 { panic("nothing survived") }
-  pause
 }
 
 fn one_object(words: Size, region_words: RegionWords) -> ObjectHeap {
@@ -75,21 +55,16 @@ fn one_object(words: Size, region_words: RegionWords) -> ObjectHeap {
 // This only marks, since sliding has to blank the mesh's words in the packed heap's one region.
 fn check_mesh(threads: Threads) {
   (default_regions, large_regions) = (lists_beside_mesh(default_words), lists_beside_mesh(1 << 26))
-  for _ in 0..tries {
+  timing.check("a dead mesh, and {threads} threads", limit, () => {
     usual = time_marking(default_regions, 1) + time_for_marks(1 << 26)
-    time = time_marking(large_regions, threads)
-    Console.print("{time.micros()} us against {usual.micros()}: a dead mesh, and {threads} threads")
-    if time <= usual * 3 { return }
-  }
-
-  panic("a dead mesh slows the marking, on {threads} threads")
+    Times { usual, time: time_marking(large_regions, threads) }
+  })
 }
 
 fn time_marking(heap: ObjectHeap, threads: Threads) -> Duration {
-  start = Clock.monotonic()
-  regions = marking.mark(heap, threads)
+  (regions, time) = timing.timed(() => marking.mark(heap, threads))
   if regions.all(live => live.count == 0) { panic("nothing was marked") }
-  Clock.monotonic() - start
+  time
 }
 
 // The lists are long enough to send many scouts into the mesh, where they look for a header.

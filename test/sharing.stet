@@ -7,9 +7,9 @@ import random
 import /compactor { Address, ObjectHeap, Threads }
 import /support/process
 import /marking
+import /support/timing
 
 const object_count = 500_000
-const tries = 20
 
 fn main() {
   if process.thread_times() is none {
@@ -47,15 +47,13 @@ fn pack(take heap: ObjectHeap, threads: Threads) -> ObjectHeap {
 
 // Sliding uses threads too, so this only marks.
 fn check_shared(heap: ObjectHeap, name: Str) {
-  for _ in 0..tries {
+  timing.retry("one thread did all the marking: {name}", tries: 20, () => {
     before = thread_times()
     _ = marking.mark(heap, 4)
     workers = count_workers(before)
     Console.print("{workers} threads marked {name}")
-    if workers > 1 { return }
-  }
-
-  panic("one thread did all the marking: {name}")
+    workers > 1
+  })
 }
 
 fn thread_times() -> Map<Text, Duration> {
