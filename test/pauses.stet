@@ -51,7 +51,7 @@ fn check(graph: Graph, region_words: RegionWords, threads: Threads, limit: Limit
 
     (_, usual) = timing.timed(() => {
       plain.compact(edit expected, edit roots)
-      _ = timing.time_pause(replace(edit one_object, ObjectHeap.new()), 1)
+      _ = compactor.compact(replace(edit one_object, ObjectHeap.new()), 1)
     })
 
     pause = timing.pack(edit heap, threads)

@@ -4,11 +4,10 @@
 import compactor { Address, ObjectHeap, RegionWords }
 import random
 import /support/cancel
+import /support/timing { Limit, Times, timed }
 
 const heap_words = 1 << 22
-
-// A busy machine gets several tries.
-const tries = 8
+const limit = Limit { percent: 200, tries: 8 }
 
 // Each object has `links` links, and `holding` of them in all lead to the import.
 data Draw { links: Size, holding: Size, region_words: RegionWords }
@@ -26,7 +25,7 @@ fn main() {
 }
 
 fn check(draw: Draw) {
-  for _ in 0..tries {
+  timing.check("{draw}", limit, () => {
     var heap = ObjectHeap.new(draw.region_words), rng = random.new(1)
     _ = heap.allocate(0, 0)
     objects =
@@ -38,17 +37,10 @@ fn check(draw: Draw) {
       heap.set_link(objects[rng.below(objects.size)], rng.below(draw.links), first)
     }
 
-    start = Clock.monotonic()
-    cancel.clear_and_drop(edit heap, first)
-    clearing = Clock.monotonic() - start
+    (_, time) = timed(() => cancel.clear_and_drop(edit heap, first))
     if heap.words() != expected { panic("wrong heap: {draw}") }
 
-    pack_start = Clock.monotonic()
-    _ = compactor.compact(heap, 1)
-    pause = Clock.monotonic() - pack_start
-    Console.print("{clearing.ms()} ms against {pause.ms()}: {draw}")
-    if clearing <= pause * 2 { return }
-  }
-
-  panic("a refusal takes too long to clear: {draw}")
+    (_, usual) = timed(() => _ = compactor.compact(replace(edit heap, ObjectHeap.new()), 1))
+    Times { time, usual }
+  })
 }
