@@ -3,15 +3,15 @@
 // that are alive at each pause, and also makes each node's link back to its group weak.
 
 import compactor { ObjectHeap, Threads }
-import random
-import /support/editor
+import /support/editor { Day }
 import /support/process
+import /support/timing
 
 fn main() -> u8 {
   match Env.args().map(arg => arg.to_int()) {
-    [some(groups), some(threads)] => play(Size(groups), Threads(threads), none)
+    [some(groups), some(threads)] => play(Day { groups: Size(groups) }, Threads(threads))
     [some(groups), some(threads), some(handles)] =>
-      play(Size(groups), Threads(threads), Size(handles))
+      play(Day { groups: Size(groups), handles: Size(handles) }, Threads(threads))
     else => {
       Log.line("usage: day GROUPS THREADS [HANDLES]")
       return 2
@@ -21,31 +21,23 @@ fn main() -> u8 {
   0
 }
 
-fn play(groups: Size, threads: Threads, handles: Size?) {
-  // Choosing the handles' nodes takes other numbers, so the scene is the same without them.
-  var rng = random.new(1), selecting = random.new(2)
-  is_weak = handles is not none
-  var heap = editor.open_scene(groups, 1 << 16, edit rng, is_weak)
-  var total = 0ms, most_words = 0, wanted = handles else 0
-  for share in editor.steps {
-    editor.select_nodes(edit heap, wanted, edit selecting)
-    editor.replace_groups(edit heap, share, edit rng, is_weak)
+fn play(day: Day, threads: Threads) {
+  var total = 0ms, most_words = 0
+  last_heap = editor.play(day, (edit heap, share) => {
     most_words = max(most_words, heap.size)
-
-    start = Clock.monotonic()
-    (packed, report) = compactor.compact_and_report(heap, threads)
-    pause = Clock.monotonic() - start
-
-    total += pause
+    pause = timing.pack(edit heap, threads)
+    total += pause.time
     Console.print(
-      "{share * 100.0}% replaced: {pause.ms()} ms, with a chain of {packed.longest_chain.size}"
+      "{share * 100.0}% replaced: {pause.time.ms()} ms, with a chain of {pause.longest_chain.size}"
     )
-    wanted = report.dead_handles.size
-    if is_weak { Console.print("  {wanted} handles died") }
-    heap = take packed.heap
-  }
+    if day.handles is not none {
+      Console.print("  {pause.report.dead_handles.size} handles died")
+    }
 
-  Console.print("{total.ms()} ms in all, and the checksum is {checksum(heap).hex(16)}")
+    pause.report
+  })
+
+  Console.print("{total.ms()} ms in all, and the checksum is {checksum(last_heap).hex(16)}")
   if process.peak_kibibytes() is some(peak) {
     Console.print("{(peak >> 10) - (most_words >> 17)} MiB beyond a heap of {most_words >> 17} MiB")
   }

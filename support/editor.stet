@@ -1,14 +1,40 @@
 // A scene editor's heap. Its roots are a table of materials, a scene of groups, and the latest undo
 // record.
 
-import compactor { Address, ObjectHeap, RegionWords }
+import compactor { Address, ObjectHeap, RegionWords, Report }
 import random
 import ./shapes { add_object }
 
 const material_count = 1000
 
 // The share of the groups that each step of a working day replaces.
-pub const steps: List<F64> = [0.3, 0.05, 0.05, 0.001, 0.0]
+const steps: List<F64> = [0.3, 0.05, 0.05, 0.001, 0.0]
+
+// `handles` is how many are alive at each pause. If it's given, each node's link back to its group
+// is weak too.
+pub data Day {
+  groups: Size,
+  region_words: RegionWords = 1 << 16,
+  handles: Size? = none,
+  seed: u64 = 1,
+}
+
+// Plays a working day, and returns its last heap. After each step, `pack` has to compact the heap.
+// It's also told the share of the groups that were replaced.
+pub fn play(day: Day, pack: fn(edit ObjectHeap, F64) -> Report) -> ObjectHeap {
+  // Choosing the handles' nodes takes other numbers, so the scene is the same without them.
+  var rng = random.new(day.seed), selecting = random.new(2)
+  is_weak = day.handles is not none
+  var heap = open_scene(day.groups, day.region_words, edit rng, is_weak)
+  var wanted = day.handles else 0
+  for share in steps {
+    select_nodes(edit heap, wanted, edit selecting)
+    replace_groups(edit heap, share, edit rng, is_weak)
+    wanted = pack(edit heap, share).dead_handles.size
+  }
+
+  heap
+}
 
 // With `is_weak`, each node's link back to its group is weak.
 pub fn open_scene(

@@ -3,13 +3,13 @@
 import compactor { Address, Handle, ObjectHeap, RegionWords, Report, Threads }
 import cores
 import random
-import /support/editor
+import /support/editor { Day }
 import /support/plain
 import /support/process
 import /support/shapes { Shape }
+import /support/timing { Limit, Times }
 
-// A busy machine gets several tries.
-const tries = 5
+const limit = Limit { percent: 200, tries: 5 }
 
 fn main() {
   // The peak never falls, so this comes first.
@@ -118,29 +118,19 @@ fn build(shape: Shape, words: Size, region_words: RegionWords) -> ObjectHeap {
 
 // This is a tenth of the working day, with a tenth of its million handles.
 fn check_pauses(threads: Threads) {
-  for _ in 0..tries {
-    (usual, pauses) = (time_day(threads, 0), time_day(threads, 100_000))
-    Console.print("{pauses.ms()} ms against {usual.ms()}: a day on {threads} threads")
-    if pauses <= usual * 2 { return }
-  }
-
-  panic("handles and weak links double the pauses, on {threads} threads")
+  timing.check("a day with handles and weak links, on {threads} threads", limit, () => {
+    usual = time_day(Day { groups: 11_500 }, threads)
+    Times { usual, time: time_day(Day { groups: 11_500, handles: 100_000 }, threads) }
+  })
 }
 
-// With any handles, the links back to the groups are weak.
-fn time_day(threads: Threads, handles: Size) -> Duration {
-  var rng = random.new(1), selecting = random.new(2)
-  var heap = editor.open_scene(11_500, 1 << 16, edit rng, handles > 0)
-  var total = 0ms, wanted = handles
-  for share in editor.steps {
-    editor.select_nodes(edit heap, wanted, edit selecting)
-    editor.replace_groups(edit heap, share, edit rng, handles > 0)
-    start = Clock.monotonic()
-    (packed, report) = compactor.compact_and_report(heap, threads)
-    total += Clock.monotonic() - start
-    wanted = report.dead_handles.size
-    heap = take packed.heap
-  }
+fn time_day(day: Day, threads: Threads) -> Duration {
+  var total = 0ms
+  _ = editor.play(day, (edit heap, _) => {
+    pause = timing.pack(edit heap, threads)
+    total += pause.time
+    pause.report
+  })
 
   total
 }

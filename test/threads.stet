@@ -3,10 +3,10 @@
 
 import compactor
 import cores
-import random
-import /support/editor
+import /support/editor { Day }
 import /support/plain
 import /support/shapes { Shape }
+import /support/timing
 
 fn main() {
   var spares_used = 0
@@ -58,15 +58,14 @@ fn check_spares(shape: Shape) {
 
 // The same heap is packed again and again, and its undo list is long enough to be scouted.
 fn check_day(groups: Size, region_words: compactor.RegionWords, threads: compactor.Threads) {
-  var rng = random.new(u64(threads))
-  var heap = editor.open_scene(groups, region_words, edit rng)
-  for share in editor.steps {
-    editor.replace_groups(edit heap, share, edit rng)
+  _ = editor.play(Day { groups, region_words, seed: u64(threads) }, (edit heap, _) => {
     var expected = heap.words(), roots = copy heap.roots
     plain.compact(edit expected, edit roots)
-    heap = compactor.compact(heap, threads).heap
+    pause = timing.pack(edit heap, threads)
     if heap.words() != expected or heap.roots != roots {
       panic("wrong heap: a day with {groups} groups and {threads} threads")
     }
-  }
+
+    pause.report
+  })
 }
