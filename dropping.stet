@@ -24,6 +24,14 @@ BadDrop is Shown {
 // The link number `index` of the object at `object`.
 pub data Link { object: Address, index: Size }
 
+// Why the heap is being searched. A listing needs every strong link, and nothing else. A drop is
+// refused by the first strong link, so its search ends there.
+type Purpose = listing | dropping
+
+// The links from before some object to it or a later one, from the lowest. Only a drop's search
+// has the weak links' positions, and the reaches that the regions will have without those links.
+type LinksInto { strong_links: List<Link>, weak_links: List<Size>, reaches: List<Address> }
+
 // Drops the object at `first` and all that come after it. Their handles die, and the weak links to
 // them are emptied. It fails, and changes nothing, if a root or an earlier object's strong link
 // leads to one of them. That object may be garbage, since it would take marking to find out.
@@ -63,7 +71,8 @@ pub fn ObjectHeap.drop_from(edit self, first: Int) -> Dropped fails BadDrop {
 
   if not @has_object(first) { fail BadDrop.no_object(first) }
   if @roots.find_where(root => root >= first) is some(index) { fail BadDrop.held_by_root(index) }
-  (weak_links, reaches) = @weak_links_into(first)
+  LinksInto { strong_links, weak_links, reaches } = @links_into(first, :dropping)
+  if strong_links.first() is some(link) { fail BadDrop.held_by_link(link.object, link.index) }
 
   freed_words = @size - (first - 1)
   @may_have_garbage = true
@@ -87,48 +96,7 @@ pub fn ObjectHeap.strong_links_into(self, first: Address) -> List<Link> {
     every link in result { @has_link(link) }
   }
 
-  var found = List<Link>(), object: Address = 0, links_end: Size = 0
-  for index, one in @regions {
-    invariant if is_ready {
-      @are_strong_links_into(found, first, min(index * @region_words, first - 1))
-    }
-
-    invariant if is_ready {
-      object <= index * @region_words and @has_links_up_to(object, links_end)
-    }
-
-    start = index * @region_words
-    if start >= first - 1 { break }
-    proof if is_ready { reads_links(self, index, first) }
-    if @reaches[index] < first { continue }
-    (offsets, _) = one.links_reaching(first, min(first - 1 - start, @region_words))
-    spec earlier = found
-    for done, offset in offsets {
-      invariant every at: Size {
-        has_link_at(found, at)
-          == (has_link_at(earlier, at)
-            or any o in offsets[..done] { start + o == at and not one.layout().is_weak(o) })
-      }
-
-      invariant if is_ready {
-        object <= start + @region_words and @has_links_up_to(object, links_end)
-      }
-
-      if region.is_weak(one.words[offset]) { continue }
-      at = start + offset
-
-      // Searching for a huge array's header again for each of its links would take too long.
-      if at >= links_end {
-        object = @object_with(at)
-        links_end = object + links_in(@load(object - 1))
-        proof if is_ready { holds_link(self, object, at) }
-      }
-
-      found.push(Link { object, index: at - object })
-    }
-  }
-
-  found
+  take @links_into(first, :listing).strong_links
 }
 
 // Whether the word at `at` is a link to the object at `first` or a later one.
@@ -167,53 +135,90 @@ spec fn ObjectHeap.are_reaches_below(self, reaches: [Address], first: Int, end: 
   }
 }
 
-// Returns the positions of the links that lead from before the object at `first` to it or a later
-// one, and the reaches that the regions before it will have without them. It fails if one of those
-// links is strong.
-fn ObjectHeap.weak_links_into(self, first: Address) -> (List<Size>, List<Address>) fails BadDrop {
+// Searches the regions before the object at `first`, but passes over those whose reach is too low.
+// It's inline so that neither purpose pays for the other's work.
+inline fn ObjectHeap.links_into(self, first: Address, purpose: Purpose) -> LinksInto {
   spec is_ready = @is_sound() and @is_object(first)
-  claim if is_ready { fails == @has_strong_link_into(first, first - 1) }
-  claim if is_ready and succeeds { @are_links_into(result.0, first, first - 1) }
-  claim if is_ready and succeeds { @are_reaches_below(result.1, first, first - 1) }
+  claim if is_ready {
+    result.strong_links.is_empty() != @has_strong_link_into(first, first - 1)
+  }
 
-  var found = List<Size>()
-  var reaches = @reaches.first_items((first - 1).ceil_div(@region_words)).list()
+  claim if is_ready {
+    every link in result.strong_links { @has_link(link) }
+  }
+
+  claim if is_ready and purpose is :listing {
+    @are_strong_links_into(result.strong_links, first, first - 1)
+  }
+
+  claim if is_ready and purpose is :dropping and result.strong_links.is_empty() {
+    @are_links_into(result.weak_links, first, first - 1)
+      and @are_reaches_below(result.reaches, first, first - 1)
+  }
+
+  var strong_links = List<Link>(), weak_links = List<Size>(), reaches = List<Address>()
+  if purpose is :dropping {
+    reaches.extend(@reaches[..(first - 1).ceil_div(@region_words)])
+  }
+
+  var object: Address = 0, links_end: Size = 0
   for index, one in @regions {
     invariant if is_ready {
-      @are_links_into(found, first, min(index * @region_words, first - 1))
-        and not @has_strong_link_into(first, min(index * @region_words, first - 1))
+      @are_strong_links_into(strong_links, first, min(index * @region_words, first - 1))
+        and object <= index * @region_words
+        and @has_links_up_to(object, links_end)
     }
 
-    invariant if is_ready {
-      @are_reaches_below(reaches, first, first - 1)
-        and reaches.size == min(@reaches.size, (first - 1).ceil_div(@region_words))
+    invariant if is_ready and purpose is :dropping {
+      strong_links.is_empty()
+        and @are_links_into(weak_links, first, min(index * @region_words, first - 1))
+        and @are_reaches_below(reaches, first, first - 1)
     }
 
     start = index * @region_words
     if start >= first - 1 { break }
     proof if is_ready { reads_links(self, index, first) }
     if @reaches[index] < first { continue }
-    (offsets, highest) = one.links_reaching(first, min(first - 1 - start, @region_words))
-    reaches[index] = highest
-    spec earlier = found
+    FoundLinks { offsets, reach } = one.links_reaching(first, min(first - 1 - start, @region_words))
+    if purpose is :dropping { reaches[index] = reach }
+    spec (earlier_strong, earlier_weak) = (strong_links, weak_links)
     for done, offset in offsets {
       invariant every at: Size {
-        found.has(at) == (earlier.has(at) or any o in offsets[..done] { start + o == at })
+        has_link_at(strong_links, at)
+          == (has_link_at(earlier_strong, at)
+            or any o in offsets[..done] { start + o == at and not one.layout().is_weak(o) })
       }
 
-      invariant every o in offsets[..done] { one.layout().is_weak(o) }
+      invariant if is_ready and purpose is :dropping {
+        strong_links.is_empty() and every at: Size {
+          weak_links.has(at)
+            == (earlier_weak.has(at) or any o in offsets[..done] { start + o == at })
+        }
+      }
+
+      invariant if is_ready {
+        object <= start + @region_words and @has_links_up_to(object, links_end)
+      }
 
       at = start + offset
-      if not region.is_weak(one.words[offset]) {
-        object = @object_with(at)
-        fail BadDrop.held_by_link(object, at - object)
+      if region.is_weak(one.words[offset]) {
+        if purpose is :dropping { weak_links.push(at) }
+        continue
       }
 
-      found.push(at)
+      // Searching for a huge array's header again for each of its links would take too long.
+      if at >= links_end {
+        object = @object_with(at)
+        links_end = object + links_in(@load(object - 1))
+        proof if is_ready { holds_link(self, object, at) }
+      }
+
+      strong_links.push(Link { object, index: at - object })
+      if purpose is :dropping { return LinksInto { strong_links, weak_links, reaches } }
     }
   }
 
-  (found, reaches)
+  LinksInto { strong_links, weak_links, reaches }
 }
 
 // Returns the object that has a link at `at`.

@@ -11,8 +11,8 @@ import ./compactor { Report }
 import ./handles { BadHandles, Handle, Handles, SavedHandles }
 import ./layout { Layout, kept_by, same_headers, steps_over }
 import ./region {
-  Extent, Region, are_cards_of, data_in, fit_together, layout_of, links_in, misses_no_header,
-  note_header, target_of, weak_bit,
+  Extent, FoundLinks, Region, are_cards_of, data_in, fit_together, layout_of, links_in,
+  misses_no_header, note_header, target_of, weak_bit,
 }
 
 // An object's address is the position of the word after its header. So no object has the address

@@ -201,6 +201,10 @@ pub fn Region.header_before(self, offset: Size) -> Size {
   }
 }
 
+// What a search of one region finds: the offsets of the links that were sought, from the lowest,
+// and the highest address that the others lead to.
+pub data FoundLinks { offsets: List<Size>, reach: Size }
+
 pub spec fn Region.are_links_reaching(self, offsets: [Size], lowest: Int, end: Int) -> Bool {
   every at: Size {
     offsets.has(at) == (at < end and @layout().is_link(at) and @layout().target(at) >= lowest)
@@ -217,10 +221,10 @@ pub spec fn is_reach(layout: Layout, end: Int, limit: Int, reach: Int) -> Bool {
       or (reach < limit and any at in 0..end { layout.is_link(at) and layout.target(at) == reach }))
 }
 
-// Returns the offsets of the links before `end` that lead to the address `lowest` or a higher one,
-// and the highest address that the other links before `end` lead to.
-pub fn Region.links_reaching(self, lowest: Size, end: Size) -> (List<Size>, Size) {
-  claim @are_links_reaching(result.0, lowest, end) and is_reach(@layout(), end, lowest, result.1)
+// Finds the links before `end` that lead to the address `lowest` or a higher one.
+pub fn Region.links_reaching(self, lowest: Size, end: Size) -> FoundLinks {
+  claim @are_links_reaching(result.offsets, lowest, end)
+  claim is_reach(@layout(), end, lowest, result.reach)
 
   var found = List<Size>(), highest: Size = 0, at = 0, extent = @overhang
   loop {
@@ -238,7 +242,7 @@ pub fn Region.links_reaching(self, lowest: Size, end: Size) -> (List<Size>, Size
       if target >= lowest { found.push(offset) } else { highest = max(highest, target) }
     }
 
-    if extent.end >= end { return (found, highest) }
+    if extent.end >= end { return FoundLinks { offsets: found, reach: highest } }
     @words.prefetch(extent.end + prefetch_words)
     at = extent.end + 1
     extent = @extent(extent.end)
