@@ -29,8 +29,10 @@ const prefetch_letters = 64
 // With more letters than this in hand, their cache misses overlap without any scouting.
 const max_lists = 16
 
-// Scouts can't tell that they've been along a list before, or that it's garbage. So no more are
-// sent out once their work comes to one node for each this many words of the heap.
+// Scouting keeps each call's work in proportion to the list that it finds. But it can't tell that
+// it has been along that list before, and any number of letters may lead into one. So no more
+// scouts are sent out once the work of all the calls comes to one node for each this many words of
+// the heap.
 const words_per_scouted_node = 32
 
 // Tests make these small, so that a small heap takes many jobs.

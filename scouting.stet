@@ -19,17 +19,21 @@ const objects_to_search = 1000
 // In a huge region, the header before a guess may be very far back. It's only sought this far.
 const words_to_search = 1 << 19
 
-// Scouts beyond a list's end are wasted, and may be following any amount of garbage. So they start
-// on a part of a stripe, and go twice as far each time that the list goes on past them all. Their
-// stripes only widen once there are enough scouts for `first_parties`, since a lone one is slow.
+// The narrowest stripe is this many times narrower than the widest.
 const first_stripe_parts = 16
+
+// A lone scout is slow, so stripes only widen once there are enough for this many parties, or for
+// one on each thread if that's fewer.
 const first_parties = 4
 
-// And their trails only get this many nodes in all for each one that's been found on the real list.
+// Scouts beyond a list's end may be following any amount of garbage. So their trails only get this
+// many nodes in all for each one that's been found on the real list. That limits one call of
+// `scout`. Many calls may find the same list, so marking.stet also limits their total.
 const trail_per_found = 3
 
 // Tests make these small, so that a small heap has lists to scout.
 pub data Pacing {
+  // The size of the widest stripe.
   stripe_words: Size where it >= 1 = 1 << 20,
   // A list that's shorter than this isn't worth scouting.
   min_nodes: Size where it >= 1 = 256,
@@ -47,9 +51,15 @@ type Course { link: Size, direction: Int }
 // later ones.
 type Scout { at: Address, limit: Int, trail: List<Address> = [] }
 
-// A scout for each of the next stripes beyond the node `start`. A party stops once its trails have
-// `allowance` nodes.
-type Outing { start: Address, scout_count: Size, stripe_words: Size, allowance: Size }
+// The part of the heap that one round of scouts covers, with one scout for each stripe.
+data Stripes { count: Size, words: Size }
+
+// One round of scouts, in the stripes beyond the node `start`. Their trails may have `allowance`
+// nodes in all.
+type Outing { start: Address, stripes: Stripes, allowance: Size }
+
+// The nodes in all of the scouts' trails so far, and those that were found on the real list.
+type Work { trail_nodes: Size = 0, found_nodes: Size = 0 }
 
 // If a long list starts at `head`, calls `found` with objects along it. They're all reachable from
 // `head`, but needn't be all of the list. Returns the number of nodes that were scouted, plus the
@@ -64,36 +74,41 @@ pub fn scout(
   require heap.has_object(head), threads >= 1
 
   course = find_course(heap, head, pacing) else return 0
-  narrowest = pacing.stripe_words.ceil_div(first_stripe_parts)
-  var at = head, distance = narrowest, trail_nodes: Size = 0, found_nodes: Size = 0
+  var at = head, stripes = Stripes.first(pacing), work = Work {}
   while at != 0 {
-    stripe_words = (distance / (min(threads, first_parties) * scouts_per_party)).clamp(
-      narrowest, pacing.stripe_words,
-    )
-    scout_count = min(distance / stripe_words, threads * scouts_per_party)
-    party_count = scout_count.ceil_div(scouts_per_party)
-    allowance = Size((trail_per_found * found_nodes - trail_nodes) / party_count)
-    outing = Outing { start: at, scout_count, stripe_words, allowance }
-    scouts =
-      crew.filled_by(party_count, party => run_party(heap, course, outing, party, pacing)).flatten()
-    trail_nodes += scouts.sum(one => one.trail.size)
-    distance = 2 * scout_count * stripe_words
-    for ahead in scouts {
-      at = catch_up(heap, course, at, ahead, pacing, nodes => {
-        found_nodes += nodes.size
-        found(nodes)
-      })
+    outing = Outing { start: at, stripes, allowance: work.allowance() }
+    scouts = run_parties(heap, course, outing, pacing)
+    work.trail_nodes += scouts.sum(one => one.trail.size)
+    at = follow_list(heap, course, at, scouts, pacing, nodes => {
+      work.found_nodes += nodes.size
+      found(nodes)
+    })
 
-      // Its party used up its allowance. New scouts are quicker than finishing all their stripes.
-      if ahead.is_under_way(course) {
-        distance = narrowest
-        break
-      }
-    }
+    // If the allowance ran out before the stripes did, they covered too much.
+    is_cut_short = scouts.any(one => one.is_under_way(course))
+    stripes = if is_cut_short { Stripes.first(pacing) } else { stripes.doubled(threads, pacing) }
   }
 
-  trail_nodes + found_nodes
+  work.trail_nodes + work.found_nodes
 }
+
+// The list may end soon, so scouting starts with one narrow stripe.
+fn Stripes.first(pacing: Pacing) -> Stripes {
+  Stripes { count: 1, words: pacing.narrowest_stripe() }
+}
+
+// Returns stripes that go about twice as far, up to a party of the widest for each thread.
+fn Stripes.doubled(self, threads: Int, pacing: Pacing) -> Stripes {
+  distance = 2 * @count * @words
+  enough_scouts = min(threads, first_parties) * scouts_per_party
+  words = (distance / enough_scouts).clamp(pacing.narrowest_stripe(), pacing.stripe_words)
+  Stripes { count: min(distance / words, threads * scouts_per_party), words }
+}
+
+fn Pacing.narrowest_stripe(self) -> Size { @stripe_words.ceil_div(first_stripe_parts) }
+
+// How many more nodes the trails may have.
+fn Work.allowance(self) -> Size { trail_per_found * @found_nodes - @trail_nodes }
 
 fn find_course(heap: ObjectHeap, head: Address, pacing: Pacing) -> Course? {
   for link in 0..links_to_try {
@@ -112,7 +127,16 @@ fn find_course(heap: ObjectHeap, head: Address, pacing: Pacing) -> Course? {
   none
 }
 
-// Scouts one party's share of the stripes.
+// Returns all of an outing's scouts, in the order of their stripes. Each party may take a thread.
+fn run_parties(heap: ObjectHeap, course: Course, outing: Outing, pacing: Pacing) -> List<Scout> {
+  crew
+    .filled_by(outing.party_count(), party => run_party(heap, course, outing, party, pacing))
+    .flatten()
+}
+
+fn Outing.party_count(self) -> Size { @stripes.count.ceil_div(scouts_per_party) }
+
+// Scouts one party's share of the stripes, or stops early if it uses up its share of the allowance.
 simd fn run_party(
   heap: ObjectHeap,
   course: Course,
@@ -122,12 +146,12 @@ simd fn run_party(
 ) -> List<Scout> {
   header = heap.load(outing.start - 1)
   first = party * scouts_per_party
-  count = min(scouts_per_party, outing.scout_count - first)
+  count = min(scouts_per_party, outing.stripes.count - first)
   guesses = List.filled_by(count + 1, index => {
-    edge = outing.start + course.direction * (first + index) * outing.stripe_words
+    edge = outing.start + course.direction * (first + index) * outing.stripes.words
 
     // A guess in the next stripe might be `start` itself, and then the list would get no further.
-    (edge, find_header(heap, edge, edge + outing.stripe_words, header))
+    (edge, find_header(heap, edge, edge + outing.stripes.words, header))
   })
 
   var scouts = List.filled_by(count, index => {
@@ -135,7 +159,7 @@ simd fn run_party(
     Scout { at: guesses[index].1 else 0, limit: next_guess else next_edge }
   })
 
-  var is_moving = true, left = Int(outing.allowance)
+  var is_moving = true, left = outing.allowance / outing.party_count()
   while is_moving {
     is_moving = false
     for edit one in scouts {
@@ -168,6 +192,27 @@ fn find_header(heap: ObjectHeap, from: Int, to: Int, header: u64) -> Address? {
   }
 
   none
+}
+
+// Follows the real list from `start` through the scouts' stripes. Returns the node to go on from,
+// or 0 if the list has ended.
+fn follow_list(
+  heap: ObjectHeap,
+  course: Course,
+  start: Address,
+  scouts: [Scout],
+  pacing: Pacing,
+  found: fn([Address]),
+) -> Address {
+  var at = start
+  for ahead in scouts {
+    at = catch_up(heap, course, at, ahead, pacing, found)
+
+    // Its party used up its allowance. New scouts are quicker than finishing all their stripes.
+    if ahead.is_under_way(course) { break }
+  }
+
+  at
 }
 
 // Follows the real list from `start` until it meets the trail of the scout `ahead`, or else reaches

@@ -118,3 +118,16 @@ test "scouting's work is in proportion to the living list, whatever the garbage 
   )
   expect found == nodes and work <= 4 * nodes
 }
+
+test "stripes double in number until there are enough scouts, then in width, and then in number" {
+  pacing = Pacing { stripe_words: 160 }
+  var stripes = Stripes.first(pacing), rounds = List<(Size, Size)>()
+  for _ in 0..14 {
+    rounds.push((stripes.count, stripes.words))
+    stripes = stripes.doubled(8, pacing)
+  }
+
+  expect rounds[..7] == List.filled_by(7, round => (Size(1 << round), Size(10)))
+  expect rounds[7..]
+    == [(98, 13), (98, 26), (96, 53), (96, 106), (127, 160), (192, 160), (192, 160)]
+}
