@@ -95,19 +95,19 @@ pub fn compact_and_report(
   claim never uses parallel.AgendaSlots except [crew.work_through]
 
   claim before marking.mark(_, markers, _) { markers == threads }
-  claim before sliding.slide(_, schedule, _, sliders, _) {
+  claim before sliding.slide(_, schedule, _, sliders) {
     sliders == threads
       and schedule.max_spares
         == min(spares else (2 * threads), max(8, schedule.plan.sources.size / 32))
   }
 
   // However many threads and spares are allowed, the spares stay a small part of a large heap.
-  claim before sliding.slide(_, schedule, _, _, _) {
+  claim before sliding.slide(_, schedule, _, _) {
     schedule.max_spares <= 8 or 32 * schedule.max_spares <= schedule.plan.sources.size
   }
 
-  // Sliding takes the words past this size to be blank already.
-  claim before sliding.slide(_, _, _, _, size) { size == given.size }
+  // Sliding gets the heap as it was given, so it knows which words are blank already.
+  claim before sliding.slide(unpacked, _, _, _) { identical(unpacked, given) }
 
   // Each root is corrected once, and keeps its place among the roots.
   claim every Forwarding.new(_, _) returned made {
@@ -128,7 +128,7 @@ pub fn compact_and_report(
     return (Compacted { heap: old_heap, longest_chain: [], spares_used: 0 }, Report {})
   }
 
-  (region_words, old_size) = (old_heap.region_words, old_heap.size)
+  region_words = old_heap.region_words
   forwarding = Forwarding(marking.mark(old_heap, threads), region_words)
   roots = old_heap.roots.map(root => forwarding.new_position(root))
   (kept_handles, dead_handles) = old_heap.handles.after(forwarding)
@@ -137,11 +137,10 @@ pub fn compact_and_report(
   longest_chain = moves.longest_chain()
   useful_spares = max(few_spares, moves.sources.size / regions_per_spare)
   Slid { regions, reaches, spares_used, emptied_links } = sliding.slide(
-    old_heap.into_regions(),
+    old_heap,
     Schedule(moves, min(spares else (2 * threads), useful_spares)),
     forwarding,
     threads,
-    old_size,
   )
   size = forwarding.live_words
   packed = ObjectHeap.from_parts(region_words, size, roots, regions, reaches, kept_handles)

@@ -29,6 +29,8 @@ pub data Source { region: Size, contents: Frozen<Region> }
 pub data Job {
   destination: Size,
   buffer: Region,
+  // The buffer's words from here on are 0 already, so they needn't be blanked.
+  used_words: Size,
   is_in_place: Bool,
   sources: List<Source>,
   // All of the heap's regions, as they were before anything moved.
@@ -44,6 +46,10 @@ pub spec fn Job.regions(self) -> [Size] {
 pub spec fn Job.has_the_originals(self) -> Bool {
   (not @is_in_place or @original.get(@destination) == some(@buffer))
     and every source in @sources { @original.get(source.region) == some(source.contents.value) }
+}
+
+pub spec fn Job.is_blank_past_used_words(self) -> Bool {
+  every at, word in @buffer.words { at < @used_words or word == 0 }
 }
 
 // Whether the job has just the regions that feed its destination.
@@ -149,12 +155,12 @@ pub spec fn Share.is_in(self, region: Region) -> Bool {
     )
 }
 
-// The heap had `old_size` words. The job's sources are let go when this returns.
-pub fn fill(take job: Job, forwarding: Forwarding, old_size: Size) -> Filled {
+// The job's sources are let go when this returns.
+pub fn fill(take job: Job, forwarding: Forwarding) -> Filled {
   spec given = old job
   spec share = given.share(forwarding)
   spec is_ready = given.is_ready_for(forwarding.marks, forwarding.region_words)
-    and every at, word in share.heap.words { at < old_size or word == 0 }
+    and given.is_blank_past_used_words()
   claim result.destination == given.destination
     and result.contents.words.size == given.buffer.words.size
   claim if is_ready { share.is_in(result.contents) }
@@ -166,18 +172,6 @@ pub fn fill(take job: Job, forwarding: Forwarding, old_size: Size) -> Filled {
 
   claim if is_ready {
     result.emptied_links == share.lost_links(64 * share.marks.size)
-  }
-
-  // The old heap's last region is blank past its end, which may be nearly all of a huge one.
-  size = job.buffer.words.size
-  used = if job.is_in_place { min(old_size - job.destination * size, size) } else { size }
-
-  proof if is_ready and job.is_in_place {
-    is_blank_past(given, forwarding.marks, forwarding.region_words, old_size)
-  }
-
-  prove if is_ready {
-    every at, word in given.buffer.words { at < used or word == 0 }
   }
 
   overhang = job.first_overhang(forwarding)
@@ -192,7 +186,10 @@ pub fn fill(take job: Job, forwarding: Forwarding, old_size: Size) -> Filled {
   spec own = Int(given.is_in_place)
   for index, source in job.sources {
     invariant filler.is_for(given, forwarding) and filler.moved.overhang == overhang
-    invariant every at in filler.filled..size { filler.region.words[at] == given.buffer.words[at] }
+    invariant every at in filler.filled..given.buffer.words.size {
+      filler.region.words[at] == given.buffer.words[at]
+    }
+
     invariant if is_ready {
       share.is_moved(filler.moved.words, given.end_of(own + index, share.size))
     }
@@ -206,7 +203,7 @@ pub fn fill(take job: Job, forwarding: Forwarding, old_size: Size) -> Filled {
 
   spec moved = filler.moved
   proof if is_ready { takes_no_more(given, forwarding, moved.words) }
-  (contents, reach, emptied_links) = filler.finish(forwarding, used)
+  (contents, reach, emptied_links) = filler.finish(forwarding, job.used_words)
   proof if is_ready { is_all_in(share, moved, contents) }
   proof if is_ready { has_its_reach(moved, share.marks, contents, reach) }
   proof if is_ready { loses_the_same(share, moved, 64 * share.marks.size) }

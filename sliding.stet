@@ -11,8 +11,9 @@ part proofs/sliding
 import ./crew
 import ./filling { Filled, Job, Source }
 import ./forwarding { Forwarding }
+import ./heap { ObjectHeap }
 import ./plan { lists }
-import ./region { Region, is_marked_heap }
+import ./region { Region, fit_together, is_marked_heap, layout_of }
 import ./schedule { Schedule, Turn, is_safe }
 
 // Its claims hold between any two calls of `next` and `finish`, so in any order of the threads.
@@ -38,6 +39,8 @@ type Slide {
 
 type Buffers {
   old_regions: List<Frozen<Region>?>,
+  // The number of words that were in use in those.
+  old_size: Size,
   emptied: List<Region> = [],
   spares_made: Size = 0,
   // The regions as they were before anything moved.
@@ -48,25 +51,39 @@ type Buffers {
     if contents is some(kept) { kept.value == @original[region] }
   }
 
+spec fn Buffers.came_from(self, heap: ObjectHeap) -> Bool {
+  @original == heap.regions and @old_size == heap.size
+}
+
+spec fn Buffers.came_from_the_same_heap_as(self, other: Buffers) -> Bool {
+  @original == other.original and @old_size == other.old_size
+}
+
+// Whether the old heap was blank past its size, as a sound one is.
+spec fn Buffers.had_a_blank_end(self, region_words: Int) -> Bool {
+  fit_together(@original, region_words)
+    and every at, word in layout_of(@original).words { at < @old_size or word == 0 }
+}
+
 // The packed heap's regions and their reaches, and what making them took.
 pub data Slid { regions: List<Region>, reaches: List<Size>, spares_used: Size, emptied_links: Size }
 
 pub fn slide(
-  take regions: List<Region>,
+  take old_heap: ObjectHeap,
   take schedule: Schedule,
   forwarding: Forwarding,
   threads: Int,
-  old_size: Size,
 ) -> Slid {
-  require threads >= 1, regions.size == schedule.plan.readers.size
+  require threads >= 1, old_heap.regions.size == schedule.plan.readers.size
   proved require schedule.is_new(), schedule.plan.is_for(forwarding.marks)
   proved require schedule.plan.region_words == forwarding.region_words
+  claim before crew.work_through<Slide>(start) { start.buffers.came_from(old old_heap) }
 
   finished = crew.work_through(
-    Slide(regions, schedule),
+    Slide(old_heap, schedule),
     at_once: threads,
     next: (edit state) => state.next(),
-    run: (take job) => filling.fill(job, forwarding, old_size),
+    run: (take job) => filling.fill(job, forwarding),
     finish: (edit state, take filled) => state.finish(filled),
   )
 
@@ -83,13 +100,13 @@ pub fn slide(
   }
 }
 
-fn Slide.new(take regions: List<Region>, take schedule: Schedule) -> Slide {
-  proved require regions.size == schedule.plan.readers.size, schedule.is_new()
-  claim result.buffers.original == old regions and result.schedule == old schedule
+fn Slide.new(take old_heap: ObjectHeap, take schedule: Schedule) -> Slide {
+  proved require old_heap.regions.size == schedule.plan.readers.size, schedule.is_new()
+  claim result.buffers.came_from(old old_heap) and result.schedule == old schedule
 
-  var buffers = Buffers(regions)
+  var buffers = Buffers(old_heap)
   for region in 0..buffers.old_regions.size {
-    invariant buffers.original == old regions
+    invariant buffers.came_from(old old_heap)
       and buffers.spares_made == 0
       and buffers.count() == buffers.original.size
     invariant every r, contents in buffers.old_regions {
@@ -122,7 +139,11 @@ fn Slide.next(edit self) -> Job? {
     }
   }
 
-  claim @buffers.original == old @buffers.original and @schedule.plan == old @schedule.plan
+  claim if result is some(job) and @buffers.had_a_blank_end(@schedule.plan.region_words) {
+    job.is_blank_past_used_words()
+  }
+
+  claim @buffers.came_from_the_same_heap_as(old @buffers) and @schedule.plan == old @schedule.plan
   claim @schedule.max_spares == old @schedule.max_spares
 
   Turn { destination, uses_spare } = try @schedule.next()
@@ -142,13 +163,23 @@ fn Slide.next(edit self) -> Job? {
   proof spares_are_counted(@schedule, @buffers.old_regions, @buffers.old_regions.size)
   proof keeps_what_is_needed(@schedule, @buffers)
   sources = @buffers.share(@schedule.plan.sources[destination][Int(is_in_place)..])
-  job = Job { destination, buffer, is_in_place, sources, original: @buffers.original }
+  used_words = if is_in_place {
+    @buffers.used_in(destination, buffer.words.size)
+  } else {
+    buffer.words.size
+  }
+
+  proof if is_in_place and @buffers.had_a_blank_end(@schedule.plan.region_words) {
+    is_blank_past_the_end(@buffers, @schedule.plan.region_words, destination)
+  }
+
+  job = Job { destination, buffer, used_words, is_in_place, sources, original: @buffers.original }
   prove job.regions() == @schedule.plan.sources[destination] and job.has_the_originals()
   job
 }
 
 fn Slide.finish(edit self, take filled: Filled) {
-  claim @buffers.original == old @buffers.original and @schedule.plan == old @schedule.plan
+  claim @buffers.came_from_the_same_heap_as(old @buffers) and @schedule.plan == old @schedule.plan
   claim @schedule.max_spares == old @schedule.max_spares
   claim @packed == (old @packed).with_item_at(old filled.destination, some(old filled.contents))
   claim @reaches == (old @reaches).with_item_at(old filled.destination, old filled.reach)
@@ -183,16 +214,24 @@ fn Slide.finish(edit self, take filled: Filled) {
   @packed[filled.destination] = take filled.contents
 }
 
-fn Buffers.new(take regions: List<Region>) -> Buffers {
-  claim result.original == old regions
+fn Buffers.new(take old_heap: ObjectHeap) -> Buffers {
+  claim result.came_from(old old_heap)
     and result.spares_made == 0
-    and result.count() == (old regions).size
+    and result.count() == (old old_heap).regions.size
   claim every contents in result.old_regions { contents is not none }
 
+  old_size = old_heap.size
+  regions = old_heap.into_regions()
   spec original = regions
   var old_regions = List<Frozen<Region>?>()
   for contents in take regions { old_regions.push(Frozen.of(contents)) }
-  Buffers { old_regions, original: proof_only(original) }
+  Buffers { old_regions, old_size, original: proof_only(original) }
+}
+
+// Returns how many of an old region's words were in use. The last region may be huge and nearly
+// empty, and blanking the rest of it again would take far longer than filling it.
+fn Buffers.used_in(self, region: Size, region_words: Size) -> Size {
+  min(@old_size - region * region_words, region_words)
 }
 
 fn Buffers.share(self, regions: [Size]) -> List<Source> {

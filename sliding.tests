@@ -19,7 +19,7 @@ test "the heap is the same however the threads' steps interleave" (
   objects = load(scene)
   forwarding = Forwarding(marking.mark(objects, 1), 64)
   moves = Plan.of(forwarding, objects.regions.size)
-  var state = Slide(objects.regions, Schedule(moves, spares))
+  var state = Slide(objects, Schedule(moves, spares))
 
   var rng = random.new(order)
   var started = List<Job>(), filled = List<Filled>()
@@ -28,9 +28,7 @@ test "the heap is the same however the threads' steps interleave" (
     if is_idle or (started.size + filled.size <= others and rng.chance(0.6)) {
       if state.next() is some(job) { started.push(job) } else if is_idle { break }
     } else if not started.is_empty() and (filled.is_empty() or rng.chance(0.5)) {
-      filled.push(
-        filling.fill(started.swap_remove(rng.below(started.size)), forwarding, objects.size)
-      )
+      filled.push(filling.fill(started.swap_remove(rng.below(started.size)), forwarding))
     } else {
       state.finish(filled.swap_remove(rng.below(filled.size)))
     }

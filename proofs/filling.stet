@@ -32,17 +32,6 @@ spec fn is_highest(moved: Layout, marks: [u64], end: Int, waiting: [Size], reach
     and (reach == 0 or any at in 0..end { new_target(moved, marks, at) == reach })
 }
 
-// A region that's filled in place has nothing past the old heap's end.
-proof fn is_blank_past(job: Job, marks: [u64], size: Int, old_size: Int) {
-  require job.is_ready_for(marks, size), job.is_in_place
-  require every at, word in layout_of(job.original).words { at < old_size or word == 0 }
-  claim job.buffer.words.size == size and every offset, word in job.buffer.words {
-    job.destination * size + offset < old_size or word == 0
-  }
-
-  region.has_words_of(job.original, size, job.destination)
-}
-
 proof fn has_its_reach(moved: Layout, marks: [u64], contents: Region, reach: Size) {
   require moved.words.size <= contents.words.size, contents.overhang == moved.overhang
   require is_highest(moved, marks, moved.words.size, [], reach)

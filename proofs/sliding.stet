@@ -14,7 +14,9 @@ spec fn Buffers.count(self) -> Int {
 }
 
 spec fn Buffers.has_as_many_as(self, other: Buffers) -> Bool {
-  @count() == other.count() and @spares_made == other.spares_made and @original == other.original
+  @count() == other.count()
+    and @spares_made == other.spares_made
+    and @came_from_the_same_heap_as(other)
 }
 
 spec fn is_in_step(schedule: Schedule, buffers: Buffers) -> Bool {
@@ -80,4 +82,15 @@ proof fn gives_up_more(before: Schedule, after: Schedule, destination: Size, rel
 
   claim after.stages.count(stage => stage.is_taken())
     == before.stages.count(stage => stage.is_taken())
+}
+
+// A region has nothing past the old heap's end.
+proof fn is_blank_past_the_end(buffers: Buffers, region_words: Int, index: Size) {
+  require buffers.had_a_blank_end(region_words), index < buffers.original.size
+  claim buffers.original[index].words.size == region_words
+  claim every offset, word in buffers.original[index].words {
+    index * region_words + offset < buffers.old_size or word == 0
+  }
+
+  region.has_words_of(buffers.original, region_words, index)
 }
