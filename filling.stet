@@ -203,11 +203,14 @@ pub fn fill(take job: Job, forwarding: Forwarding) -> Filled {
 
   spec moved = filler.moved
   proof if is_ready { takes_no_more(given, forwarding, moved.words) }
-  (contents, reach, emptied_links) = filler.finish(forwarding, job.used_words)
-  proof if is_ready { is_all_in(share, moved, contents) }
-  proof if is_ready { has_its_reach(moved, share.marks, contents, reach) }
+  filled = filler.finish(forwarding, job.used_words)
+  proof if is_ready { is_all_in(share, moved, filled.contents) }
+  proof if is_ready {
+    has_its_reach(moved, share.marks, filled.contents, filled.reach)
+  }
+
   proof if is_ready { loses_the_same(share, moved, 64 * share.marks.size) }
-  Filled { destination: job.destination, contents, reach, emptied_links }
+  filled
 }
 
 // Returns what's left, at the destination's first word, of an object that began before it.
@@ -241,32 +244,38 @@ fn Filler.new(
   }
 }
 
-// Returns the region, its reach, and how many weak links were emptied in it. The buffer only had
-// old words before `used`.
-fn Filler.finish(take self, forwarding: Forwarding, used: Size) -> (Region, Size, Size) {
+// Corrects the last links, and blanks what's left of the buffer's first `used_words`.
+fn Filler.finish(take self, forwarding: Forwarding, used_words: Size) -> Filled {
   proved require @marks == forwarding.marks
   spec moved = old @moved
-  claim result.0.words.size == old @region.words.size and result.0.overhang == moved.overhang
-  claim every at, word in result.0.words {
+  claim result.destination == old @destination
+  claim result.contents.words.size == old @region.words.size
+    and result.contents.overhang == moved.overhang
+  claim every at, word in result.contents.words {
     Int(word)
       == if at < moved.words.size {
         corrected_word(moved, forwarding.marks, at)
-      } else if at < used {
+      } else if at < used_words {
         0
       } else {
         Int((old @region.words)[at])
       }
   }
 
-  claim are_cards_of(moved, result.0.first_headers)
-  claim misses_no_header(moved, result.0.first_headers, moved.words.size)
-  claim is_highest(moved, forwarding.marks, moved.words.size, [], result.1)
-  claim result.2 == lost_before(moved, forwarding.marks, moved.words.size)
+  claim are_cards_of(moved, result.contents.first_headers)
+  claim misses_no_header(moved, result.contents.first_headers, moved.words.size)
+  claim is_highest(moved, forwarding.marks, moved.words.size, [], result.reach)
+  claim result.emptied_links == lost_before(moved, forwarding.marks, moved.words.size)
 
   @correct(forwarding.first_dead)
   @look_up(forwarding)
-  @region.words[@filled..used].fill(0)
-  (take @region, @reach, @emptied_links)
+  @region.words[@filled..used_words].fill(0)
+  Filled {
+    destination: @destination,
+    contents: take @region,
+    reach: @reach,
+    emptied_links: @emptied_links,
+  }
 }
 
 inline fn prefetch_after(words: [u64], from: Size, size: Size) {
