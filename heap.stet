@@ -36,8 +36,8 @@ pub unique type ObjectHeap {
   // be. A drop only reads the regions whose reach takes in a dropped object.
   internal readonly reaches: List<Address> = [],
   internal readonly handles: Handles = Handles.new(),
-  // The object that was allocated last, if it hasn't been moved. Its caller is usually still
-  // filling it in, and this saves searching a card for it each time.
+  // The object that was allocated last, or 0 if a compaction or a drop has come since. Its caller
+  // is usually still filling it in, and this saves searching a card for it each time.
   newest: Address = 0,
   // Whether anything has happened since the last compaction that could leave an object unreachable.
   internal readonly may_have_garbage: Bool = false,
@@ -353,16 +353,11 @@ pub fn ObjectHeap.set_link(edit self, object: Address, index: Size, target: Addr
     @has_only_changed(old self, object + index, u64(target else 0))
   }
 
-  @may_have_garbage = true
-  @note_link(object + index, target else 0)
-  @store(object + index, u64(target else 0))
-  proof if (old self).is_sound() {
-    reads_object(old self, object)
-    stores_inside(old self, self, object + index, u64(target else 0))
-  }
+  @store_link(object, index, u64(target else 0))
 }
 
-// Sets a link that doesn't keep `target` alive. The compaction that removes it empties the link.
+// Sets a link that doesn't keep `target` alive. The compaction or the drop that removes `target`
+// empties the link.
 // allow(slow-guard): has_object searches one card at most.
 pub fn ObjectHeap.set_weak_link(edit self, object: Address, index: Size, target: Address?) {
   require @has_object(object), index < @link_count(object)
@@ -373,13 +368,27 @@ pub fn ObjectHeap.set_weak_link(edit self, object: Address, index: Size, target:
       and @layout().is_weak(object + index) == (target is not none)
   }
 
-  link = if target is some(address) { weak_bit + u64(address) } else { 0 }
+  @store_link(object, index, if target is some(address) { weak_bit + u64(address) } else { 0 })
+}
+
+// Stores a link of either kind, as the word that it's given.
+inline fn ObjectHeap.store_link(edit self, object: Address, index: Size, link: u64) {
+  spec given = old self
+  spec is_ready = given.is_sound()
+    and given.is_object(object)
+    and index < given.layout().rest_at(object).links_end
+    and (link == 0 or given.is_object(target_of(link)))
+  claim @may_have_garbage and identical(@handles, given.handles)
+  claim if is_ready {
+    @is_sound() and @has_only_changed(given, object + index, link)
+  }
+
   @may_have_garbage = true
-  @note_link(object + index, target else 0)
+  @note_link(object + index, target_of(link))
   @store(object + index, link)
-  proof if (old self).is_sound() {
-    reads_object(old self, object)
-    stores_inside(old self, self, object + index, link)
+  proof if is_ready {
+    reads_object(given, object)
+    stores_inside(given, self, object + index, link)
   }
 }
 
