@@ -163,51 +163,72 @@ pub fn ObjectHeap.from_words(
   claim if succeeds { result.handles.is_new() }
 
   var heap = ObjectHeap.new(region_words)
-  while heap.size < words.size {
-    invariant heap.size <= words.size and heap.is_laid_out() and heap.has_words(words[..heap.size])
+  heap.copy_objects(words)
+  heap.check_and_note_links(words)
+  heap.check_roots(roots)
+  heap.roots = roots.list()
+  heap
+}
 
-    header = words[heap.size]
-    if Int(links_in(header)) + data_in(header) >= words.size - heap.size {
-      fail BadImage.cut_off(heap.size + 1)
+// Fills a new heap with the objects in `words`. Their links may still lead anywhere.
+fn ObjectHeap.copy_objects(edit self, words: [u64]) fails BadImage {
+  proved require @size == 0, @is_laid_out()
+  claim @roots == old @roots and identical(@handles, old @handles)
+  claim if succeeds {
+    @is_laid_out() and @has_words(words) and (@may_have_garbage or @size == 0)
+  }
+
+  while @size < words.size {
+    invariant @size <= words.size and @is_laid_out() and @has_words(words[..@size])
+
+    header = words[@size]
+    if Int(links_in(header)) + data_in(header) >= words.size - @size {
+      fail BadImage.cut_off(@size + 1)
     }
 
-    object = heap.allocate(links_in(header), data_in(header))
-    prove heap.layout().word(object - 1) == header
-    proof reads_object(heap, object)
-    spec allocated = heap
-    for at in object..heap.size {
-      invariant heap.size == allocated.size and heap.may_have_garbage and heap.is_laid_out()
-      invariant every other in 0..heap.size {
-        heap.layout().rest_at(other) == allocated.layout().rest_at(other)
+    object = @allocate(links_in(header), data_in(header))
+    prove @layout().word(object - 1) == header
+    proof reads_object(self, object)
+    spec allocated = self
+    for at in object..@size {
+      invariant @size == allocated.size and @may_have_garbage and @is_laid_out()
+      invariant every other in 0..@size {
+        @layout().rest_at(other) == allocated.layout().rest_at(other)
       }
 
-      spec before = heap
-      heap.store(at, words[at])
-      proof stores_inside(before, heap, at, words[at])
+      spec before = self
+      @store(at, words[at])
+      proof stores_inside(before, self, at, words[at])
     }
   }
+}
+
+// Fails at the first link that doesn't lead to an object, and raises the reaches for the others.
+// `words` are the heap's own, which are quicker to read in one piece.
+fn ObjectHeap.check_and_note_links(edit self, words: [u64]) fails BadImage {
+  proved require @is_laid_out(), @has_words(words)
+  claim identical(self, ObjectHeap { ..old self, reaches: @reaches })
+  claim if succeeds { @has_sound_links(@size) and @has_reaches_for(@size) }
 
   var header_at: Size = 0
   while header_at < words.size {
     extent = Extent(header_at, words[header_at])
-    proof steps_over(heap.layout(), header_at, extent)
+    proof steps_over(@layout(), header_at, extent)
     for at in header_at + 1..extent.links_end {
-      invariant heap.has_sound_links(min(at, heap.size))
-        and heap.has_reaches_for(min(at, heap.size))
+      invariant @has_sound_links(min(at, @size)) and @has_reaches_for(min(at, @size))
 
-      if words[at] != 0 and not heap.has_object(target_of(words[at])) { fail BadImage.bad_link(at) }
-      heap.note_link(at, target_of(words[at]))
+      if words[at] != 0 and not @has_object(target_of(words[at])) { fail BadImage.bad_link(at) }
+      @note_link(at, target_of(words[at]))
     }
 
     header_at = extent.end
   }
+}
 
-  if roots.find_where(root => not heap.has_object(root)) is some(index) {
+fn ObjectHeap.check_roots(self, roots: [Address]) fails BadImage {
+  if roots.find_where(root => not @has_object(root)) is some(index) {
     fail BadImage.bad_root(index)
   }
-
-  heap.roots = roots.list()
-  heap
 }
 
 // Loads a heap as `from_words` does, along with what `saved_handles` returned.
@@ -247,6 +268,7 @@ internal fn ObjectHeap.into_regions(take self) -> List<Region> { take @regions }
 // Adds an object at the end of the heap. Its links start out empty, and its data as 0.
 pub fn ObjectHeap.allocate(edit self, link_count: u32, data_count: u32) -> Address {
   claim result == old @size + 1 and @size == result + link_count + data_count
+  claim @may_have_garbage
   claim if (old self).is_laid_out() {
     @is_laid_out()
       and @is_object(result)
