@@ -17,6 +17,7 @@ pub type ObjectHeap = heap.ObjectHeap
 pub type Address = heap.Address
 pub type RegionWords = heap.RegionWords
 pub type BadImage = heap.BadImage
+pub type Report = heap.Report
 pub type Dropped = heap.Dropped
 pub type BadDrop = heap.BadDrop
 pub type Link = heap.Link
@@ -34,21 +35,13 @@ pub type Threads = Int where 1 <= it <= 256
 const few_spares = 8
 const regions_per_spare = 32
 
+// The report isn't one of these fields, since a caller that takes this apart has to name them all.
 pub data Compacted {
   heap: ObjectHeap,
   // The most waits that follow one from another, before spares cut it. It depends only on the heap.
   longest_chain: List<Wait>,
   // The number of spare buffers that were needed, which depends on the threads' timing.
   spares_used: Size,
-}
-
-// What one compaction or drop took away. It's the same with any threads or spares. It isn't a part
-// of `Compacted`, since a caller that takes one of those apart has to name every field.
-pub data Report {
-  // The handles whose objects were removed, in ascending order. Released ones are left out.
-  dead_handles: List<Handle> = [],
-  // The number of weak links in survivors whose objects were removed.
-  emptied_links: Size = 0,
 }
 
 // Removes the objects that strong links don't lead to from the roots, and slides the rest to the

@@ -7,7 +7,6 @@
 part dropping, proofs/dropping, proofs/heap
 
 import ./bitmap
-import ./compactor { Report }
 import ./handles { BadHandles, Handle, Handles, SavedHandles }
 import ./layout { Layout, kept_by, same_headers, steps_over }
 import ./region {
@@ -126,6 +125,14 @@ spec fn ObjectHeap.has_only_changed(self, before: ObjectHeap, at: Int, word: u64
 
 spec fn ObjectHeap.differs_only_in_handles(self, other: ObjectHeap) -> Bool {
   identical(self, ObjectHeap { ..other, handles: @handles })
+}
+
+// What one compaction or drop took away. It's the same with any threads or spares.
+pub data Report {
+  // The handles whose objects were removed, in ascending order. Released ones are left out.
+  dead_handles: List<Handle> = [],
+  // The number of weak links in survivors whose objects were removed.
+  emptied_links: Size = 0,
 }
 
 // These hold the object's address, the link's position in the words, and the root's index.
