@@ -11,15 +11,14 @@ import ./forwarding { Forwarding, Stretch }
 import ./layout { Layout, weak_offset }
 import ./plan
 import ./region {
-  Extent, Region, are_cards_of, is_reach, layout_of, misses_no_header, note_header, is_weak,
-  target_of, weak_bit,
+  Extent, Region, are_cards_of, is_reach, layout_of, line_words, misses_no_header, note_header,
+  is_weak, target_of, weak_bit,
 }
 
 // Words are moved and corrected this many at a time, so that they're still in the nearest cache,
 // and the next ones can be fetched meanwhile.
 const batch_words = 128
 const prefetch_words = 512
-const line_words = 8
 const lookup_batch = 128
 
 // A region's old contents. Two destinations may be reading them at once.

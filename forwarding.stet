@@ -8,11 +8,12 @@ import ./bitmap { is_set, set_before }
 import ./heap { RegionWords, splits }
 import ./live_words { LiveWords }
 
-type Source { live: LiveWords, live_before: Size }
+// A region's live words, and the number of them in all the regions before it.
+type CountedRegion { live: LiveWords, live_before: Size }
 
 pub type Forwarding {
   pub readonly region_words: RegionWords,
-  sources: List<Source>,
+  regions: List<CountedRegion>,
   pub readonly live_words: Size,
   // The position of the first dead word. No address up to here changes.
   pub readonly first_dead: Size,
@@ -22,9 +23,9 @@ pub type Forwarding {
 }
   claim @live_words == set_before(@marks, 64 * @marks.size)
   claim set_before(@marks, @first_dead) == @first_dead and not is_set(@marks, @first_dead)
-  claim 64 * @marks.size == @sources.size * @region_words
-  claim every region, source in @sources {
-    is_source_of(@marks, source, region * @region_words, @region_words)
+  claim 64 * @marks.size == @regions.size * @region_words
+  claim every region, counted in @regions {
+    is_counted_in(@marks, counted, region * @region_words, @region_words)
   }
 
 // The addresses from `start` to `start + size` inclusive, which all go down by `distance`. Most
@@ -50,10 +51,10 @@ pub fn Forwarding.new(take regions: List<LiveWords>, region_words: RegionWords) 
 
   spec marks = joined(regions)
   proof joined_has_regions(regions, region_words)
-  var sources = List<Source>(), live_words = 0, first_dead = 0
-  sources.reserve_exact(regions.size)
+  var counted = List<CountedRegion>(), live_words = 0, first_dead = 0
+  counted.reserve_exact(regions.size)
   for region, live in take regions {
-    invariant sources.size == region and live_words == set_before(marks, region * region_words)
+    invariant counted.size == region and live_words == set_before(marks, region * region_words)
     invariant first_dead == region * region_words or not is_set(marks, first_dead)
 
     spec base = region * region_words
@@ -65,10 +66,10 @@ pub fn Forwarding.new(take regions: List<LiveWords>, region_words: RegionWords) 
 
     live_before = live_words
     live_words += live.count
-    sources.push(Source { live, live_before })
+    counted.push(CountedRegion { live, live_before })
   }
 
-  Forwarding { region_words, sources, live_words, first_dead, marks: proof_only(marks) }
+  Forwarding { region_words, regions: counted, live_words, first_dead, marks: proof_only(marks) }
 }
 
 // Returns the number of live words before `at`. That's also the new address of the object at `at`,
@@ -77,14 +78,14 @@ pub inline fn Forwarding.new_position(self, at: Size) -> Size {
   claim result == set_before(@marks, at)
 
   proof splits(at, @region_words)
-  source = @source_of(at)
+  counted = @region_with(at)
   proof counts_in_region(
     @marks,
     at / @region_words * @region_words,
-    source.live,
+    counted.live,
     at % @region_words,
   )
-  source.live_before + source.live.count_before(@offset_of(at))
+  counted.live_before + counted.live.count_before(@offset_of(at))
 }
 
 // Whether the object at `address` survives. It goes by the header, since the word at an address
@@ -95,7 +96,7 @@ pub inline fn Forwarding.keeps(self, address: Size) -> Bool {
 
   header = address - 1
   proof splits(header, @region_words)
-  @source_of(header).live.has(@offset_of(header))
+  @region_with(header).live.has(@offset_of(header))
 }
 
 // Replaces each address by its new one. It takes three passes, so that the cache misses overlap.
@@ -103,13 +104,13 @@ pub simd fn Forwarding.forward_all(self, edit addresses: [Size]) {
   claim addresses.size == old addresses.size
   claim every index, at in old addresses { addresses[index] == set_before(@marks, at) }
 
-  for at in addresses { @source_of(at).live.prefetch_page(@offset_of(at)) }
-  for at in addresses { @source_of(at).live.prefetch_block(@offset_of(at)) }
+  for at in addresses { @region_with(at).live.prefetch_page(@offset_of(at)) }
+  for at in addresses { @region_with(at).live.prefetch_block(@offset_of(at)) }
   for edit at in addresses { at = @new_position(at) }
 }
 
-inline fn Forwarding.source_of(self, at: Size) -> read Source {
-  @sources[at >> @region_words.trailing_zeros()]
+inline fn Forwarding.region_with(self, at: Size) -> read CountedRegion {
+  @regions[at >> @region_words.trailing_zeros()]
 }
 
 inline fn Forwarding.offset_of(self, at: Size) -> Size { at & (@region_words - 1) }
@@ -129,7 +130,7 @@ pub simd fn Forwarding.stretch_around(self, start: Size, end: Size) -> Stretch {
 
     (lower, higher) = (low - (1 << bit), high + (1 << bit))
     if lower >= 0 and @dead_before(lower) == distance { low = lower }
-    if higher < @sources.size * @region_words and @dead_before(higher) == distance { high = higher }
+    if higher < @regions.size * @region_words and @dead_before(higher) == distance { high = higher }
   }
 
   prove every at in low..high + 1 { at - distance == set_before(@marks, at) } by {
@@ -144,31 +145,31 @@ inline fn Forwarding.dead_before(self, at: Size) -> Size { at - @new_position(at
 pub fn Forwarding.live_in(self, region: Size) -> read LiveWords {
   claim has_region(@marks, region * @region_words, result) and result.size == @region_words
 
-  @sources[region].live
+  @regions[region].live
 }
 
-// Counts the live words in each of the first `regions` regions, which have to hold them all.
-pub fn Forwarding.live_counts(self, regions: Size) -> List<Size> {
-  require regions <= @sources.size
-  require regions == @sources.size or @sources[regions].live_before == @live_words
-  claim result.size == regions and result.sum() == @live_words
-  claim every region in 0..regions + 1 {
+// Counts the live words in each of the first `count` regions, which have to hold them all.
+pub fn Forwarding.live_counts(self, count: Size) -> List<Size> {
+  require count <= @regions.size
+  require count == @regions.size or @regions[count].live_before == @live_words
+  claim result.size == count and result.sum() == @live_words
+  claim every region in 0..count + 1 {
     result[..region].sum() == set_before(@marks, region * @region_words)
   }
 
-  prove every region in 0..@sources.size {
+  prove every region in 0..@regions.size {
     set_before(@marks, (region + 1) * @region_words)
-      == set_before(@marks, region * @region_words) + @sources[region].live.count
+      == set_before(@marks, region * @region_words) + @regions[region].live.count
   } by {
-    counts_in_region(@marks, region * @region_words, @sources[region].live, @region_words)
+    counts_in_region(@marks, region * @region_words, @regions[region].live, @region_words)
   }
 
-  counts = @sources[..regions].map(source => source.live.count)
-  prove every region in 0..regions + 1 {
+  counts = @regions[..count].map(counted => counted.live.count)
+  prove every region in 0..count + 1 {
     counts[..region].sum() == set_before(@marks, region * @region_words)
   }
 
-  prove counts[..regions].sum() == @live_words
+  prove counts[..count].sum() == @live_words
   counts
 }
 
@@ -201,34 +202,34 @@ simd fn Forwarding.first_offset(self, region: Size, position: Size) -> Size {
     }
   }
 
-  source = @sources[region]
+  counted = @regions[region]
   prove every at in base..base + @region_words {
     if is_set(@marks, at) {
-      source.live_before <= set_before(@marks, at) < source.live_before + source.live.count
+      counted.live_before <= set_before(@marks, at) < counted.live_before + counted.live.count
     }
   } by {
-    counts_in_region(@marks, base, source.live, @region_words)
+    counts_in_region(@marks, base, counted.live, @region_words)
     bitmap.set_before_grows(@marks, base, at)
     bitmap.set_before_grows(@marks, at + 1, base + @region_words)
   }
 
-  skipped = max(position - source.live_before, 0)
-  if skipped >= source.live.count { return @region_words }
+  skipped = max(position - counted.live_before, 0)
+  if skipped >= counted.live.count { return @region_words }
 
   var offset: Size = 0
   for bit in reverse 0..@region_words.trailing_zeros() {
     invariant offset + (1 << bit) <= @region_words
-    invariant set_before(source.live.marks, offset)
+    invariant set_before(counted.live.marks, offset)
       <= skipped
-      < set_before(source.live.marks, offset + (1 << bit))
+      < set_before(counted.live.marks, offset + (1 << bit))
 
     further = offset + (1 << bit)
-    if source.live.count_before(further) <= skipped { offset = further }
+    if counted.live.count_before(further) <= skipped { offset = further }
   }
 
-  proof counts_in_region(@marks, base, source.live, offset)
-  prove is_set(source.live.marks, offset)
-    and set_before(@marks, base + offset) == source.live_before + skipped
+  proof counts_in_region(@marks, base, counted.live, offset)
+  prove is_set(counted.live.marks, offset)
+    and set_before(@marks, base + offset) == counted.live_before + skipped
   prove every at in base..base + @region_words {
     if is_set(@marks, at) {
       (at >= base + offset) == (set_before(@marks, at) >= position)

@@ -9,6 +9,9 @@ import ./layout { Layout, steps_over }
 const card_words = 64
 const no_header = u8(card_words)
 
+// The words in one line of the processor's cache.
+pub const line_words = 8
+
 // Each step from one header to the next would otherwise wait for memory.
 const prefetch_words = 512
 

@@ -10,7 +10,7 @@ import ./effort
 import ./heap { Address, ObjectHeap }
 import ./layout { Layout, kept_by }
 import ./live_words { LiveWords }
-import ./region { Extent, data_in, is_weak, links_in }
+import ./region { Extent, data_in, is_weak, line_words, links_in }
 import ./walk { Progress, Walk, leads_along_link }
 
 // A region that's come back to more often than this keeps its whole bitmap, which saves unpacking
@@ -19,7 +19,6 @@ const max_packings = 3
 const prefetch_links = 64
 const most_prefetched_words = 512
 const recent_slots = 512
-const line_words = 8
 
 // The words of one region that are known to be live. The Int counts how often they've been packed.
 pub type Marks = blank | packed(LiveWords, Int) | open(List<u64>)

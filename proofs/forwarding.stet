@@ -1,9 +1,9 @@
 part of forwarding
 
-spec fn is_source_of(marks: [u64], source: Source, base: Int, region_words: Int) -> Bool {
-  source.live.size == region_words
-    and source.live_before == set_before(marks, base)
-    and has_region(marks, base, source.live)
+spec fn is_counted_in(marks: [u64], counted: CountedRegion, base: Int, region_words: Int) -> Bool {
+  counted.live.size == region_words
+    and counted.live_before == set_before(marks, base)
+    and has_region(marks, base, counted.live)
 }
 
 spec fn joined(regions: [LiveWords]) -> [u64] {
