@@ -88,15 +88,11 @@ pub fn compact_and_report(
   claim never uses parallel.AgendaSlots except [crew.work_through]
 
   claim before marking.mark(_, markers, _) { markers == threads }
-  claim before sliding.slide(_, schedule, _, sliders) {
-    sliders == threads
-      and schedule.max_spares
-        == min(spares else (2 * threads), max(8, schedule.plan.sources.size / 32))
-  }
+  claim before sliding.slide(_, _, _, sliders) { sliders == threads }
 
   // However many threads and spares are allowed, the spares stay a small part of a large heap.
   claim before sliding.slide(_, schedule, _, _) {
-    schedule.max_spares <= 8 or 32 * schedule.max_spares <= schedule.plan.sources.size
+    schedule.max_spares == min(spares else (2 * threads), max(8, schedule.plan.sources.size / 32))
   }
 
   // Sliding gets the heap as it was given, so it knows which words are blank already.
