@@ -98,6 +98,11 @@ pub fn compact_and_report(
   // Sliding gets the heap as it was given, so it knows which words are blank already.
   claim before sliding.slide(unpacked, _, _, _) { identical(unpacked, given) }
 
+  // The packed heap gets the filled destinations and their reaches, which a later drop relies on.
+  claim every sliding.slide() returned slid {
+    result.0.heap.regions == slid.regions and result.0.heap.reaches == slid.reaches
+  }
+
   // Each root is corrected once, and keeps its place among the roots.
   claim every Forwarding.new(_, _) returned made {
     result.0.heap.size == made.live_words

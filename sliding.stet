@@ -37,6 +37,16 @@ type Slide {
   claim @buffers.spares_made <= @schedule.max_spares
   claim is_in_step(@schedule, @buffers)
 
+spec fn Slide.has_the_results_of(self, other: Slide) -> Bool {
+  @packed == other.packed and @reaches == other.reaches
+}
+
+// Whether these are the results of `before`, with one more destination and its reach.
+spec fn Slide.has_stored(self, before: Slide, filled: Filled) -> Bool {
+  @packed == before.packed.with_item_at(filled.destination, some(filled.contents))
+    and @reaches == before.reaches.with_item_at(filled.destination, filled.reach)
+}
+
 type Buffers {
   old_regions: List<Frozen<Region>?>,
   // The number of words that were in use in those.
@@ -79,12 +89,33 @@ pub fn slide(
   proved require schedule.plan.region_words == forwarding.region_words
   claim before crew.work_through<Slide>(start) { start.buffers.came_from(old old_heap) }
 
+  // Each destination comes back with the reach that was stored beside it.
+  claim any crew.work_through<Slide>() returned finished {
+    result.reaches == finished.reaches
+      and result.regions.size == finished.packed.size
+      and every destination, contents in result.regions {
+        finished.packed[destination] == some(contents)
+      }
+  }
+
   finished = crew.work_through(
     Slide(old_heap, schedule),
     at_once: threads,
-    next: (edit state) => state.next(),
-    run: (take job) => filling.fill(job, forwarding),
-    finish: (edit state, take filled) => state.finish(filled),
+    next: (edit state) => {
+      claim state.has_the_results_of(old state)
+
+      state.next()
+    },
+    run: (take job) => {
+      claim any filling.fill() returned filled { identical(result, filled) }
+
+      filling.fill(job, forwarding)
+    },
+    finish: (edit state, take filled) => {
+      claim state.has_stored(old state, old filled)
+
+      state.finish(filled)
+    },
   )
 
   var packed = List<Region>()
@@ -145,6 +176,7 @@ fn Slide.next(edit self) -> Job? {
 
   claim @buffers.came_from_the_same_heap_as(old @buffers) and @schedule.plan == old @schedule.plan
   claim @schedule.max_spares == old @schedule.max_spares
+  claim @has_the_results_of(old self)
 
   Turn { destination, uses_spare } = try @schedule.next()
   is_in_place = not uses_spare and @schedule.plan.feeds_itself(destination)
@@ -181,8 +213,7 @@ fn Slide.next(edit self) -> Job? {
 fn Slide.finish(edit self, take filled: Filled) {
   claim @buffers.came_from_the_same_heap_as(old @buffers) and @schedule.plan == old @schedule.plan
   claim @schedule.max_spares == old @schedule.max_spares
-  claim @packed == (old @packed).with_item_at(old filled.destination, some(old filled.contents))
-  claim @reaches == (old @reaches).with_item_at(old filled.destination, old filled.reach)
+  claim @has_stored(old self, old filled)
   claim @emptied_links == old @emptied_links + old filled.emptied_links
 
   released = @schedule.finish(filled.destination)
