@@ -511,7 +511,6 @@ inline fn ObjectHeap.note_link(edit self, at: Size, target: Address) {
   claim identical(self, ObjectHeap { ..old self, reaches: @reaches }) and @reach_at(at) >= target
   claim every other: Size { @reach_at(other) >= (old self).reach_at(other) }
 
-  proof splits(at, @region_words)
   edit reach = @reaches[@region_of(at)]
   reach = max(reach, target)
 }

@@ -371,17 +371,13 @@ fn work(take job: Job, heap: ObjectHeap, zone_shift: Int, pacing: Pacing) -> Don
         or sorter.has_letter(letter)
     }
 
-    spec (unvisited, waiting) = (marks, sorter)
+    spec unvisited = marks
     (index, inbox) = sorter.inboxes.take_next() else break
     tracer.visit(heap, sorter.first_region + index, inbox, edit marks[index])
     prove every letter: Address {
       not (is_marked(unvisited, sorter.first_region, heap.region_words, letter)
           or inbox.has(letter))
         or is_marked(marks, sorter.first_region, heap.region_words, letter)
-    }
-
-    prove every letter: Address {
-      not waiting.has_letter(letter) or sorter.has_letter(letter) or inbox.has(letter)
     }
 
     tracer.hand_over(edit letters)

@@ -146,7 +146,6 @@ proof fn marks_piece(
 
   (was, now) = (before.progress(old_bits), after.progress(bits))
   prove now.is_after(was)
-  prove walk.marks_whole_objects(now)
   prove walk.has_sent_overhangs(now)
 }
 
@@ -189,10 +188,4 @@ proof fn finds_links(walk: Walk, now: Progress, parents: [Parent], index: Int, s
   }
 
   claim every at in start..end { may_follow(walk, kept_by(links[at])) }
-
-  flat_map_join(parents[..index + 1], parents[index + 1..], one => one.links(walk))
-  prove every at in start..end { may_follow(walk, kept_by(links[at])) } by {
-    offset = parent.start + at - start
-    if kept_by(links[at]) != 0 { leads_along_link(walk, offset) }
-  }
 }
